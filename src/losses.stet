@@ -1,0 +1,28 @@
+// What the claims system tells us about a loss.
+import time { Date }
+
+pub type Money = Decimal(2)
+
+// The most that one posting may carry. With the limit on rows in state.stet, no total overflows.
+pub type Amount = Money where 0 <= it <= 1_000_000_000
+
+// The claims system's own name for a claim, or for an entry within one claim.
+pub type Reference = Text
+  where 1 <= it.size <= 64 and it.bytes.all(byte => byte is '!'..='~'),
+    "must be 1 to 64 ASCII characters, with no spaces"
+
+// There's one way to spell a type, so that "Office" and "office" can't become two groups.
+pub type BuildingType = Text
+  where 1 <= it.size <= 40 and it.bytes.all(byte => byte is 'a'..='z' | '0'..='9' | '_' | '-'),
+    "must be 1 to 40 of a-z, 0-9, _ and -"
+
+// A mistyped year, such as 0224, would add centuries to every triangle for good.
+pub type LossDate = Date where it.year >= 1950, "must be in 1950 or later"
+
+// The first notice of a claim. `estimate` is its whole expected cost, after recoveries.
+pub data Report {
+  building_type: BuildingType,
+  loss_date: LossDate,
+  estimate: Amount,
+  recorded_on: Date,
+} where loss_date <= recorded_on

@@ -1,0 +1,65 @@
+// A service that arranges property insurance payments by loss year and years elapsed, and projects
+// what recent years will finally cost. NOTES.md lists what must always hold, and README.md says
+// what checks each of those rules.
+
+import cores
+import settings
+import system
+import server/auth
+import server/config
+import server/http
+import server/saved_state
+import ./posting_routes
+import ./state { database }
+
+const analyst_role = 0
+const claims_system_role = 1  // Routes that take `http.Staff` need this.
+
+type Callers { claims_system: config.Tokens, analysts: config.Tokens }
+
+fn read_callers() -> Callers {
+  claims_system = config.tokens_from_env("CLAIMS_SYSTEM_TOKENS")
+  analysts = config.tokens_from_env("ANALYST_TOKENS")
+  if analysts.overlaps(claims_system) {
+    fail settings.invalid("ANALYST_TOKENS", "has a token that's in CLAIMS_SYSTEM_TOKENS too")
+  }
+
+  Callers { claims_system, analysts }
+}
+
+fn Callers.sign_in(self, request: http.SignInRequest) -> auth.SignIn<Text> {
+  if auth.verify_token(request.bearer(), @claims_system) is some(proof) {
+    return auth.by_proof(proof, claims_system_role)
+  }
+
+  auth.by_proof(auth.verify_token(request.bearer(), @analysts), analyst_role)
+}
+
+fn add_routes(edit router: http.Router<Text>) {
+  posting_routes.add_routes(edit router)
+  router.health("/healthz", () => true)
+}
+
+fn main() {
+  system.private_file_modes()  // so that this machine's other users can't read what it saves
+  host = settings.host("HOST") else "127.0.0.1"
+  port = settings.port("PORT") else 8080
+  callers = read_callers()
+  http_config = http.Config { max_body: 65_536, staff_role: claims_system_role }
+
+  // Check the settings first, since opening the data may upgrade it, and that can't be undone.
+  http_config.validate(host)
+  with saved_state.Store = database.open() {
+    cores.each(config.core_count(port), _ => {
+      http.serve(
+        host,
+        port,
+        http_config,
+        request => callers.sign_in(request),
+        http.coded_errors,
+        add_routes,
+        store: database.upkeep(),
+      )
+    })
+  }
+}

@@ -1,0 +1,35 @@
+// Helpers for tests that run the real server on a simulated network, disk and clock. Its clock
+// starts on 2027-03-01.
+import server/scenarios { Reply, TestClient, as_user }
+import ./main
+
+const claims_token = "claims-token-0123456789"
+const analyst_token = "analyst-token-0123456789"
+
+pub fn with_server(scene: fn()) {
+  settings: List<Text> = [
+    "CLAIMS_SYSTEM_TOKENS=claims:{claims_token}",
+    "ANALYST_TOKENS=ann:{analyst_token}",
+  ]
+
+  scenarios.run(main.main, settings: settings, scene)
+}
+
+pub fn claims_system() -> TestClient {
+  as_user("claims").with_header("authorization", "Bearer {claims_token}")
+}
+
+pub fn analyst() -> TestClient {
+  as_user("ann").with_header("authorization", "Bearer {analyst_token}")
+}
+
+pub fn report(id: Str, building_type: Str, loss_date: Str, estimate: Str = "1000") -> Text {
+  """
+    \{"type":"report","claim_id":"{id}","building_type":"{building_type}",
+    "loss_date":"{loss_date}","estimate":{estimate}}
+    """
+}
+
+pub fn batch(postings: [Text]) -> Text { "\{\"postings\":[{postings.join(",")}]}" }
+
+pub fn post(postings: [Text]) -> Reply { claims_system().post("/postings", batch(postings)) }
