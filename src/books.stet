@@ -2,7 +2,7 @@
 // recognized however much later it comes.
 import json { Json }
 import time { Date }
-import ./losses { Amount, BuildingType, LossDate, Reference, Report }
+import ./losses { Amount, BuildingType, Entry, Kind, LossDate, Reference, Report }
 import ./state { State }
 
 pub data NewReport {
@@ -12,20 +12,27 @@ pub data NewReport {
   estimate: Amount,
 }
 
-pub type Posting = report(NewReport)
+pub data NewEntry { claim_id: Reference, id: Reference, date: Date, amount: Amount }
+
+pub type Posting = report(NewReport) | payment(NewEntry) | recovery(NewEntry) | estimate(NewEntry)
 pub Posting is Json { tag = :member("type") }
 
 pub type Outcome = recorded | repeated
 
-pub table Refusal | status: u16 | reason: Literal {
-  id_taken        | 409         | "a different posting has this id"
-  dated_in_future | 422         | "its date is after the day on which it's recorded"
+pub table Refusal   | status: u16 | reason: Literal {
+  id_taken          | 409         | "a different posting has this id"
+  dated_in_future   | 422         | "its date is after the day on which it's recorded"
+  unknown_claim     | 422         | "its claim hasn't been reported"
+  dated_before_loss | 422         | "its date is before the loss"
 }
 
 // Records a posting on `day`, unless it's already in the books. Fails with a Refusal.
 pub fn record(edit state: State, posting: Posting, day: Date) -> Outcome {
   match posting {
     :report(new) => record_report(edit state, new, day)
+    :payment(new) => record_entry(edit state, :payment, new, day)
+    :recovery(new) => record_entry(edit state, :recovery, new, day)
+    :estimate(new) => record_entry(edit state, :estimate, new, day)
   }
 }
 
@@ -47,5 +54,22 @@ fn record_report(edit state: State, new: NewReport, day: Date) -> Outcome {
     recorded_on: day,
   })
 
+  :recorded
+}
+
+fn record_entry(edit state: State, kind: Kind, new: NewEntry, day: Date) -> Outcome {
+  if state.entries.get((new.claim_id, new.id)) is some(earlier) {
+    is_same = earlier.kind == kind and earlier.date == new.date and earlier.amount == new.amount
+    if not is_same { fail Refusal.id_taken }
+    return :repeated
+  }
+
+  report = state.reports.get(new.claim_id) else fail Refusal.unknown_claim
+  if new.date < report.loss_date { fail Refusal.dated_before_loss }
+  if new.date > day { fail Refusal.dated_in_future }
+
+  position = state.entries.size()
+  entry = Entry { kind, date: new.date, amount: new.amount, recorded_on: day, position }
+  state.entries.insert((new.claim_id, new.id), entry)
   :recorded
 }

@@ -26,3 +26,15 @@ pub data Report {
   estimate: Amount,
   recorded_on: Date,
 } where loss_date <= recorded_on
+
+// An estimate revises the report's, and moves no money.
+pub type Kind = payment | recovery | estimate
+
+// Something that happened to a claim on `date`, which may be long before we heard of it.
+pub data Entry {
+  kind: Kind,
+  date: Date,
+  amount: Amount,
+  recorded_on: Date,
+  position: Size,  // Entries are numbered in the order that they arrived.
+} where date <= recorded_on

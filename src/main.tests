@@ -1,5 +1,6 @@
+import tasks
 import server/scenarios { anonymous, kill, start }
-import ./scenes { analyst, batch, post, report, with_server }
+import ./scenes { analyst, batch, estimate, payment, post, recovery, report, with_server }
 
 with scenarios
 
@@ -62,5 +63,48 @@ test "only the claims system can post" {
     forger = anonymous().with_header("authorization", "Bearer [REDACTED]")
     expect forger.post("/postings", body).status() == 401
     expect analyst().post("/postings", body).status() == 403
+  })
+}
+
+test "an entry is recorded once, and its id is its claim's own" {
+  with_server(() => {
+    first = payment("c1", "e1", "2026-05-01", "10")
+    reply = post([
+      report("c1", "office", "2026-05-01"),
+      report("c2", "office", "2026-05-01"),
+      first,
+      first,
+      recovery("c2", "e1", "2026-06-01", "5"),
+      estimate("c2", "e2", "2027-03-01", "0"),
+    ])
+
+    expect reply.body == `{"recorded":5,"repeated":1}`
+  })
+}
+
+test "an entry that doesn't fit its claim is refused" {
+  with_server(() => {
+    _ = post([report("c1", "office", "2026-05-01"), payment("c1", "e1", "2026-06-01", "10")])
+    refused = [
+      (payment("c1", "e1", "2026-06-01", "11"), "id_taken"),
+      (payment("c1", "e1", "2026-06-02", "10"), "id_taken"),
+      (recovery("c1", "e1", "2026-06-01", "10"), "id_taken"),
+      (payment("c2", "e2", "2026-06-01", "10"), "unknown_claim"),
+      (payment("c1", "e2", "2026-04-30", "10"), "dated_before_loss"),
+      (payment("c1", "e2", "2027-03-02", "10"), "dated_in_future"),
+    ]
+
+    for (posting, code) in refused { expect post([posting]).text_at("error") == code }
+  })
+}
+
+test "a payment that's sent three times at once is recorded once" {
+  with_server(() => {
+    _ = post([report("c1", "office", "2026-05-01")])
+    recorded = simulate(only: [], () => tasks.map_index(3, _ => {
+      post([payment("c1", "e1", "2026-06-01", "10")]).int_at("recorded")
+    }))
+
+    expect recorded.sum() == 1
   })
 }

@@ -30,6 +30,24 @@ pub fn report(id: Str, building_type: Str, loss_date: Str, estimate: Str = "1000
     """
 }
 
+fn entry(kind: Str, claim_id: Str, id: Str, date: Str, amount: Str) -> Text {
+  """
+    \{"type":"{kind}","claim_id":"{claim_id}","id":"{id}","date":"{date}","amount":{amount}}
+    """
+}
+
+pub fn payment(claim_id: Str, id: Str, date: Str, amount: Str) -> Text {
+  entry("payment", claim_id, id, date, amount)
+}
+
+pub fn recovery(claim_id: Str, id: Str, date: Str, amount: Str) -> Text {
+  entry("recovery", claim_id, id, date, amount)
+}
+
+pub fn estimate(claim_id: Str, id: Str, date: Str, amount: Str) -> Text {
+  entry("estimate", claim_id, id, date, amount)
+}
+
 pub fn batch(postings: [Text]) -> Text { "\{\"postings\":[{postings.join(",")}]}" }
 
 pub fn post(postings: [Text]) -> Reply { claims_system().post("/postings", batch(postings)) }

@@ -1,0 +1,37 @@
+// Each test breaks a rule in `State.rules` on purpose, so that it's noticed if one is weakened.
+import time { Date }
+
+fn june(day: Int) -> Date { Date.of(2026, 6, day) else panic("June has that day") }
+
+fn payment(date: Date) -> Entry {
+  Entry { kind: :payment, date, amount: 5, recorded_on: june(20), position: 0 }
+}
+
+// Returns whether the rules allow this change to books that have one claim, with one payment.
+fn allows(change: fn(edit State)) -> Bool {
+  var before = State {}
+  before.reports.insert("c1", Report {
+    building_type: "office",
+    loss_date: june(10),
+    estimate: 5,
+    recorded_on: june(20),
+  })
+
+  before.entries.insert(("c1", "e1"), payment(june(10)))
+  var after = copy before, tx = saved_state.fake_tx("", Moment.epoch())
+  change(edit after)
+  saved_state.run_rules(before, after, edit tx)
+  tx.broken_rule is none
+}
+
+test "nothing recorded is altered or removed" {
+  expect not allows(state => state.reports.remove("c1"))
+  expect not allows(state => state.entries.remove(("c1", "e1")))
+  expect not allows(state => state.entries.put(("c1", "e1"), payment(june(11))))
+}
+
+test "an entry follows a reported loss" {
+  expect allows(state => state.entries.insert(("c1", "e2"), payment(june(10))))
+  expect not allows(state => state.entries.insert(("c1", "e2"), payment(june(9))))
+  expect not allows(state => state.entries.insert(("c2", "e2"), payment(june(10))))
+}
