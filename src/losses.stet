@@ -38,3 +38,36 @@ pub data Entry {
   recorded_on: Date,
   position: Size,  // Entries are numbered in the order that they arrived.
 } where date <= recorded_on
+
+// What an entry adds to the amount that has been paid, net of recoveries.
+pub fn Entry.net(self) -> Money {
+  match @kind {
+    :payment => @amount
+    :recovery => -@amount
+    :estimate => 0
+  }
+}
+
+// A claim, with the entries that were known on some day. They're in no particular order.
+pub data Loss { claim_id: Text, report: Report, entries: List<Entry> }
+
+pub fn Loss.year(self) -> Int { @report.loss_date.year }
+
+pub fn Loss.total(self, kind: Kind) -> Money {
+  @entries.sum(entry => if entry.kind == kind { entry.amount } else { Money(0) })
+}
+
+pub fn Loss.paid(self) -> Money { @entries.sum(entry => entry.net()) }
+
+// The estimate with the latest date. If two share it, the one that arrived later.
+pub fn Loss.estimate(self) -> Money {
+  revisions = @entries.filter(entry => entry.kind == :estimate)
+  revisions.max_by(entry => (entry.date, entry.position))?.amount else @report.estimate
+}
+
+// An estimate that payments have overtaken is out of date.
+pub fn Loss.expected_cost(self) -> Money {
+  claim result >= @paid() and result >= 0
+
+  max(@estimate(), @paid())
+}

@@ -9,6 +9,7 @@ import server/auth
 import server/config
 import server/http
 import server/saved_state
+import ./analyst_routes
 import ./posting_routes
 import ./state { database }
 
@@ -37,6 +38,7 @@ fn Callers.sign_in(self, request: http.SignInRequest) -> auth.SignIn<Text> {
 
 fn add_routes(edit router: http.Router<Text>) {
   posting_routes.add_routes(edit router)
+  analyst_routes.add_routes(edit router)
   router.health("/healthz", () => true)
 }
 

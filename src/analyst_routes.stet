@@ -1,0 +1,57 @@
+// The routes that analysts call. Each shows the books as of a day, which is today by default.
+import error
+import json { Json }
+import time { Date }
+import server/http { Request, SignedIn }
+import server/verbs { Verbs }
+import ./losses { Money }
+import ./state { database }
+import ./views
+
+pub fn add_routes(edit router: http.Router<Text>) { router.read("GET /claims/:id*", show_claim) }
+
+// A day that hasn't come would count years of development that haven't happened.
+fn day_to_show(as_of: Date?, today: Date) -> Date {
+  day = as_of else today
+  if day > today {
+    fail error.with_field(error.bad_request("is in the future"), "as_of")
+  }
+
+  day
+}
+
+data ClaimQuery is http.Query { as_of: Date? }
+
+data ClaimReply is Json {
+  as_of: Date,
+  claim_id: Text,
+  building_type: Text,
+  loss_date: Date,
+  payments: Money,
+  recoveries: Money,
+  paid: Money,
+  estimate: Money,
+}
+
+fn show_claim(
+  _: SignedIn<Text>,
+  request: Request,
+  id: http.WithSlashes,
+  query: ClaimQuery,
+) -> ClaimReply {
+  now = Clock.now()
+  database.read(request, state => {
+    as_of = day_to_show(query.as_of, time.date(now))
+    loss = error.found(views.loss_as_of(state, id.text, as_of))
+    ClaimReply {
+      as_of,
+      claim_id: loss.claim_id,
+      building_type: loss.report.building_type,
+      loss_date: loss.report.loss_date,
+      payments: loss.total(:payment),
+      recoveries: loss.total(:recovery),
+      paid: loss.paid(),
+      estimate: loss.estimate(),
+    }
+  })
+}
