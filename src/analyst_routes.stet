@@ -41,7 +41,7 @@ fn show_claim(
 ) -> ClaimReply {
   now = Clock.now()
   database.read(request, state => {
-    as_of = day_to_show(query.as_of, time.date(now))
+    as_of = day_to_show(query.as_of, state.today(now))
     loss = error.found(views.loss_as_of(state, id.text, as_of))
     ClaimReply {
       as_of,

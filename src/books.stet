@@ -19,24 +19,37 @@ pub Posting is Json { tag = :member("type") }
 
 pub type Outcome = recorded | repeated
 
-pub table Refusal   | status: u16 | reason: Literal {
-  id_taken          | 409         | "a different posting has this id"
-  dated_in_future   | 422         | "its date is after the day on which it's recorded"
-  unknown_claim     | 422         | "its claim hasn't been reported"
-  dated_before_loss | 422         | "its date is before the loss"
+pub table Refusal      | status: u16 | reason: Literal {
+  id_taken             | 409         | "a different posting has this id"
+  dated_in_future      | 422         | "its date is after the day on which it's recorded"
+  unknown_claim        | 422         | "its claim hasn't been reported"
+  dated_before_loss    | 422         | "its date is before the loss"
+  history_closed       | 409         | "history can't be added once live postings have begun"
+  history_out_of_order | 409         | "a later day has already been recorded"
 }
 
+// A live posting is recorded today. One from history keeps the day on which the claims system did.
+pub type Source = live | history
+
 // Records a posting on `day`, unless it's already in the books. Fails with a Refusal.
-pub fn record(edit state: State, posting: Posting, day: Date) -> Outcome {
+pub fn record(edit state: State, posting: Posting, day: Date, source: Source) -> Outcome {
   match posting {
-    :report(new) => record_report(edit state, new, day)
-    :payment(new) => record_entry(edit state, :payment, new, day)
-    :recovery(new) => record_entry(edit state, :recovery, new, day)
-    :estimate(new) => record_entry(edit state, :estimate, new, day)
+    :report(new) => record_report(edit state, new, day, source)
+    :payment(new) => record_entry(edit state, :payment, new, day, source)
+    :recovery(new) => record_entry(edit state, :recovery, new, day, source)
+    :estimate(new) => record_entry(edit state, :estimate, new, day, source)
   }
 }
 
-fn record_report(edit state: State, new: NewReport, day: Date) -> Outcome {
+// Moves the books on to `day`. A repeat adds nothing, so it skips this, and is welcome on any day.
+fn advance(edit state: State, day: Date, source: Source) {
+  if source == :history and state.is_live { fail Refusal.history_closed }
+  if day < state.last_recorded_on { fail Refusal.history_out_of_order }
+  state.last_recorded_on = day
+  state.is_live = source == :live
+}
+
+fn record_report(edit state: State, new: NewReport, day: Date, source: Source) -> Outcome {
   if state.reports.get(new.claim_id) is some(earlier) {
     is_same = earlier.building_type == new.building_type
       and earlier.loss_date == new.loss_date
@@ -47,6 +60,7 @@ fn record_report(edit state: State, new: NewReport, day: Date) -> Outcome {
   }
 
   if new.loss_date > day { fail Refusal.dated_in_future }
+  advance(edit state, day, source)
   state.reports.insert(new.claim_id, Report {
     building_type: new.building_type,
     loss_date: new.loss_date,
@@ -57,7 +71,13 @@ fn record_report(edit state: State, new: NewReport, day: Date) -> Outcome {
   :recorded
 }
 
-fn record_entry(edit state: State, kind: Kind, new: NewEntry, day: Date) -> Outcome {
+fn record_entry(
+  edit state: State,
+  kind: Kind,
+  new: NewEntry,
+  day: Date,
+  source: Source,
+) -> Outcome {
   if state.entries.get((new.claim_id, new.id)) is some(earlier) {
     is_same = earlier.kind == kind and earlier.date == new.date and earlier.amount == new.amount
     if not is_same { fail Refusal.id_taken }
@@ -67,6 +87,7 @@ fn record_entry(edit state: State, kind: Kind, new: NewEntry, day: Date) -> Outc
   report = state.reports.get(new.claim_id) else fail Refusal.unknown_claim
   if new.date < report.loss_date { fail Refusal.dated_before_loss }
   if new.date > day { fail Refusal.dated_in_future }
+  advance(edit state, day, source)
 
   position = state.entries.size()
   entry = Entry { kind, date: new.date, amount: new.amount, recorded_on: day, position }

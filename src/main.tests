@@ -1,6 +1,8 @@
 import tasks
-import server/scenarios { anonymous, kill, start }
-import ./scenes { analyst, batch, estimate, payment, post, recovery, report, with_server }
+import server/scenarios { anonymous, day, kill, move_clock, start }
+import ./scenes {
+  analyst, batch, estimate, payment, post, post_history, recovery, report, with_server,
+}
 
 with scenarios
 
@@ -63,6 +65,7 @@ test "only the claims system can post" {
     forger = anonymous().with_header("authorization", "Bearer [REDACTED]")
     expect forger.post("/postings", body).status() == 401
     expect analyst().post("/postings", body).status() == 403
+    expect analyst().post("/history", body).status() == 403
   })
 }
 
@@ -106,5 +109,42 @@ test "a payment that's sent three times at once is recorded once" {
     }))
 
     expect recorded.sum() == 1
+  })
+}
+
+test "history is loaded in order, with its own days" {
+  with_server(() => {
+    first = [report("c1", "office", "2020-05-01"), payment("c1", "e1", "2020-06-01", "10")]
+    expect post_history("2020-06-01", first).int_at("recorded") == 2
+    expect post_history("2021-02-01", [payment("c1", "e2", "2020-12-01", "20")]).status() == 200
+    expect analyst().get("/claims/c1?as_of=2021-01-31").json_at("paid") == "10.00"
+    expect analyst().get("/claims/c1?as_of=2021-02-01").json_at("paid") == "30.00"
+
+    late = [payment("c1", "e3", "2020-12-01", "40")]
+    expect post_history("2021-01-31", late).text_at("error") == "history_out_of_order"
+    expect post_history("2027-03-02", late).status() == 400
+    expect post_history("2020-06-01", first).int_at("repeated") == 2
+  })
+}
+
+test "the first live posting closes history, even across a restart" {
+  with_server(() => {
+    _ = post([report("c1", "office", "2026-05-01")])
+    move_clock(day * 5)
+    start([])
+    reply = post_history("2027-03-02", [payment("c1", "e1", "2026-06-01", "10")])
+    expect reply.status() == 409 and reply.text_at("error") == "history_closed"
+  })
+}
+
+test "a clock that's set back doesn't reopen a day" {
+  with_server(() => {
+    _ = post([report("c1", "office", "2026-05-01")])
+    move_clock(day)
+    _ = post([payment("c1", "e1", "2026-06-01", "10")])
+    move_clock(-day)
+    _ = post([payment("c1", "e2", "2026-06-01", "20")])
+    expect analyst().get("/claims/c1?as_of=2027-03-01").json_at("paid") == "0.00"
+    expect analyst().get("/claims/c1").json_at("paid") == "30.00"
   })
 }

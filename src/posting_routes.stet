@@ -4,11 +4,14 @@ import json { Json }
 import time { Date }
 import server/http { Request, Response, Staff }
 import server/verbs { Verbs }
-import ./books { Posting }
+import ./books { Posting, Source }
 import ./state { database, State }
 
 pub fn add_routes(edit router: http.Router<Text>) {
-  router.with(http.Options { max_body: 1 << 20 }, group => { group.write("POST /postings", post) })
+  router.with(http.Options { max_body: 1 << 20 }, group => {
+    group.write("POST /postings", post)
+    group.write("POST /history", post_history)
+  })
 }
 
 type Postings = List<Posting> where 1 <= it.size <= 1_000, "must have 1 to 1,000 postings"
@@ -18,15 +21,49 @@ data Receipt is Json { recorded: Int = 0, repeated: Int = 0 }
 
 fn post(caller: Staff<Text>, request: Request, batch: Batch) -> Response {
   database.write(request, caller, (state, tx) => {
-    http.json_of(200, record_all(edit state, batch.postings, time.date(tx.now)))
+    http.json_of(200, record_all(edit state, batch.postings, state.today(tx.now), :live))
   })
 }
 
+data PastBatch is Json { recorded_on: Date, postings: Postings }
+
+fn post_history(caller: Staff<Text>, request: Request, batch: PastBatch) -> Response {
+  database.write(request, caller, (state, tx) => {
+    if batch.recorded_on > state.today(tx.now) {
+      fail error.with_field(error.bad_request("is in the future"), "recorded_on")
+    }
+
+    http.json_of(200, record_all(edit state, batch.postings, batch.recorded_on, :history))
+  })
+}
+
+spec fn only_added_on(before: State, after: State, day: Date, source: Source) -> Bool {
+  has_advanced = before.last_recorded_on <= day
+    and after.last_recorded_on == day
+    and after.is_live == (source == :live)
+    and (after.is_live or not before.is_live)
+
+  is_unmoved = after.last_recorded_on == before.last_recorded_on and after.is_live == before.is_live
+  reports_fit = every id: Text {
+    after.reports.row(id) == before.reports.row(id)
+      or (has_advanced and after.reports.row(id)?.recorded_on == day)
+  }
+
+  entries_fit = every key: (Text, Text) {
+    after.entries.row(key) == before.entries.row(key)
+      or (has_advanced and after.entries.row(key)?.recorded_on == day)
+  }
+
+  (is_unmoved or has_advanced) and reports_fit and entries_fit
+}
+
 // One refusal fails the change, so a batch is saved whole or not at all.
-fn record_all(edit state: State, postings: [Posting], day: Date) -> Receipt {
+fn record_all(edit state: State, postings: [Posting], day: Date, source: Source) -> Receipt {
   var receipt = Receipt {}
   for index, posting in postings {
-    outcome = books.record(edit state, posting, day) catch refusal {
+    invariant only_added_on(old state, state, day, source)
+
+    outcome = books.record(edit state, posting, day, source) catch refusal {
       failure = error.new(refusal.status, "{refusal.reason}", code: "{refusal}")
       fail error.with_field(failure, "postings[{index}]")
     }

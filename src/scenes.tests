@@ -51,3 +51,8 @@ pub fn estimate(claim_id: Str, id: Str, date: Str, amount: Str) -> Text {
 pub fn batch(postings: [Text]) -> Text { "\{\"postings\":[{postings.join(",")}]}" }
 
 pub fn post(postings: [Text]) -> Reply { claims_system().post("/postings", batch(postings)) }
+
+pub fn post_history(recorded_on: Str, postings: [Text]) -> Reply {
+  body = "\{\"recorded_on\":\"{recorded_on}\",\"postings\":[{postings.join(",")}]}"
+  claims_system().post("/history", body)
+}

@@ -1,4 +1,5 @@
 // The stored data, and the rules that every change to it follows.
+import time { Date }
 import server/saved_state { Tx }
 import server/store
 import ./losses { Entry, Report }
@@ -9,15 +10,23 @@ pub type State {
   pub reports: store.Table<Text, Report> = store.Table.new(max_rows: max_rows),  // by claim id
   // By claim id, and then by the entry's own.
   pub entries: store.Table<(Text, Text), Entry> = store.Table.new(max_rows: max_rows),
+  pub last_recorded_on: Date = time.date(Moment.epoch()),
+  pub is_live: Bool = false,  // Whether the first live posting has ended the loading of history.
 }
 
 pub State is store.Tables
 
 pub const database = saved_state.Database<State>.new()
 
+// The clock's date in UTC, except that it never goes back to a day that the books have left.
+pub fn State.today(self, now: Moment) -> Date {
+  date = time.date(now)
+  if date < @last_recorded_on { @last_recorded_on } else { date }
+}
+
 pub State is saved_state.Stored {
   fn rules(before: State, after: State, edit tx: Tx) {
-    State { reports, entries } = after
+    State { reports, entries, last_recorded_on, is_live } = after
 
     is_append_only = reports.all_old_rows(before.reports, _ => false)
       and entries.all_old_rows(before.entries, _ => false)
@@ -33,5 +42,24 @@ pub State is saved_state.Stored {
 
     kept_has_claim = tx.keeps_rule("an entry follows a reported loss", has_claim)
     proved require kept_has_claim
+
+    // Together with the first rule, this keeps a past day's view from changing.
+    first_open_day = if before.is_live { before.today(tx.now) } else { before.last_recorded_on }
+    reports_in_order = reports.all_new_values(
+      before.reports,
+      report => report.recorded_on,
+      day => first_open_day <= day <= last_recorded_on,
+    )
+
+    entries_in_order = entries.all_new_values(
+      before.entries,
+      entry => entry.recorded_on,
+      day => first_open_day <= day <= last_recorded_on,
+    )
+
+    stays_closed = before.last_recorded_on <= last_recorded_on and (is_live or not before.is_live)
+    in_order = reports_in_order and entries_in_order and stays_closed
+    kept_in_order = tx.keeps_rule("nothing is recorded on a day that's closed", in_order)
+    proved require kept_in_order
   }
 }

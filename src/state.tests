@@ -9,7 +9,7 @@ fn payment(date: Date) -> Entry {
 
 // Returns whether the rules allow this change to books that have one claim, with one payment.
 fn allows(change: fn(edit State)) -> Bool {
-  var before = State {}
+  var before = State { last_recorded_on: june(15), is_live: true }
   before.reports.insert("c1", Report {
     building_type: "office",
     loss_date: june(10),
@@ -18,7 +18,8 @@ fn allows(change: fn(edit State)) -> Bool {
   })
 
   before.entries.insert(("c1", "e1"), payment(june(10)))
-  var after = copy before, tx = saved_state.fake_tx("", Moment.epoch())
+  var after = copy before, tx = saved_state.fake_tx("", june(20).start_of_day())
+  after.last_recorded_on = june(20)
   change(edit after)
   saved_state.run_rules(before, after, edit tx)
   tx.broken_rule is none
@@ -34,4 +35,14 @@ test "an entry follows a reported loss" {
   expect allows(state => state.entries.insert(("c1", "e2"), payment(june(10))))
   expect not allows(state => state.entries.insert(("c1", "e2"), payment(june(9))))
   expect not allows(state => state.entries.insert(("c2", "e2"), payment(june(10))))
+}
+
+test "nothing is recorded on a day that's closed" {
+  backdated = Entry { ..payment(june(10)), recorded_on: june(19) }
+  expect not allows(state => state.entries.insert(("c1", "e2"), backdated))
+
+  report = Report { building_type: "shop", loss_date: june(1), estimate: 0, recorded_on: june(19) }
+  expect not allows(state => state.reports.insert("c2", report))
+  expect not allows(state => { state.last_recorded_on = june(14) })
+  expect not allows(state => { state.is_live = false })
 }
