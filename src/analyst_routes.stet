@@ -4,11 +4,19 @@ import json { Json }
 import time { Date }
 import server/http { Request, SignedIn }
 import server/verbs { Verbs }
-import ./losses { Money }
+import ./losses { BuildingType, Money }
 import ./state { database }
-import ./views
+import ./triangles { Triangle }
+import ./views { View }
 
-pub fn add_routes(edit router: http.Router<Text>) { router.read("GET /claims/:id*", show_claim) }
+pub fn add_routes(edit router: http.Router<Text>) {
+  router.read("GET /claims/:id*", show_claim)
+
+  // These go through the whole of the books.
+  router.with(http.Options { cpu: 10s, memory: 4 << 30 }, group => {
+    group.read("GET /triangle", show_triangle)
+  })
+}
 
 // A day that hasn't come would count years of development that haven't happened.
 fn day_to_show(as_of: Date?, today: Date) -> Date {
@@ -52,6 +60,34 @@ fn show_claim(
       recoveries: loss.total(:recovery),
       paid: loss.paid(),
       estimate: loss.estimate(),
+    }
+  })
+}
+
+data TriangleQuery is http.Query { as_of: Date?, building_type: BuildingType? }
+
+data TriangleReply is Json {
+  as_of: Date,
+  rows: List<triangles.Row>,
+  latest_total: Money,
+  payments: Money,
+  recoveries: Money,
+}
+
+fn show_triangle(_: SignedIn<Text>, request: Request, query: TriangleQuery) -> TriangleReply {
+  now = Clock.now()
+  database.read(request, state => {
+    view = View.of(state, day_to_show(query.as_of, state.today(now))).only(loss => {
+      query.building_type is none or query.building_type == loss.report.building_type
+    })
+
+    triangle = Triangle.of(view)
+    TriangleReply {
+      as_of: view.as_of,
+      rows: triangle.rows,
+      latest_total: triangle.latest_total(),
+      payments: view.total(:payment),
+      recoveries: view.total(:recovery),
     }
   })
 }

@@ -1,10 +1,18 @@
 // The books as they stood at the end of a day. Analysts' routes read the tables only through here.
 import time { Date }
-import ./losses { Loss }
+import ./losses { Kind, Loss, Money }
 import ./state { State }
 
 pub spec fn was_recorded_by(loss: Loss, day: Date) -> Bool {
   loss.report.recorded_on <= day and every entry in loss.entries { entry.recorded_on <= day }
+}
+
+spec fn has_every_entry(loss: Loss, state: State, day: Date) -> Bool {
+  every id: Text {
+    if state.entries.row((loss.claim_id, id)) is some(entry) and entry.recorded_on <= day {
+      loss.entries.has(entry)
+    }
+  }
 }
 
 pub fn loss_as_of(state: State, claim_id: Str, day: Date) -> Loss? {
@@ -16,11 +24,7 @@ pub fn loss_as_of(state: State, claim_id: Str, day: Date) -> Loss? {
     == (state.reports.row(claim_id) is some(report) and report.recorded_on <= day)
 
   claim if result is some(loss) {
-    every id: Text {
-      if state.entries.row((claim_id, id)) is some(entry) and entry.recorded_on <= day {
-        loss.entries.has(entry)
-      }
-    }
+    loss.claim_id == claim_id and has_every_entry(loss, state, day)
   }
 
   report = try state.reports.get(claim_id)
@@ -28,3 +32,44 @@ pub fn loss_as_of(state: State, claim_id: Str, day: Date) -> Loss? {
   entries = state.entries.all().under(claim_id).values().filter(entry => entry.recorded_on <= day)
   Loss { claim_id, report, entries }
 }
+
+// Some of the claims that were known at the end of `as_of`.
+pub type View { pub readonly as_of: Date, pub readonly losses: List<Loss> }
+  // A view has nothing that was recorded after its date.
+  claim every loss in @losses { was_recorded_by(loss, @as_of) }
+
+// Every claim that was known at the end of `day`.
+pub fn View.of(state: State, day: Date) -> View {
+  claim result.as_of == day
+  claim every id: Text {
+    if state.reports.row(id) is some(report) and report.recorded_on <= day {
+      any loss in result.losses { loss.claim_id == id }
+    }
+  }
+
+  claim every loss in result.losses { has_every_entry(loss, state, day) }
+
+  ids = state.reports.all().keys()
+  var losses = List<Loss>()
+  for done, id in ids {
+    invariant every loss in losses {
+      was_recorded_by(loss, day) and has_every_entry(loss, state, day)
+    }
+
+    invariant every i in 0..done {
+      if state.reports.row(ids[i]) is some(report) and report.recorded_on <= day {
+        any loss in losses { loss.claim_id == ids[i] }
+      }
+    }
+
+    if loss_as_of(state, id, day) is some(loss) { losses.push(loss) }
+  }
+
+  View { as_of: day, losses }
+}
+
+pub fn View.only(self, is_wanted: pure fn(Loss) -> Bool) -> View {
+  View { as_of: @as_of, losses: @losses.filter(is_wanted) }
+}
+
+pub fn View.total(self, kind: Kind) -> Money { @losses.sum(loss => loss.total(kind)) }
