@@ -1,0 +1,89 @@
+// The chain ladder method: young years are assumed to grow as older ones did.
+import big { Integer }
+import ./losses { Money }
+import ./triangles { Triangle }
+
+// The growth from one column of a triangle to the next. `from` and `to` are the two columns' totals
+// over the loss years that have both, so larger years weigh more.
+pub data Step { from: Money, to: Money }
+
+// A ratio of anything else would be undefined, or would wipe out or negate younger years.
+pub fn Step.is_measurable(self) -> Bool { @from > 0 and @to > 0 }
+
+// The step from the column `elapsed` to the next.
+pub fn Step.measure(triangle: Triangle, elapsed: Size) -> Step {
+  Step {
+    from: triangle.rows.sum(row => if elapsed + 1 < row.paid.size {
+      row.paid[elapsed]
+    } else {
+      Money(0)
+    }),
+    to: triangle.rows.sum(row => if elapsed + 1 < row.paid.size {
+      row.paid[elapsed + 1]
+    } else {
+      Money(0)
+    }),
+  }
+}
+
+// A triangle's steps, from column 0 on. They end where history does: at the first step that can't
+// be measured, after one that can. Otherwise one stray old claim could leave a gap that no year
+// could be projected across.
+pub fn steps_of(triangle: Triangle) -> List<Step> {
+  // With no steps, a first year would look finished.
+  claim result.size >= 1
+
+  var steps: List<Step> = [Step.measure(triangle, 0)]
+  for elapsed in 1..triangle.rows.size - 1 {
+    step = Step.measure(triangle, elapsed)
+    if steps[elapsed - 1].is_measurable() and not step.is_measurable() { break }
+    steps.push(step)
+  }
+
+  steps
+}
+
+// Grows `paid` by each of `steps`, and rounds once, to the nearest cent. Returns none if a step
+// can't be measured, or if the answer is more than Money can hold.
+pub fn grow(paid: Money, steps: [Step]) -> Money? {
+  claim if result is some(grown) {
+    steps.all(step => step.is_measurable())
+      and (2 * (grown.units * from_product(steps) - paid.units * to_product(steps))).abs()
+        <= from_product(steps)
+  }
+
+  claim if result is none and steps.all(step => step.is_measurable()) {
+    (paid.units * to_product(steps)).abs() > from_product(steps) * Int.max_value()
+  }
+
+  // An analyst is never told that money that was paid out will turn into a gain.
+  claim if result is some(grown) and paid >= 0 { grown >= 0 }
+
+  // A year that has finished growing costs what has been paid.
+  claim if steps.is_empty() { result == paid }
+
+  if not steps.all(step => step.is_measurable()) { return none }
+
+  var numerator = Integer.from_int(paid.units), denominator = Integer.from_int(1)
+  for done, step in steps {
+    invariant numerator.value() == paid.units * to_product(steps[..done])
+      and to_product(steps[..done]) > 0
+    invariant denominator.value() == from_product(steps[..done]) and denominator.value() > 0
+
+    numerator = numerator.mul_int(step.to.units)
+    denominator = denominator.mul_int(step.from.units)
+  }
+
+  cents = numerator.div_rounded(denominator, :half_even) else panic("no step starts from zero")
+  Money.units(try cents.to_int())
+}
+
+spec fn from_product(steps: [Step]) -> Int {
+  last = steps.last() else return 1
+  from_product(steps[..steps.size - 1]) * last.from.units
+}
+
+spec fn to_product(steps: [Step]) -> Int {
+  last = steps.last() else return 1
+  to_product(steps[..steps.size - 1]) * last.to.units
+}
