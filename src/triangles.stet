@@ -19,7 +19,7 @@ pub data Triangle { rows: List<Row> }
 pub fn Triangle.latest_total(self) -> Money { @rows.sum(row => row.latest()) }
 
 // The anniversary isn't built as a Date, since 29 February has none in most years.
-fn is_by_anniversary(date: Date, as_of: Date, year: Int) -> Bool {
+pub fn is_by_anniversary(date: Date, as_of: Date, year: Int) -> Bool {
   (date.year, date.month, date.day) <= (year, as_of.month, as_of.day)
 }
 

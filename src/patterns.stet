@@ -1,0 +1,92 @@
+// Decides, step by step, whether a group has the history for a growth pattern of its own.
+import ./growth { Step }
+import ./triangles { Triangle }
+import ./views { View }
+
+const min_years = 3    // earlier loss years with payments, for a group to use any step of its own
+const min_claims = 30  // paid claims behind a step, for a group to use that one
+
+// A step, and how many claims had been paid on in the column that it starts from.
+pub data Evidence { step: Step, paid_claims: Int }
+
+pub fn Evidence.measure(view: View, triangle: Triangle, elapsed: Size) -> Evidence {
+  paid_claims = view.losses.count(loss => {
+    year = loss.year() + elapsed
+    year < view.as_of.year and loss.entries.any(entry => {
+      entry.kind == :payment
+        and entry.amount > 0
+        and triangles.is_by_anniversary(entry.date, view.as_of, year)
+    })
+  })
+
+  Evidence { step: Step.measure(triangle, elapsed), paid_claims }
+}
+
+// What a group's own past shows, for as many steps as the portfolio has.
+pub data History { paid_years: Int, evidence: List<Evidence> }
+
+pub fn History.of(view: View, triangle: Triangle, step_count: Size) -> History {
+  claim result.evidence.size == step_count
+
+  History {
+    paid_years: triangle.rows.count(row => row.loss_year < view.as_of.year and row.latest() > 0),
+    evidence: List.filled_by(step_count, elapsed => Evidence.measure(view, triangle, elapsed)),
+  }
+}
+
+pub type Label = own | partly_borrowed | borrowed
+
+// The step that a group uses, and whose it is.
+pub data Choice { evidence: Evidence, is_borrowed: Bool }
+
+pub type Pattern { pub readonly choices: List<Choice>, pub readonly label: Label }
+  // The label tells the truth about the steps.
+  claim (@label == :own) == @choices.all(choice => not choice.is_borrowed)
+  claim if @label == :borrowed { @choices.all(choice => choice.is_borrowed) }
+
+// A young group may know its early steps well, and still have to borrow the later ones.
+pub fn Pattern.choose(group: History, portfolio: [Evidence]) -> Pattern {
+  require portfolio.size >= 1 and group.evidence.size == portfolio.size
+  claim result.choices.size == portfolio.size
+
+  // A step is the group's own just if it has enough history. Otherwise it's the portfolio's.
+  claim every elapsed, choice in result.choices {
+    own = group.evidence[elapsed]
+    if group.paid_years >= 3 and own.paid_claims >= 30 and own.step.from > 0 and own.step.to > 0 {
+      not choice.is_borrowed and choice.evidence == own
+    } else {
+      choice.is_borrowed and choice.evidence == portfolio[elapsed]
+    }
+  }
+
+  claim (result.label == :borrowed) == result.choices.all(choice => choice.is_borrowed)
+
+  // A group is never left without a step that the portfolio could have lent it.
+  claim every elapsed, choice in result.choices {
+    if portfolio[elapsed].step.is_measurable() { choice.evidence.step.is_measurable() }
+  }
+
+  choices = List.filled_by(portfolio.size, elapsed => {
+    own = group.evidence[elapsed]
+    if group.paid_years >= min_years
+        and own.paid_claims >= min_claims
+        and own.step.is_measurable() {
+      Choice { evidence: own, is_borrowed: false }
+    } else {
+      Choice { evidence: portfolio[elapsed], is_borrowed: true }
+    }
+  })
+
+  Pattern { choices, label: label_of(choices) }
+}
+
+fn label_of(choices: [Choice]) -> Label {
+  if choices.all(choice => not choice.is_borrowed) { return :own }
+  if choices.all(choice => choice.is_borrowed) { :borrowed } else { :partly_borrowed }
+}
+
+// The steps that a loss year still has to take, once `elapsed` years have passed.
+pub fn Pattern.steps_after(self, elapsed: Size) -> List<Step> {
+  if elapsed >= @choices.size { return [] }
+  @choices[elapsed..].map(choice => choice.evidence.step)
+}
