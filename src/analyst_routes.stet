@@ -64,7 +64,18 @@ fn show_claim(
   })
 }
 
-data TriangleQuery is http.Query { as_of: Date?, building_type: BuildingType? }
+type Threshold = Money where it > 0
+
+const usual_large_from: Threshold = 500_000
+
+type Sizes = all | ordinary | large
+
+data TriangleQuery is http.Query {
+  as_of: Date?,
+  building_type: BuildingType?,
+  losses: Sizes = :all,
+  large_from: Threshold = usual_large_from,
+}
 
 data TriangleReply is Json {
   as_of: Date,
@@ -77,9 +88,15 @@ data TriangleReply is Json {
 fn show_triangle(_: SignedIn<Text>, request: Request, query: TriangleQuery) -> TriangleReply {
   now = Clock.now()
   database.read(request, state => {
-    view = View.of(state, day_to_show(query.as_of, state.today(now))).only(loss => {
+    group = View.of(state, day_to_show(query.as_of, state.today(now))).only(loss => {
       query.building_type is none or query.building_type == loss.report.building_type
     })
+
+    view = match query.losses {
+      :all => group
+      :ordinary => group.by_size(query.large_from).ordinary
+      :large => group.by_size(query.large_from).large
+    }
 
     triangle = Triangle.of(view)
     TriangleReply {

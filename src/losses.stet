@@ -71,3 +71,5 @@ pub fn Loss.expected_cost(self) -> Money {
 
   max(@estimate(), @paid())
 }
+
+pub fn Loss.is_large(self, large_from: Money) -> Bool { @expected_cost() >= large_from }

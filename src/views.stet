@@ -73,3 +73,29 @@ pub fn View.only(self, is_wanted: pure fn(Loss) -> Bool) -> View {
 }
 
 pub fn View.total(self, kind: Kind) -> Money { @losses.sum(loss => loss.total(kind)) }
+
+pub data BySize { ordinary: View, large: View }
+
+// A claim is large or not by what's known at the view's date, and its whole past goes with it.
+pub fn View.by_size(self, large_from: Money) -> BySize {
+  claim result.ordinary.as_of == @as_of and result.large.as_of == @as_of
+
+  // Every claim is counted once.
+  claim is_permutation(result.ordinary.losses + result.large.losses, @losses)
+
+  // No claim that has cost, or is expected to cost, a large sum is among the ordinary ones.
+  claim every loss in result.ordinary.losses { loss.expected_cost() < large_from }
+  claim every loss in result.large.losses { loss.expected_cost() >= large_from }
+
+  var ordinary = List<Loss>(), large = List<Loss>()
+  for done, loss in @losses {
+    invariant is_permutation(ordinary + large, @losses[..done])
+
+    if loss.is_large(large_from) { large.push(loss) } else { ordinary.push(loss) }
+  }
+
+  BySize {
+    ordinary: View { as_of: @as_of, losses: ordinary },
+    large: View { as_of: @as_of, losses: large },
+  }
+}
