@@ -5,6 +5,7 @@ import time { Date }
 import server/http { Request, SignedIn }
 import server/verbs { Verbs }
 import ./losses { BuildingType, Money }
+import ./projections { Projection }
 import ./state { database }
 import ./triangles { Triangle }
 import ./views { View }
@@ -15,6 +16,7 @@ pub fn add_routes(edit router: http.Router<Text>) {
   // These go through the whole of the books.
   router.with(http.Options { cpu: 10s, memory: 4 << 30 }, group => {
     group.read("GET /triangle", show_triangle)
+    group.read("GET /projection", show_projection)
   })
 }
 
@@ -106,5 +108,14 @@ fn show_triangle(_: SignedIn<Text>, request: Request, query: TriangleQuery) -> T
       payments: view.total(:payment),
       recoveries: view.total(:recovery),
     }
+  })
+}
+
+data ProjectionQuery is http.Query { as_of: Date?, large_from: Threshold = usual_large_from }
+
+fn show_projection(_: SignedIn<Text>, request: Request, query: ProjectionQuery) -> Projection {
+  now = Clock.now()
+  database.read(request, state => {
+    Projection.of(View.of(state, day_to_show(query.as_of, state.today(now))), query.large_from)
   })
 }

@@ -99,3 +99,13 @@ pub fn View.by_size(self, large_from: Money) -> BySize {
     large: View { as_of: @as_of, losses: large },
   }
 }
+
+// A view for each building type, in the order of their names.
+pub fn View.by_building_type(self) -> List<(Text, View)> {
+  var groups = List<(Text, View)>()
+  for name, losses in @losses.group_by(loss => copy loss.report.building_type) {
+    groups.push((name, View { as_of: @as_of, losses }))
+  }
+
+  groups.sorted_by(((name, _)) => name[..])
+}

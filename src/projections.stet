@@ -1,0 +1,153 @@
+// What each building type's loss years will finally cost. Ordinary losses are grown by the chain
+// ladder. Large ones are too few to have a pattern, so each is taken at its own expected cost.
+import json { Json }
+import time { Date }
+import ./growth
+import ./losses { Loss, Money }
+import ./patterns { Evidence, History, Label, Pattern }
+import ./triangles { Triangle }
+import ./views { View }
+
+// A figure is none if it can't be projected, and so is every total that it's a part of.
+pub data Costs {
+  ordinary_claims: Int = 0,
+  ordinary_paid: Money = 0,
+  ordinary_estimated: Money = 0,  // what the claims system expects, to compare with the projection
+  ordinary_projected: Money? = 0,
+  large_claims: Int = 0,
+  large_paid: Money = 0,
+  large_expected: Money = 0,
+  final_cost: Money? = 0,
+}
+
+pub data Year { loss_year: Int, costs: Costs }
+pub data LargeLoss { claim_id: Text, loss_date: Date, paid: Money, expected_cost: Money }
+
+pub type Factor = Decimal(6)
+
+pub data ShownStep {
+  years_elapsed: Int,  // The step is from this column to the next.
+  factor: Factor?,     // This is rounded for show. Projections use the exact ratio.
+  paid_claims: Int,
+  is_borrowed: Bool,
+}
+
+pub data Group {
+  building_type: Text,
+  growth_pattern: Label,
+  costs: Costs,
+  years: List<Year>,
+  large_losses: List<LargeLoss>,
+  steps: List<ShownStep>,
+}
+
+pub data Projection { as_of: Date, large_from: Money, costs: Costs, building_types: List<Group> }
+
+pub Projection is Json
+pub Costs is Json { writes_null = true }
+pub ShownStep is Json { writes_null = true }
+
+pub fn Projection.of(view: View, large_from: Money) -> Projection {
+  portfolio = portfolio_evidence(view.by_size(large_from).ordinary)
+  groups = view.by_building_type()
+    .map(((name, group)) => { project_group(name, group, portfolio, large_from) })
+
+  costs = total_of(groups.map(group => group.costs))
+  Projection { as_of: view.as_of, large_from, costs, building_types: groups }
+}
+
+fn portfolio_evidence(ordinary: View) -> List<Evidence> {
+  triangle = Triangle.of(ordinary)
+  History.of(ordinary, triangle, growth.steps_of(triangle).size).evidence
+}
+
+fn project_group(name: Str, view: View, portfolio: [Evidence], large_from: Money) -> Group {
+  sizes = view.by_size(large_from)
+  history = History.of(sizes.ordinary, Triangle.of(sizes.ordinary), portfolio.size)
+  pattern = Pattern.choose(history, portfolio)
+
+  years = Set.of(view.losses.map(loss => loss.year())).keys().sorted().map(loss_year => {
+    ordinary = sizes.ordinary.losses.filter(loss => loss.year() == loss_year)
+    large = sizes.large.losses.filter(loss => loss.year() == loss_year)
+    steps = pattern.steps_after(view.as_of.year - loss_year)
+    Year { loss_year, costs: year_costs(ordinary, large, steps) }
+  })
+
+  Group {
+    building_type: name,
+    growth_pattern: pattern.label,
+    costs: total_of(years.map(year => year.costs)),
+    years,
+    large_losses: largest_first(sizes.large.losses),
+    steps: shown_steps(pattern),
+  }
+}
+
+fn year_costs(ordinary: [Loss], large: [Loss], steps: [growth.Step]) -> Costs {
+  ordinary_paid = ordinary.sum(loss => loss.paid())
+  ordinary_projected = growth.grow(ordinary_paid, steps)
+  large_expected = large.sum(loss => loss.expected_cost())
+  Costs {
+    ordinary_claims: ordinary.size,
+    ordinary_paid,
+    ordinary_estimated: ordinary.sum(loss => loss.expected_cost()),
+    ordinary_projected,
+    large_claims: large.size,
+    large_paid: large.sum(loss => loss.paid()),
+    large_expected,
+    final_cost: add_figures(ordinary_projected, large_expected),
+  }
+}
+
+fn add_figures(a: Money?, b: Money?) -> Money? { (try a).checked_add(try b) }
+
+fn total_of(parts: [Costs]) -> Costs {
+  // A total never passes off the part that could be projected as the whole.
+  claim if result.final_cost is not none {
+    every part in parts { part.final_cost is not none }
+  }
+
+  var total = Costs {}
+  for part in parts {
+    total = Costs {
+      ordinary_claims: total.ordinary_claims + part.ordinary_claims,
+      ordinary_paid: total.ordinary_paid + part.ordinary_paid,
+      ordinary_estimated: total.ordinary_estimated + part.ordinary_estimated,
+      ordinary_projected: add_figures(total.ordinary_projected, part.ordinary_projected),
+      large_claims: total.large_claims + part.large_claims,
+      large_paid: total.large_paid + part.large_paid,
+      large_expected: total.large_expected + part.large_expected,
+      final_cost: add_figures(total.final_cost, part.final_cost),
+    }
+  }
+
+  total
+}
+
+fn largest_first(large: [Loss]) -> List<LargeLoss> {
+  shown = large.map(loss => LargeLoss {
+    claim_id: loss.claim_id,
+    loss_date: loss.report.loss_date,
+    paid: loss.paid(),
+    expected_cost: loss.expected_cost(),
+  })
+
+  shown.sorted_by(loss => -loss.expected_cost)
+}
+
+fn shown_steps(pattern: Pattern) -> List<ShownStep> {
+  List.filled_by(pattern.choices.size, years_elapsed => {
+    choice = pattern.choices[years_elapsed]
+    step = choice.evidence.step
+    ShownStep {
+      years_elapsed,
+      factor: if step.is_measurable() {
+        Factor.from_ratio(step.to.units, step.from.units, :half_even)
+      } else {
+        none
+      },
+      paid_claims: choice.evidence.paid_claims,
+      is_borrowed: choice.is_borrowed,
+    }
+  })
+}
