@@ -1,0 +1,225 @@
+#!/usr/bin/env python3
+"""Compares every figure of the triangle and the projection with a slow model in exact fractions.
+
+The model is written from README.md and NOTES.md. For a past day, it's simply given the postings
+that had been recorded by then.
+"""
+import random
+import sys
+from collections import Counter, defaultdict
+from datetime import date, timedelta
+from decimal import Decimal
+from fractions import Fraction
+
+sys.dont_write_bytecode = True
+from support.service import Service
+
+LAST_DAY = date(2025, 12, 31)
+
+# A building type's number of claims, and the first year that it was insured.
+BOOK = {"house": (700, 2018), "office": (300, 2021), "shop": (90, 2018), "solar": (120, 2024)}
+
+
+def make_history(rng):
+    """Returns (recorded_on, posting) pairs, in the order that they were recorded."""
+    history = []
+    for building_type, (count, first_year) in BOOK.items():
+        start = date(first_year, 1, 1)
+        for number in range(count):
+            claim_id = f"{building_type}-{number}"
+            loss_date = start + timedelta(rng.randrange((LAST_DAY - start).days))
+            cents = rng.choice([1_000_000] * 30 + [90_000_000])
+            recorded_on = loss_date + timedelta(rng.choice([0, 3, 40, 500]))
+            report = dict(type="report", claim_id=claim_id, building_type=building_type)
+            report |= dict(loss_date=str(loss_date), estimate=rng.randrange(cents) / 100)
+            history.append((recorded_on, report))
+            for entry_id in range(rng.randrange(7)):
+                day = loss_date + timedelta(rng.choice([0, 0, 365, rng.randrange(1500)]))
+                kind = rng.choice(["payment"] * 4 + ["recovery", "estimate", "estimate"])
+                entry = dict(type=kind, claim_id=claim_id, id=f"e{9 - entry_id}", date=str(day))
+                entry["amount"] = rng.choice([0] + [rng.randrange(cents // 2)] * 9) / 100
+                history.append((max(recorded_on, day + timedelta(rng.choice([0, 400]))), entry))
+    return sorted((pair for pair in history if pair[0] <= LAST_DAY), key=lambda pair: pair[0])
+
+
+class Claim:
+    def __init__(self, report):
+        self.id, self.type = report["claim_id"], report["building_type"]
+        self.loss_date = report["loss_date"]
+        self.year = int(self.loss_date[:4])
+        self.estimated_on, self.estimate = "", Decimal(str(report["estimate"]))
+        self.moves = []
+
+    def add(self, entry):
+        amount = Decimal(str(entry["amount"]))
+        if entry["type"] != "estimate":
+            self.moves.append((entry["date"], amount if entry["type"] == "payment" else -amount))
+        elif entry["date"] >= self.estimated_on:
+            self.estimated_on, self.estimate = entry["date"], amount
+
+    def moves_by(self, as_of, elapsed):
+        end = f"{self.year + elapsed}-{as_of:%m-%d}"
+        return [amount for day, amount in self.moves if day <= end]
+
+    def paid(self):
+        return sum(amount for _, amount in self.moves)
+
+    def cost(self):
+        return max(self.estimate, self.paid())
+
+
+def claims_known(history, as_of):
+    claims = {}
+    for recorded_on, posting in history:
+        if recorded_on <= as_of and posting["type"] == "report":
+            claims[posting["claim_id"]] = Claim(posting)
+        elif recorded_on <= as_of:
+            claims[posting["claim_id"]].add(posting)
+    return [claims[claim_id] for claim_id in sorted(claims)]
+
+
+def column(claims, as_of, elapsed):
+    return sum(sum(claim.moves_by(as_of, elapsed)) for claim in claims)
+
+
+def triangle_rows(claims, as_of):
+    rows = []
+    for year in range(min((c.year for c in claims), default=as_of.year + 1), as_of.year + 1):
+        of_year = [c for c in claims if c.year == year]
+        paid = [column(of_year, as_of, elapsed) for elapsed in range(as_of.year - year + 1)]
+        rows.append(dict(loss_year=year, paid=paid))
+    return rows
+
+
+def measure(claims, as_of, elapsed):
+    """Returns a step's factor, or None, and the number of paid claims behind it."""
+    older = [c for c in claims if c.year + elapsed < as_of.year]
+    before, after = column(older, as_of, elapsed), column(older, as_of, elapsed + 1)
+    count = sum(any(amount > 0 for amount in c.moves_by(as_of, elapsed)) for c in older)
+    return (Fraction(after) / Fraction(before) if before > 0 and after > 0 else None), count
+
+
+def portfolio_steps(claims, as_of):
+    oldest = min((c.year for c in claims), default=as_of.year)
+    steps = []
+    for elapsed in range(max(as_of.year - oldest, 1)):
+        step = measure(claims, as_of, elapsed)
+        if step[0] is None and any(factor for factor, _ in steps):
+            break
+        steps.append(step)
+    return steps
+
+
+def group_steps(claims, as_of, portfolio):
+    paid_years = sum(row["paid"][-1] > 0 for row in triangle_rows(claims, as_of)[:-1])
+    steps = []
+    for elapsed, lent in enumerate(portfolio):
+        factor, count = measure(claims, as_of, elapsed)
+        is_own = paid_years >= 3 and count >= 30 and factor is not None
+        steps.append((factor, count, False) if is_own else (*lent, True))
+    return steps
+
+
+def rounded(value, places):
+    return None if value is None else Decimal(round(value * 10**places)).scaleb(-places)
+
+
+def year_costs(ordinary, large, steps):
+    projected = Fraction(sum(c.paid() for c in ordinary))
+    for factor, _, _ in steps:
+        projected = None if projected is None or factor is None else projected * factor
+    projected = rounded(projected, 2)
+    expected = sum(c.cost() for c in large)
+    return dict(
+        ordinary_claims=len(ordinary),
+        ordinary_paid=sum(c.paid() for c in ordinary),
+        ordinary_estimated=sum(c.cost() for c in ordinary),
+        ordinary_projected=projected,
+        large_claims=len(large),
+        large_paid=sum(c.paid() for c in large),
+        large_expected=expected,
+        final_cost=None if projected is None else projected + expected,
+    )
+
+
+def total(parts):
+    columns = {name: [part["costs"][name] for part in parts] for name in year_costs([], [], [])}
+    return {name: None if None in values else sum(values) for name, values in columns.items()}
+
+
+def project_group(name, ordinary, large, as_of, portfolio):
+    steps = group_steps(ordinary, as_of, portfolio)
+    years = []
+    for year in sorted({c.year for c in ordinary + large}):
+        of_year = [[c for c in claims if c.year == year] for claims in (ordinary, large)]
+        years.append(dict(loss_year=year, costs=year_costs(*of_year, steps[as_of.year - year :])))
+    borrowed = sum(step[2] for step in steps)
+    return dict(
+        building_type=name,
+        growth_pattern={0: "own", len(steps): "borrowed"}.get(borrowed, "partly_borrowed"),
+        costs=total(years),
+        years=years,
+        large_losses=[
+            dict(claim_id=c.id, loss_date=c.loss_date, paid=c.paid(), expected_cost=c.cost())
+            for c in sorted(large, key=lambda c: -c.cost())
+        ],
+        steps=[
+            dict(years_elapsed=at, factor=rounded(factor, 6), paid_claims=count, is_borrowed=lent)
+            for at, (factor, count, lent) in enumerate(steps)
+        ],
+    )
+
+
+def check_view(service, history, as_of, large_from):
+    """Returns the projection's groups, once everything has matched."""
+    claims = claims_known(history, as_of)
+    query = f"as_of={as_of}&large_from={large_from}"
+    ordinary = [c for c in claims if c.cost() < large_from]
+    large = [c for c in claims if c.cost() >= large_from]
+    for losses, chosen in dict(all=claims, ordinary=ordinary, large=large).items():
+        reply = service.get(f"/triangle?{query}&losses={losses}")
+        assert reply["rows"] == triangle_rows(chosen, as_of), (query, losses)
+        net = sum(c.paid() for c in chosen)
+        assert reply["latest_total"] == reply["payments"] - reply["recoveries"] == net
+
+    portfolio = portfolio_steps(ordinary, as_of)
+    groups = []
+    for name in sorted({c.type for c in claims}):
+        of_type = [[c for c in chosen if c.type == name] for chosen in (ordinary, large)]
+        groups.append(project_group(name, *of_type, as_of, portfolio))
+        reply = service.get(f"/triangle?{query}&losses=ordinary&building_type={name}")
+        assert reply["rows"] == triangle_rows(of_type[0], as_of), (query, name)
+
+    expected = dict(as_of=str(as_of), large_from=large_from, costs=total(groups))
+    assert service.get(f"/projection?{query}") == expected | dict(building_types=groups), query
+    return groups
+
+
+def main():
+    rng = random.Random(1)
+    history = make_history(rng)
+    by_day = defaultdict(list)
+    for recorded_on, posting in history:
+        by_day[recorded_on].append(posting)
+
+    with Service() as service:
+        for day, postings in by_day.items():
+            reply = service.post("/history", recorded_on=str(day), postings=postings)
+            assert reply == (200, dict(recorded=len(postings), repeated=0)), reply
+
+    days = [date(year, 12, 31) for year in range(2017, 2026)]
+    days += [date(2024, 2, 29), date(2025, 2, 28), date(2025, 3, 1), date(2020, 1, 1)]
+    days += rng.sample(list(by_day), 20)
+    seen = Counter()
+    with Service() as service:
+        for as_of in days:
+            for large_from in [500_000, 2_000]:
+                for group in check_view(service, history, as_of, large_from):
+                    seen[group["growth_pattern"]] += 1
+                    seen["no figure"] += group["costs"]["final_cost"] is None
+
+    # The comparison shows little unless it met each kind of answer.
+    assert all(seen[kind] for kind in ["own", "partly_borrowed", "borrowed", "no figure"]), seen
+
+
+main()
