@@ -2,7 +2,7 @@
 import error
 import json { Json }
 import time { Date }
-import server/http { Request, SignedIn }
+import server/http { Request, Response, SignedIn }
 import server/verbs { Verbs }
 import ./losses { BuildingType, Money }
 import ./projections { Projection }
@@ -113,9 +113,12 @@ fn show_triangle(_: SignedIn<Text>, request: Request, query: TriangleQuery) -> T
 
 data ProjectionQuery is http.Query { as_of: Date?, large_from: Threshold = usual_large_from }
 
-fn show_projection(_: SignedIn<Text>, request: Request, query: ProjectionQuery) -> Projection {
+fn show_projection(_: SignedIn<Text>, request: Request, query: ProjectionQuery) -> Response {
   now = Clock.now()
   database.read(request, state => {
-    Projection.of(View.of(state, day_to_show(query.as_of, state.today(now))), query.large_from)
+    view = View.of(state, day_to_show(query.as_of, state.today(now)))
+
+    // The reply can be long, and writing it out here doesn't hold up other requests.
+    http.json_of(200, Projection.of(view, query.large_from))
   })
 }

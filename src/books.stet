@@ -26,7 +26,12 @@ pub table Refusal      | status: u16 | reason: Literal {
   dated_before_loss    | 422         | "its date is before the loss"
   history_closed       | 409         | "history can't be added once live postings have begun"
   history_out_of_order | 409         | "a later day has already been recorded"
+  too_many_types       | 422         | "there are already 500 building types"
 }
+
+// A projection has every year and step for each type, so a feed that sent something else as the
+// type, such as an address, would make it too large to serve.
+const max_building_types = 500
 
 // A live posting is recorded today. One from history keeps the day on which the claims system did.
 pub type Source = live | history
@@ -60,7 +65,13 @@ fn record_report(edit state: State, new: NewReport, day: Date, source: Source) -
   }
 
   if new.loss_date > day { fail Refusal.dated_in_future }
+  is_new_type = not state.building_types.has(new.building_type)
+  if is_new_type and state.building_types.size() >= max_building_types {
+    fail Refusal.too_many_types
+  }
+
   advance(edit state, day, source)
+  if is_new_type { state.building_types.insert(new.building_type, ()) }
   state.reports.insert(new.claim_id, Report {
     building_type: new.building_type,
     loss_date: new.loss_date,

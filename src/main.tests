@@ -148,3 +148,12 @@ test "a clock that's set back doesn't reopen a day" {
     expect analyst().get("/claims/c1").json_at("paid") == "30.00"
   })
 }
+
+test "a 501st building type is refused, and the others go on working" {
+  with_server(() => {
+    reports = List.filled_by(500, n => report("c{n}", "type-{n}", "2026-05-01"))
+    expect post(reports).int_at("recorded") == 500
+    expect post([report("d1", "barn", "2026-05-01")]).text_at("error") == "too_many_types"
+    expect post([report("d1", "type-7", "2026-05-01")]).status() == 200
+  })
+}

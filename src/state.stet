@@ -10,6 +10,7 @@ pub type State {
   pub reports: store.Table<Text, Report> = store.Table.new(max_rows: max_rows),  // by claim id
   // By claim id, and then by the entry's own.
   pub entries: store.Table<(Text, Text), Entry> = store.Table.new(max_rows: max_rows),
+  pub building_types: store.Table<Text, ()> = store.Table(),  // those that reports have named
   pub last_recorded_on: Date = time.date(Moment.epoch()),
   pub is_live: Bool = false,  // Whether the first live posting has ended the loading of history.
 }
@@ -26,7 +27,7 @@ pub fn State.today(self, now: Moment) -> Date {
 
 pub State is saved_state.Stored {
   fn rules(before: State, after: State, edit tx: Tx) {
-    State { reports, entries, last_recorded_on, is_live } = after
+    State { reports, entries, building_types: _, last_recorded_on, is_live } = after
 
     is_append_only = reports.all_old_rows(before.reports, _ => false)
       and entries.all_old_rows(before.entries, _ => false)

@@ -1,0 +1,73 @@
+#!/usr/bin/env python3
+"""Runs each route on large books: every building type, every loss year since 1950, full batches,
+the longest names and the largest amounts. CLAIMS sets the number of claims, of 5 postings each.
+"""
+import os
+import sys
+import time
+from concurrent.futures import ThreadPoolExecutor
+
+sys.dont_write_bytecode = True
+from support.service import Service
+
+CLAIMS = int(os.environ.get("CLAIMS", 50_000))
+MOST = 1_000_000_000
+
+
+def claim_id(number):
+    return f"{number:064}"
+
+
+def postings_for(number):
+    year = 1950 + number % 73
+    report = dict(type="report", building_type=f"{number % 500:040}", estimate=MOST)
+    yield report | dict(claim_id=claim_id(number), loss_date=f"{year}-01-01")
+    entries = [("payment", MOST), ("payment", 0.07), ("estimate", MOST), ("recovery", 0.02)]
+    for elapsed, (kind, amount) in enumerate(entries):
+        entry = dict(type=kind, id=f"{elapsed:064}", date=f"{year + elapsed}-01-01", amount=amount)
+        yield entry | dict(claim_id=claim_id(number))
+
+
+def timed(label, work):
+    start = time.monotonic()
+    result = work()
+    print(f"{label}: {time.monotonic() - start:.1f} s")
+    return result
+
+
+def post_batch(service, first, path, **fields):
+    numbers = range(first, min(first + 200, CLAIMS))
+    postings = [posting for number in numbers for posting in postings_for(number)]
+    reply = service.post(path, postings=postings, **fields)
+    assert reply == (200, dict(recorded=len(postings), repeated=0)), reply
+
+
+def load(service):
+    post_batch(service, 0, "/history", recorded_on="2025-12-31")
+    with ThreadPoolExecutor(4) as pool:
+        list(pool.map(lambda first: post_batch(service, first, "/postings"), range(200, CLAIMS, 200)))
+
+
+def check_views(service):
+    cents = CLAIMS * (MOST * 100 + 5)
+    assert timed("triangle", lambda: service.get("/triangle"))["latest_total"] * 100 == cents
+    assert service.get(f"/claims/{claim_id(7)}")["paid"] * 100 == MOST * 100 + 5
+
+    costs = timed("all large", lambda: service.get("/projection"))["costs"]
+    assert costs["large_claims"] == CLAIMS and costs["large_paid"] * 100 == cents
+
+    path = f"/projection?large_from={2 * MOST}"
+    costs = timed("none large", lambda: service.get(path))["costs"]
+    assert costs["ordinary_claims"] == CLAIMS and costs["final_cost"] * 100 == cents
+
+    with ThreadPoolExecutor(4) as pool:
+        replies = timed("four at once", lambda: list(pool.map(service.get, [path] * 4)))
+    assert all(reply["costs"] == costs for reply in replies)
+
+
+with Service() as service:
+    timed("load", lambda: load(service))
+    assert service.post("/postings", postings=list(postings_for(0))[:1] * 1001)[0] == 400
+
+with Service() as service:
+    check_views(service)
