@@ -4,7 +4,7 @@
 The spec leaves these open. Each says what the program does until the owner decides.
 - **What does "recorded" mean?** The day, in UTC, on which this service saved a posting, whatever date the posting bears. History from before the service began may be loaded with the claims system's own days, but only until the first live posting.
 - **How large is "very large"?** A claim that's expected to cost 500,000.00 or more. An analyst can ask for another figure.
-- **How little history is "too little"?** Fewer than 3 earlier loss years with payments, or for one step of the pattern, fewer than 30 paid claims behind that step.
+- **How little history is "too little"?** Fewer than 3 earlier loss years with a positive total, or for one step of the pattern, fewer than 30 paid claims behind that step.
 - **Is an estimate the whole cost, or what's left to pay?** The whole cost, after recoveries.
 - **Should costs be set against premiums?** Nothing posts premiums, so the service shows what a kind of building costs, and not its profit.
 - **How is a wrong loss date or building type corrected?** It can't be: a second, different report is refused. A wrong amount is offset by a recovery or a payment.
@@ -17,3 +17,19 @@ The spec leaves these open. Each says what the program does until the owner deci
 5. Every claim is counted once, as an ordinary loss or as a large one, and a large one never bends a growth pattern.
 6. A projection is what has been paid, grown as older years grew. Where history can't say, no figure is made up.
 7. Only the claims system can post, and only it and the analysts can read.
+
+## Other rules
+- A posting that repeats an id with different contents gets 409 `id_taken`.
+- A claim has to be reported before its entries, though that may be earlier in the same batch.
+- A loss date is in 1950 or later. An entry isn't dated before its loss, and nothing is dated after the day on which it's recorded. So a sender east of UTC may have to hold today's postings until that day begins in UTC.
+- The estimate with the latest date counts, and of two with one date, the one that arrived later. Any revision outranks the report's estimate.
+- Recoveries may exceed payments, so a total may be negative.
+- A claim is large or not by what was known at the view's date, and its whole past goes with it.
+- A step can be measured only if both of its totals are above zero. A group borrows one that it can't measure.
+- The portfolio's pattern ends at the first step that can't be measured after one that can, and every group's ends with it. The portfolio includes the group that borrows from it.
+- A step's `paid_claims` counts the claims that had a payment above zero by the column that it starts from. For a borrowed step, they're the portfolio's.
+- Projections round half a cent to the even cent. One that's too large to hold (over 9 × 10^16) is `null`.
+- A projection lists only the loss years in which a type has claims. A triangle has a row for every year from its first loss, and none if no claim matches.
+- `as_of` can't be in the future. Today's view changes as postings arrive, and a posting that's being saved at midnight belongs to the day that's ending.
+- If the clock is set back, "today" stays at the last day on which anything was recorded until the clock catches up. So keep the clock right: a posting made while it's far ahead moves the books to that day.
+- The books hold up to 500 building types, 50 million claims and 50 million entries, if memory allows.

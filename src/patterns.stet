@@ -3,7 +3,8 @@ import ./growth { Step }
 import ./triangles { Triangle }
 import ./views { View }
 
-const min_years = 3    // earlier loss years with payments, for a group to use any step of its own
+// earlier loss years with a positive total, for a group to use any step of its own
+const min_years = 3
 const min_claims = 30  // paid claims behind a step, for a group to use that one
 
 // A step, and how many claims had been paid on in the column that it starts from.
