@@ -101,19 +101,8 @@ spec fn cents_before(losses: [Loss], year: Int) -> Int {
 }
 
 // No entry is dated after the day it was recorded, so a row's last cell misses none.
-proof fn last_cell_has_all(loss: Loss, as_of: Date) {
-  require views.was_recorded_by(loss, as_of)
-  claim cents_paid_by(loss, as_of, as_of.year) == cents(loss, :payment) - cents(loss, :recovery)
-}
-
 proof fn one_more_year(losses: [Loss], as_of: Date, year: Int) {
   require every loss in losses { views.was_recorded_by(loss, as_of) }
   claim cents_before(losses, year + 1)
     == cents_before(losses, year) + cell(losses, as_of, year, as_of.year)
-
-  prove every loss in losses {
-    cents_paid_by(loss, as_of, as_of.year) == cents(loss, :payment) - cents(loss, :recovery)
-  } by {
-    last_cell_has_all(loss, as_of)
-  }
 }

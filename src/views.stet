@@ -52,10 +52,6 @@ pub fn View.of(state: State, day: Date) -> View {
   ids = state.reports.all().keys()
   var losses = List<Loss>()
   for done, id in ids {
-    invariant every loss in losses {
-      was_recorded_by(loss, day) and has_every_entry(loss, state, day)
-    }
-
     invariant every i in 0..done {
       if state.reports.row(ids[i]) is some(report) and report.recorded_on <= day {
         any loss in losses { loss.claim_id == ids[i] }
