@@ -1,5 +1,5 @@
 import server/scenarios { Reply, anonymous }
-import ./scenes { analyst, payment, post, post_history, report, with_server }
+import ./scenes { analyst, payment, post, post_history, recovery, report, with_server }
 
 with scenarios
 
@@ -92,5 +92,138 @@ test "with no older year to learn from, no figure is made up" {
     expect reply.json_at("costs.final_cost") == "null"
     expect reply.json_at("building_types.0.steps.0.factor") == "null"
     expect anonymous().get("/projection").status() == 401
+  })
+}
+
+// Each year from 2022 to 2025 has 40 house claims, which pay 1,000 in their own year and 500 in the
+// next. Alone, they project to 240,000.
+fn load_houses() {
+  var postings = List<Text>()
+  for year in 2022..=2025 {
+    for number in 0..40 {
+      id = "house-{year}-{number}"
+      postings.push(report(id, "house", "{year}-03-01", "1500"))
+      postings.push(payment(id, "e0", "{year}-06-01", "1000"))
+      if year < 2025 { postings.push(payment(id, "e1", "{year + 1}-06-01", "500")) }
+    }
+  }
+
+  load(postings)
+}
+
+// House claims from 2021, which are paid `first` at once and `late` four years on.
+fn load_old_claims(count: Size, first: Str, late: Str) {
+  for number in 0..count {
+    id = "old-{number}"
+    load([
+      report(id, "house", "2021-11-01"),
+      payment(id, "e0", "2021-12-01", first),
+      payment(id, "e1", "2025-10-01", late),
+    ])
+  }
+}
+
+fn load(postings: [Text]) { expect post_history("2025-12-31", postings).status() == 200 }
+
+fn end_of_2025() -> Reply { analyst().get("/projection?as_of=2025-12-31") }
+
+// One field of each of a building type's steps or years, as in "1.500000 1.000000".
+fn listed(reply: Reply, list: Str, field: Str, group: Size = 0) -> Text {
+  path = "building_types.{group}.{list}"
+  List.filled_by(reply.int_at("{path}.size"), at => reply.json_at("{path}.{at}.{field}")).join(" ")
+}
+
+test "one old claim's late payment counts in its own year, and multiplies no other" {
+  with_server(() => {
+    load_houses()
+    expect end_of_2025().json_at("costs.final_cost") == "240000.00"
+
+    load_old_claims(1, "500", "45000")
+    reply = end_of_2025()
+    expect reply.json_at("costs.final_cost") == "285417.01"
+    expect listed(reply, "years", "costs.final_cost")
+      == "45500.00 60000.00 60000.00 60000.00 59917.01"
+    expect listed(reply, "steps", "factor") == "1.497925 1.000000 1.000000"
+    expect listed(reply, "steps", "paid_claims") == "121 81 41"
+    expect reply.text_at("building_types.0.growth_pattern") == "own"
+    expect analyst().get("/triangle?as_of=2025-12-31").json_at("latest_total") == "265500.00"
+  })
+}
+
+test "one old claim's late recovery shrinks no other year" {
+  with_server(() => {
+    load_houses()
+    load([
+      report("old", "house", "2021-11-01"),
+      payment("old", "e0", "2021-12-01", "10000"),
+      recovery("old", "e1", "2025-10-01", "9000"),
+    ])
+
+    reply = end_of_2025()
+    expect reply.json_at("costs.final_cost") == "239461.54"
+    expect listed(reply, "years", "costs.final_cost")
+      == "1000.00 60000.00 60000.00 60000.00 58461.54"
+    expect listed(reply, "steps", "paid_claims") == "121 81 41"
+  })
+}
+
+test "thirty old claims are enough for a step" {
+  with_server(() => {
+    load_houses()
+    load_old_claims(30, "1000", "100")
+    reply = end_of_2025()
+    expect reply.json_at("costs.final_cost") == "292600.00"
+    expect listed(reply, "steps", "factor") == "1.400000 1.000000 1.000000 1.100000"
+  })
+}
+
+test "twenty-nine old claims are too few for a step" {
+  with_server(() => {
+    load_houses()
+    load_old_claims(29, "1000", "100")
+    reply = end_of_2025()
+    expect reply.json_at("costs.final_cost") == "268007.38"
+    expect listed(reply, "years", "costs.final_cost")
+      == "31900.00 60000.00 60000.00 60000.00 56107.38"
+    expect listed(reply, "steps", "paid_claims") == "149 109 69"
+  })
+}
+
+test "a January view's thin first step doesn't end the pattern" {
+  with_server(() => {
+    load_houses()
+    load_old_claims(1, "500", "45000")
+    reply = analyst().get("/projection?as_of=2026-01-09")
+    expect reply.json_at("costs.final_cost") == "285417.01"
+    expect listed(reply, "steps", "factor") == "null 1.497925 1.000000 1.000000"
+    expect listed(reply, "steps", "paid_claims") == "0 121 81 41"
+  })
+}
+
+test "a group doesn't borrow a step that one old claim has shown" {
+  with_server(() => {
+    load_houses()
+    load_old_claims(1, "500", "45000")
+    load([report("shop", "shop", "2025-04-01", "250"), payment("shop", "e0", "2025-05-01", "200")])
+    reply = end_of_2025()
+    expect reply.json_at("building_types.1.costs.final_cost") == "299.59"
+    expect reply.text_at("building_types.1.growth_pattern") == "borrowed"
+    expect listed(reply, "steps", "factor", group: 1) == "1.497925 1.000000 1.000000"
+    expect listed(reply, "steps", "paid_claims", group: 1) == "121 81 41"
+  })
+}
+
+// This is the example in README.md.
+test "books that never reach thirty paid claims use the steps that they have" {
+  with_server(() => {
+    load([
+      report("A1", "office", "2024-03-01", "1400"),
+      payment("A1", "1", "2024-06-01", "1000"),
+      payment("A1", "2", "2025-02-01", "500"),
+      report("B1", "shop", "2025-04-01", "250"),
+      payment("B1", "1", "2025-05-01", "200"),
+    ])
+
+    expect end_of_2025().json_at("building_types.1.costs.final_cost") == "300.00"
   })
 }
