@@ -35,6 +35,31 @@ pub fn History.of(view: View, triangle: Triangle, step_count: Size) -> History {
   }
 }
 
+// The steps of the whole portfolio. Every group's pattern has this many, and may borrow any of
+// them.
+pub type Portfolio { pub readonly evidence: List<Evidence> }
+  claim @evidence.size >= 1
+
+  // Once a step has 30 paid claims behind it, no later one rests on fewer.
+  claim every later in 0..@evidence.size {
+    every earlier in 0..later {
+      if @evidence[earlier].paid_claims >= 30 { @evidence[later].paid_claims >= 30 }
+    }
+  }
+
+pub fn Portfolio.of(measured: [Evidence]) -> Portfolio {
+  require measured.size >= 1
+
+  // No step is altered, and the pattern only ends early where the claims fall below 30.
+  spec kept = result.evidence.size
+  claim kept <= measured.size and result.evidence == measured[..kept]
+  claim if kept < measured.size {
+    measured[kept - 1].paid_claims >= 30 and measured[kept].paid_claims < 30
+  }
+
+  Portfolio { evidence: measured }
+}
+
 pub type Label = own | partly_borrowed | borrowed
 
 // The step that a group uses, and whose it is.
@@ -46,9 +71,9 @@ pub type Pattern { pub readonly choices: List<Choice>, pub readonly label: Label
   claim if @label == :borrowed { @choices.all(choice => choice.is_borrowed) }
 
 // A young group may know its early steps well, and still have to borrow the later ones.
-pub fn Pattern.choose(group: History, portfolio: [Evidence]) -> Pattern {
-  require portfolio.size >= 1 and group.evidence.size == portfolio.size
-  claim result.choices.size == portfolio.size
+pub fn Pattern.choose(group: History, portfolio: Portfolio) -> Pattern {
+  require group.evidence.size == portfolio.evidence.size
+  claim result.choices.size == portfolio.evidence.size
 
   // A step is the group's own just if it has enough history. Otherwise it's the portfolio's.
   claim every elapsed, choice in result.choices {
@@ -56,7 +81,7 @@ pub fn Pattern.choose(group: History, portfolio: [Evidence]) -> Pattern {
     if group.paid_years >= 3 and own.paid_claims >= 30 and own.step.from > 0 and own.step.to > 0 {
       not choice.is_borrowed and choice.evidence == own
     } else {
-      choice.is_borrowed and choice.evidence == portfolio[elapsed]
+      choice.is_borrowed and choice.evidence == portfolio.evidence[elapsed]
     }
   }
 
@@ -64,17 +89,24 @@ pub fn Pattern.choose(group: History, portfolio: [Evidence]) -> Pattern {
 
   // A group is never left without a step that the portfolio could have lent it.
   claim every elapsed, choice in result.choices {
-    if portfolio[elapsed].step.is_measurable() { choice.evidence.step.is_measurable() }
+    if portfolio.evidence[elapsed].step.is_measurable() { choice.evidence.step.is_measurable() }
   }
 
-  choices = List.filled_by(portfolio.size, elapsed => {
+  // Once the portfolio has had 30 paid claims behind a step, no group uses a step with fewer.
+  claim every elapsed, choice in result.choices {
+    every earlier in 0..=elapsed {
+      if portfolio.evidence[earlier].paid_claims >= 30 { choice.evidence.paid_claims >= 30 }
+    }
+  }
+
+  choices = List.filled_by(portfolio.evidence.size, elapsed => {
     own = group.evidence[elapsed]
     if group.paid_years >= min_years
         and own.paid_claims >= min_claims
         and own.step.is_measurable() {
       Choice { evidence: own, is_borrowed: false }
     } else {
-      Choice { evidence: portfolio[elapsed], is_borrowed: true }
+      Choice { evidence: portfolio.evidence[elapsed], is_borrowed: true }
     }
   })
 

@@ -6,7 +6,7 @@ fn evidence(from: Money, to: Money, paid_claims: Int) -> Evidence {
 
 // The portfolio triples in its first step, and doubles in its second.
 fn choose(paid_years: Int, first: Evidence, second: Evidence) -> Pattern {
-  portfolio = [evidence(100, 300, 500), evidence(100, 200, 500)]
+  portfolio = Portfolio.of([evidence(100, 300, 500), evidence(100, 200, 500)])
   Pattern.choose(History { paid_years, evidence: [first, second] }, portfolio)
 }
 

@@ -4,7 +4,7 @@ import json { Json }
 import time { Date }
 import ./growth
 import ./losses { Loss, Money }
-import ./patterns { Evidence, History, Label, Pattern }
+import ./patterns { History, Label, Pattern, Portfolio }
 import ./triangles { Triangle }
 import ./views { View }
 
@@ -48,7 +48,7 @@ pub Costs is Json { writes_null = true }
 pub ShownStep is Json { writes_null = true }
 
 pub fn Projection.of(view: View, large_from: Money) -> Projection {
-  portfolio = portfolio_evidence(view.by_size(large_from).ordinary)
+  portfolio = portfolio_of(view.by_size(large_from).ordinary)
   groups = view.by_building_type()
     .map(((name, group)) => { project_group(name, group, portfolio, large_from) })
 
@@ -56,14 +56,14 @@ pub fn Projection.of(view: View, large_from: Money) -> Projection {
   Projection { as_of: view.as_of, large_from, costs, building_types: groups }
 }
 
-fn portfolio_evidence(ordinary: View) -> List<Evidence> {
+fn portfolio_of(ordinary: View) -> Portfolio {
   triangle = Triangle.of(ordinary)
-  History.of(ordinary, triangle, growth.steps_of(triangle).size).evidence
+  Portfolio.of(History.of(ordinary, triangle, growth.steps_of(triangle).size).evidence)
 }
 
-fn project_group(name: Str, view: View, portfolio: [Evidence], large_from: Money) -> Group {
+fn project_group(name: Str, view: View, portfolio: Portfolio, large_from: Money) -> Group {
   sizes = view.by_size(large_from)
-  history = History.of(sizes.ordinary, Triangle.of(sizes.ordinary), portfolio.size)
+  history = History.of(sizes.ordinary, Triangle.of(sizes.ordinary), portfolio.evidence.size)
   pattern = Pattern.choose(history, portfolio)
 
   years = Set.of(view.losses.map(loss => loss.year())).keys().sorted().map(loss_year => {

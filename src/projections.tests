@@ -1,4 +1,5 @@
 import server/scenarios { Reply, anonymous }
+import ./losses { Amount }
 import ./scenes { analyst, payment, post, post_history, recovery, report, with_server }
 
 with scenarios
@@ -225,5 +226,40 @@ test "books that never reach thirty paid claims use the steps that they have" {
     ])
 
     expect end_of_2025().json_at("building_types.1.costs.final_cost") == "300.00"
+  })
+}
+
+type OldYear = Int where 2015 <= it <= 2021
+data OldClaim { loss_year: OldYear, is_house: Bool, first: Amount, late: Amount, is_recovery: Bool }
+type TooFew = List<OldClaim> where 1 <= it.size < 30
+
+// No claim is large here, so any amount can reach the pattern.
+fn ordinary_cost() -> Money {
+  reply = analyst().get("/projection?as_of=2025-12-31&large_from=3000000000")
+  json.decode<Money>(reply.json_at("costs.final_cost"))
+}
+
+test "late money on a few old claims changes the final cost by just that much" (claims: TooFew) {
+  with_server(() => {
+    load_houses()
+    var reports = List<Text>(), late_entries = List<Text>(), late_total = Money(0)
+    for number, old_claim in claims {
+      id = "old-{number}"
+      year = old_claim.loss_year
+      reports.push(report(id, if old_claim.is_house { "house" } else { "shop" }, "{year}-11-01"))
+      reports.push(payment(id, "e0", "{year}-12-01", "{old_claim.first}"))
+      if old_claim.is_recovery {
+        late_entries.push(recovery(id, "e1", "2025-10-01", "{old_claim.late}"))
+        late_total -= old_claim.late
+      } else {
+        late_entries.push(payment(id, "e1", "2025-10-01", "{old_claim.late}"))
+        late_total += old_claim.late
+      }
+    }
+
+    load(reports)
+    cost_before = ordinary_cost()
+    load(late_entries)
+    expect ordinary_cost() == cost_before + late_total
   })
 }

@@ -106,6 +106,8 @@ def portfolio_steps(claims, as_of):
         step = measure(claims, as_of, elapsed)
         if step[0] is None and any(factor for factor, _ in steps):
             break
+        if step[1] < 30 and any(count >= 30 for _, count in steps):
+            break
         steps.append(step)
     return steps
 
