@@ -17,6 +17,7 @@ The spec leaves these open. Each says what the program does until the owner deci
 5. Every claim is counted once, as an ordinary loss or as a large one, and a large one never bends a growth pattern.
 6. A projection is what has been paid, grown as older years grew. Where history can't say, no figure is made up.
 7. Only the claims system can post, and only it and the analysts can read.
+8. Once a step of the portfolio's pattern has 30 paid claims behind it, no later step that rests on fewer grows or shrinks any year.
 
 ## Other rules
 - A posting that repeats an id with different contents gets 409 `id_taken`.
@@ -26,7 +27,7 @@ The spec leaves these open. Each says what the program does until the owner deci
 - Recoveries may exceed payments, so a total may be negative.
 - A claim is large or not by what was known at the view's date, and its whole past goes with it.
 - A step can be measured only if both of its totals are above zero. A group borrows one that it can't measure.
-- The portfolio's pattern ends at the first step that can't be measured after one that can, and every group's ends with it. The portfolio includes the group that borrows from it.
+- The portfolio's pattern ends at the first step that can't be measured after one that can, or that has fewer than 30 paid claims after one with 30 or more, whichever comes first. Every group's ends with it. The portfolio includes the group that borrows from it.
 - A step's `paid_claims` counts the claims that had a payment above zero by the column that it starts from. For a borrowed step, they're the portfolio's.
 - Projections round half a cent to the even cent. One that's too large to hold (over 9 × 10^16) is `null`.
 - A projection lists only the loss years in which a type has claims. A triangle has a row for every year from its first loss, and none if no claim matches.

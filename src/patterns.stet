@@ -5,7 +5,9 @@ import ./views { View }
 
 // earlier loss years with a positive total, for a group to use any step of its own
 const min_years = 3
-const min_claims = 30  // paid claims behind a step, for a group to use that one
+
+// paid claims behind a step, for a group to use that one, or the portfolio's pattern to go on to it
+const min_claims = 30
 
 // A step, and how many claims had been paid on in the column that it starts from.
 pub data Evidence { step: Step, paid_claims: Int }
@@ -47,6 +49,8 @@ pub type Portfolio { pub readonly evidence: List<Evidence> }
     }
   }
 
+// Ends the steps where the claims behind them become too few, or one old claim's late payment would
+// multiply every year. Thin steps at the start stay, or young years would look finished.
 pub fn Portfolio.of(measured: [Evidence]) -> Portfolio {
   require measured.size >= 1
 
@@ -55,6 +59,13 @@ pub fn Portfolio.of(measured: [Evidence]) -> Portfolio {
   claim kept <= measured.size and result.evidence == measured[..kept]
   claim if kept < measured.size {
     measured[kept - 1].paid_claims >= 30 and measured[kept].paid_claims < 30
+  }
+
+  for elapsed in 1..measured.size {
+    had_enough = measured[elapsed - 1].paid_claims >= min_claims
+    if had_enough and measured[elapsed].paid_claims < min_claims {
+      return Portfolio { evidence: measured[..elapsed] }
+    }
   }
 
   Portfolio { evidence: measured }

@@ -33,3 +33,16 @@ test "a year takes only the steps that are ahead of it" {
   expect pattern.steps_after(1) == [Step { from: 10, to: 12 }]
   expect pattern.steps_after(each(2, 3)).is_empty()
 }
+
+fn kept(paid_claims: [Int]) -> List<Int> {
+  portfolio = Portfolio.of(paid_claims.map(count => evidence(10, 11, count)))
+  portfolio.evidence.map(each_step => each_step.paid_claims)
+}
+
+test "the portfolio's pattern ends at a thin step, even if a later one has enough claims" {
+  expect kept([0, 29, 30, 29, 500]) == [0, 29, 30]
+}
+
+test "a portfolio that never has thirty paid claims keeps every step" {
+  expect kept([29, 1, 0]) == [29, 1, 0]
+}
