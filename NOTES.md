@@ -2,10 +2,6 @@
 
 ## Open questions
 The spec leaves these open. Each says what the program does until the owner decides.
-- **What does "recorded" mean?** The day, in UTC, on which this service saved a posting, whatever date the posting bears. History from before the service began may be loaded with the claims system's own days, but only until the first live posting.
-- **How large is "very large"?** A claim that's expected to cost 500,000.00 or more. An analyst can ask for another figure.
-- **How little history is "too little"?** Fewer than 3 earlier loss years with a positive total, or for one step of the pattern, fewer than 30 paid claims behind that step.
-- **Is an estimate the whole cost, or what's left to pay?** The whole cost, after recoveries.
 - **Should costs be set against premiums?** Nothing posts premiums, so the service shows what a kind of building costs, and not its profit.
 - **How is a wrong loss date or building type corrected?** It can't be: a second, different report is refused. A wrong amount is offset by a recovery or a payment.
 
@@ -20,6 +16,8 @@ The spec leaves these open. Each says what the program does until the owner deci
 8. Once a step of the portfolio's pattern has 30 paid claims behind it, no later step that rests on fewer grows or shrinks any year.
 
 ## Other rules
+- A posting is "recorded" on the day, in UTC, on which this service saved it, whatever date it bears. Only history keeps the claims system's own days.
+- An estimate is a claim's whole cost, after recoveries, and not what's left to pay.
 - A posting that repeats an id with different contents gets 409 `id_taken`.
 - A claim has to be reported before its entries, though that may be earlier in the same batch.
 - A loss date is in 1950 or later. An entry isn't dated before its loss, and nothing is dated after the day on which it's recorded. So a sender east of UTC may have to hold today's postings until that day begins in UTC.

@@ -49,6 +49,7 @@ The triangle's latest total is 1624.50. The projection doesn't know of the recov
 
 - **Columns.** In a row, `paid[k]` is the total dated up to the anniversary of `as_of` in the year `loss_year + k`. As of 31 December, those are calendar years. As of 30 June, they're 6, 18, 30… months from the start of the loss year, so a part of a year is never compared with a whole one.
 - **Steps.** A step's factor is one column's total over the previous one's, across the loss years that have both. A year's latest total is multiplied by the steps ahead of it, and rounded once. Nothing is added for growth beyond the portfolio's history. A year with nothing paid yet projects to zero, so compare it with `ordinary_estimated`, the sum of its claims' expected costs.
+- **The current year.** Within a year, that year's projection covers the whole year, including ordinary losses yet to happen.
 - **Growth that too few claims have shown is left out.** The portfolio's pattern ends at the first step with fewer than 30 paid claims behind it, where the step before has 30 or more. That step and all later ones are neither used nor listed for any building type, and don't count toward its label. So if claims really do grow that late, the projection misses it. The old claims still count in the triangle, in their own year's cost, and in the steps that remain. Thin steps at the start, as in a January view or in books that never reach 30 paid claims, are used, so there one claim can still sway a figure.
 - **Large losses.** A claim's expected cost is its latest estimate, or what's been paid if that's more. At `large_from` or above, it's left out of every pattern, listed by itself, and added to `final_cost` at that cost. Nothing is added for large losses that aren't yet known.
 - **Borrowing.** A building type uses its own step if 3 earlier loss years have a positive total, and 30 paid claims are behind that step. Otherwise it takes the whole portfolio's, and the step says `is_borrowed`. The type's `growth_pattern` is `own`, `partly_borrowed` or `borrowed`.
