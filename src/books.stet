@@ -38,6 +38,20 @@ pub type Source = live | history
 
 // Records a posting on `day`, unless it's already in the books. Fails with a Refusal.
 pub fn record(edit state: State, posting: Posting, day: Date, source: Source) -> Outcome {
+  // An accepted posting is in the books as it was sent.
+  claim if succeeds { holds(state, posting) }
+
+  // One that's there already is a repeat, on any day. Any other is recorded just if it's valid.
+  claim (succeeds and result == :repeated) == holds(old state, posting)
+  claim (succeeds and result == :recorded) == is_valid(old state, posting, day, source)
+
+  // A repeat or a refusal changes nothing, and a new posting adds its own row and no other.
+  claim if succeeds and result == :recorded {
+    added_just(old state, state, posting, day)
+  } else {
+    identical(state, old state)
+  }
+
   match posting {
     :report(new) => record_report(edit state, new, day, source)
     :payment(new) => record_entry(edit state, :payment, new, day, source)
@@ -104,4 +118,56 @@ fn record_entry(
   entry = Entry { kind, date: new.date, amount: new.amount, recorded_on: day, position }
   state.entries.insert((new.claim_id, new.id), entry)
   :recorded
+}
+
+// Whether the books have this posting, with every field as it was sent.
+pub spec fn holds(state: State, posting: Posting) -> Bool {
+  match posting {
+    :report(new) => state.reports.row(new.claim_id) is some(report)
+      and report.building_type == new.building_type
+      and report.loss_date == new.loss_date
+      and report.estimate == new.estimate
+    :payment(new) => holds_entry(state, :payment, new)
+    :recovery(new) => holds_entry(state, :recovery, new)
+    :estimate(new) => holds_entry(state, :estimate, new)
+  }
+}
+
+spec fn holds_entry(state: State, kind: Kind, new: NewEntry) -> Bool {
+  state.entries.row((new.claim_id, new.id)) is some(entry)
+    and entry.kind == kind
+    and entry.date == new.date
+    and entry.amount == new.amount
+}
+
+// Whether this is a new posting that NOTES.md gives no reason to refuse.
+spec fn is_valid(state: State, posting: Posting, day: Date, source: Source) -> Bool {
+  is_open = state.last_recorded_on <= day and (source == :live or not state.is_live)
+  is_open and match posting {
+    :report(new) => state.reports.row(new.claim_id) is none
+      and new.loss_date <= day
+      and (state.building_types.row(new.building_type) is not none
+        or state.building_types.size() < 500)
+    :payment(new) | :recovery(new) | :estimate(new) => state.entries.row((new.claim_id, new.id))
+        is none
+      and state.reports.row(new.claim_id) is some(report)
+      and report.loss_date <= new.date <= day
+  }
+}
+
+// The posting's row is dated `day`, and an entry is numbered after all that came before it.
+spec fn added_just(before: State, after: State, posting: Posting, day: Date) -> Bool {
+  match posting {
+    :report(new) => identical(after.entries, before.entries)
+      and after.reports.differs_only_at(before.reports, new.claim_id)
+      and after.reports.row(new.claim_id)?.recorded_on == day
+      and after.building_types.differs_only_at(before.building_types, new.building_type)
+      and after.building_types.row(new.building_type) is not none
+    :payment(new) | :recovery(new) | :estimate(new) => identical(after.reports, before.reports)
+      and identical(after.building_types, before.building_types)
+      and after.entries.differs_only_at(before.entries, (new.claim_id, new.id))
+      and after.entries.row((new.claim_id, new.id)) is some(entry)
+      and entry.recorded_on == day
+      and entry.position == before.entries.size()
+  }
 }

@@ -57,11 +57,57 @@ spec fn only_added_on(before: State, after: State, day: Date, source: Source) ->
   (is_unmoved or has_advanced) and reports_fit and entries_fit
 }
 
+// Each row that differs is under the id of one of `postings`.
+spec fn only_added_from(before: State, after: State, postings: [Posting]) -> Bool {
+  reports_were_sent = every id: Text {
+    after.reports.row(id) == before.reports.row(id)
+      or any posting in postings { posting is :report(new) and new.claim_id == id }
+  }
+
+  entries_were_sent = every key: (Text, Text) {
+    after.entries.row(key) == before.entries.row(key) or any posting in postings {
+      posting is :payment(new) | :recovery(new) | :estimate(new) and (new.claim_id, new.id) == key
+    }
+  }
+
+  reports_were_sent and entries_were_sent
+}
+
+spec fn row_count(state: State) -> Int { state.reports.size() + state.entries.size() }
+
 // One refusal fails the change, so a batch is saved whole or not at all.
 fn record_all(edit state: State, postings: [Posting], day: Date, source: Source) -> Receipt {
+  // Every posting of an accepted batch is in the books as it was sent, and nothing else is added.
+  claim if succeeds {
+    every posting in postings { books.holds(state, posting) }
+  }
+
+  claim if succeeds { only_added_from(old state, state, postings) }
+
+  // The receipt counts each posting once, and calls it recorded just if it added a row.
+  claim if succeeds {
+    result.recorded + result.repeated == postings.size
+      and row_count(state) == row_count(old state) + result.recorded
+  }
+
+  // A batch is only refused if one of its postings is.
+  claim if fails { books.record failed _ }
+
+  // A batch that's sent again is accepted, and changes nothing.
+  claim if (every posting in postings { books.holds(old state, posting) }) {
+    succeeds and result.recorded == 0 and identical(state, old state)
+  }
+
   var receipt = Receipt {}
   for index, posting in postings {
     invariant only_added_on(old state, state, day, source)
+    invariant every earlier in postings[..index] { books.holds(state, earlier) }
+    invariant only_added_from(old state, state, postings)
+    invariant receipt.recorded + receipt.repeated == index
+    invariant row_count(state) == row_count(old state) + receipt.recorded
+    invariant if (every sent in postings { books.holds(old state, sent) }) {
+      receipt.recorded == 0 and identical(state, old state)
+    }
 
     outcome = books.record(edit state, posting, day, source) catch refusal {
       failure = error.new(refusal.status, "{refusal.reason}", code: "{refusal}")
