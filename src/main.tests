@@ -127,6 +127,14 @@ test "history is loaded in order, with its own days" {
   })
 }
 
+test "history can begin on the first day that a loss may be dated" {
+  with_server(() => {
+    first = [report("c1", "office", "1950-01-01"), payment("c1", "e1", "1950-01-01", "10")]
+    expect post_history("1950-01-01", first).body == `{"recorded":2,"repeated":0}`
+    expect analyst().get("/claims/c1?as_of=1950-01-01").json_at("paid") == "10.00"
+  })
+}
+
 test "the first live posting closes history, even across a restart" {
   with_server(() => {
     _ = post([report("c1", "office", "2026-05-01")])

@@ -6,12 +6,15 @@ import ./losses { Entry, Report }
 
 const max_rows = 50_000_000
 
+// New books start on the first day that a loss may be dated, so that history can too.
+const earliest_day: Date = Date.of(1950, 1, 1) else panic("that's a date")
+
 pub type State {
   pub reports: store.Table<Text, Report> = store.Table.new(max_rows: max_rows),  // by claim id
   // By claim id, and then by the entry's own.
   pub entries: store.Table<(Text, Text), Entry> = store.Table.new(max_rows: max_rows),
   pub building_types: store.Table<Text, ()> = store.Table(),  // those that reports have named
-  pub last_recorded_on: Date = time.date(Moment.epoch()),
+  pub last_recorded_on: Date = earliest_day,
   pub is_live: Bool = false,  // Whether the first live posting has ended the loading of history.
 }
 
