@@ -1,6 +1,8 @@
 // The books as they stood at the end of a day. Analysts' routes read the tables only through here.
+part proofs/views
+
 import time { Date }
-import ./losses { Kind, Loss, Money }
+import ./losses { Entry, Kind, Loss, Money, Report }
 import ./state { State }
 
 pub spec fn was_recorded_by(loss: Loss, day: Date) -> Bool {
@@ -15,6 +17,36 @@ spec fn has_every_entry(loss: Loss, state: State, day: Date) -> Bool {
   }
 }
 
+// The claim has its stored report, and its own stored entries up to `day`, each once.
+pub spec fn is_as_stored(loss: Loss, state: State, day: Date) -> Bool {
+  state.reports.row(loss.claim_id) == loss.report
+    and loss.entries == entries_of(state, loss.claim_id).filter(entry => entry.recorded_on <= day)
+}
+
+type EntryRow = ((Text, Text), Entry)
+
+spec fn entries_of(state: State, claim_id: Str) -> [Entry] {
+  state.entries.entries().filter(row => row.0.0 == claim_id).map(row => row.1)
+}
+
+// This is a loop because a proof can't tell which row each of a walk's `values()` came from.
+fn read_entries(state: State, claim_id: Str) -> List<Entry> {
+  claim result == entries_of(state, claim_id)
+
+  var entries = List<Entry>()
+  spec var walked = List<EntryRow>()
+  for row in state.entries.all().under(claim_id) {
+    invariant entries == walked.map(done => done.1)
+    invariant is_walked_so_far(state, claim_id, walked, _rest.rows_left())
+
+    spec walked += [(row.key(), row.value())]
+    entries.push(row.value())
+  }
+
+  proof same_rows(walked, state.entries.entries(), (a, b) => a.0 < b.0, row => row.0.0 == claim_id)
+  entries
+}
+
 pub fn loss_as_of(state: State, claim_id: Str, day: Date) -> Loss? {
   // Nothing that was recorded after the day is used.
   claim if result is some(loss) { was_recorded_by(loss, day) }
@@ -27,9 +59,12 @@ pub fn loss_as_of(state: State, claim_id: Str, day: Date) -> Loss? {
     loss.claim_id == claim_id and has_every_entry(loss, state, day)
   }
 
+  // Nothing is altered, doubled or taken from another claim.
+  claim if result is some(loss) { is_as_stored(loss, state, day) }
+
   report = try state.reports.get(claim_id)
   if report.recorded_on > day { return none }
-  entries = state.entries.all().under(claim_id).values().filter(entry => entry.recorded_on <= day)
+  entries = read_entries(state, claim_id).filter(entry => entry.recorded_on <= day)
   Loss { claim_id, report, entries }
 }
 
@@ -37,6 +72,10 @@ pub fn loss_as_of(state: State, claim_id: Str, day: Date) -> Loss? {
 pub type View { pub readonly as_of: Date, pub readonly losses: List<Loss> }
   // A view has nothing that was recorded after its date.
   claim every loss in @losses { was_recorded_by(loss, @as_of) }
+
+spec fn reported_by(reports: [(Text, Report)], day: Date) -> [Text] {
+  reports.filter(row => row.1.recorded_on <= day).map(row => row.0)
+}
 
 // Every claim that was known at the end of `day`.
 pub fn View.of(state: State, day: Date) -> View {
@@ -49,6 +88,10 @@ pub fn View.of(state: State, day: Date) -> View {
 
   claim every loss in result.losses { has_every_entry(loss, state, day) }
 
+  // It has each stored claim that was reported by then, just once and just as it's stored.
+  claim result.losses.map(loss => loss.claim_id) == reported_by(state.reports.entries(), day)
+  claim every loss in result.losses { is_as_stored(loss, state, day) }
+
   ids = state.reports.all().keys()
   var losses = List<Loss>()
   for done, id in ids {
@@ -57,6 +100,9 @@ pub fn View.of(state: State, day: Date) -> View {
         any loss in losses { loss.claim_id == ids[i] }
       }
     }
+
+    invariant losses.map(loss => loss.claim_id) == reported_by(state.reports.entries()[..done], day)
+    invariant every loss in losses { is_as_stored(loss, state, day) }
 
     if loss_as_of(state, id, day) is some(loss) { losses.push(loss) }
   }
