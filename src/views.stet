@@ -77,6 +77,12 @@ spec fn reported_by(reports: [(Text, Report)], day: Date) -> [Text] {
   reports.filter(row => row.1.recorded_on <= day).map(row => row.0)
 }
 
+// These are the stored claims that were reported by `day`, each just once and just as it's stored.
+pub spec fn is_whole_book(losses: [Loss], state: State, day: Date) -> Bool {
+  losses.map(loss => loss.claim_id) == reported_by(state.reports.entries(), day)
+    and every loss in losses { is_as_stored(loss, state, day) }
+}
+
 // Every claim that was known at the end of `day`.
 pub fn View.of(state: State, day: Date) -> View {
   claim result.as_of == day
@@ -88,9 +94,7 @@ pub fn View.of(state: State, day: Date) -> View {
 
   claim every loss in result.losses { has_every_entry(loss, state, day) }
 
-  // It has each stored claim that was reported by then, just once and just as it's stored.
-  claim result.losses.map(loss => loss.claim_id) == reported_by(state.reports.entries(), day)
-  claim every loss in result.losses { is_as_stored(loss, state, day) }
+  claim is_whole_book(result.losses, state, day)
 
   ids = state.reports.all().keys()
   var losses = List<Loss>()
@@ -108,6 +112,31 @@ pub fn View.of(state: State, day: Date) -> View {
   }
 
   View { as_of: day, losses }
+}
+
+// Two sets of books differ only in what was recorded after `day`.
+spec fn agree_up_to(a: State, b: State, day: Date) -> Bool {
+  same_reports = every id: Text {
+    a.reports.row(id) == b.reports.row(id)
+      or ((a.reports.row(id) is not some(first) or first.recorded_on > day)
+        and (b.reports.row(id) is not some(second) or second.recorded_on > day))
+  }
+
+  same_entries = every key: (Text, Text) {
+    a.entries.row(key) == b.entries.row(key)
+      or ((a.entries.row(key) is not some(first) or first.recorded_on > day)
+        and (b.entries.row(key) is not some(second) or second.recorded_on > day))
+  }
+
+  same_reports and same_entries
+}
+
+// Nothing that's recorded after a day makes any difference to that day's view.
+pub proof fn past_view_is_fixed(earlier: State, later: State, day: Date) {
+  require agree_up_to(earlier, later, day)
+  claim View.of(earlier, day).losses == View.of(later, day).losses by {
+    same_book(View.of(earlier, day).losses, View.of(later, day).losses, earlier, later, day)
+  }
 }
 
 pub fn View.only(self, is_wanted: pure fn(Loss) -> Bool) -> View {

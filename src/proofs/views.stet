@@ -37,3 +37,63 @@ proof fn same_rows<T: Exact>(
 
   same_members_sorted(listed, rows.filter(is_wanted), before)
 }
+
+proof fn same_book(first: [Loss], second: [Loss], a: State, b: State, day: Date) {
+  require agree_up_to(a, b, day), is_whole_book(first, a, day), is_whole_book(second, b, day)
+  claim first == second
+
+  same_reports(a, b, day)
+  prove first.size == second.size
+  prove every i in 0..first.size { first[i] == second[i] } by {
+    prove first.map(loss => loss.claim_id)[i] == second.map(loss => loss.claim_id)[i]
+    prove reported_by(a.reports.entries(), day).has(first[i].claim_id)
+    prove first[i].report == second[i].report
+    same_entries(a, b, day, first[i].claim_id)
+  }
+}
+
+proof fn same_reports(a: State, b: State, day: Date) {
+  require agree_up_to(a, b, day)
+  claim reported_by(a.reports.entries(), day) == reported_by(b.reports.entries(), day)
+
+  known = a.reports.entries().filter(row => row.1.recorded_on <= day)
+  prove every row in known { b.reports.row(row.0) == row.1 }
+  prove every row in b.reports.entries() {
+    if row.1.recorded_on <= day {
+      a.reports.row(row.0) == row.1 and a.reports.entries().has(row)
+    }
+  }
+
+  same_rows(known, b.reports.entries(), (x, y) => x.0 < y.0, row => row.1.recorded_on <= day)
+}
+
+proof fn same_entries(a: State, b: State, day: Date, claim_id: Str) {
+  require agree_up_to(a, b, day)
+  claim entries_of(a, claim_id).filter(entry => entry.recorded_on <= day)
+    == entries_of(b, claim_id).filter(entry => entry.recorded_on <= day)
+
+  known = a.entries.entries().filter(row => row.0.0 == claim_id and row.1.recorded_on <= day)
+  prove every row in known { b.entries.row(row.0) == row.1 }
+  prove every row in b.entries.entries() {
+    if row.1.recorded_on <= day {
+      a.entries.row(row.0) == row.1 and a.entries.entries().has(row)
+    }
+  }
+
+  same_rows(
+    known,
+    b.entries.entries(),
+    (x, y) => x.0 < y.0,
+    row => row.0.0 == claim_id and row.1.recorded_on <= day,
+  )
+  one_filter(a.entries.entries(), claim_id, day)
+  one_filter(b.entries.entries(), claim_id, day)
+}
+
+proof fn one_filter(rows: [EntryRow], claim_id: Str, day: Date) {
+  claim rows
+      .filter(row => row.0.0 == claim_id)
+      .map(row => row.1)
+      .filter(entry => entry.recorded_on <= day)
+    == rows.filter(row => row.0.0 == claim_id and row.1.recorded_on <= day).map(row => row.1)
+}
