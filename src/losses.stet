@@ -54,13 +54,21 @@ pub data Loss { claim_id: Text, report: Report, entries: List<Entry> }
 pub fn Loss.year(self) -> Int { @report.loss_date.year }
 
 pub fn Loss.total(self, kind: Kind) -> Money {
+  claim result.units == cents(self, kind)
+
   @entries.sum(entry => if entry.kind == kind { entry.amount } else { Money(0) })
 }
 
-pub fn Loss.paid(self) -> Money { @entries.sum(entry => entry.net()) }
+pub fn Loss.paid(self) -> Money {
+  claim result.units == paid_cents(self)
+
+  @entries.sum(entry => entry.net())
+}
 
 // The estimate with the latest date. If two share it, the one that arrived later.
 pub fn Loss.estimate(self) -> Money {
+  claim result.units == estimate_cents(self)
+
   revisions = @entries.filter(entry => entry.kind == :estimate)
   revisions.max_by(entry => (entry.date, entry.position))?.amount else @report.estimate
 }
@@ -68,8 +76,27 @@ pub fn Loss.estimate(self) -> Money {
 // An estimate that payments have overtaken is out of date.
 pub fn Loss.expected_cost(self) -> Money {
   claim result >= @paid() and result >= 0
+  claim result.units == expected_cents(self)
 
   max(@estimate(), @paid())
 }
 
 pub fn Loss.is_large(self, large_from: Money) -> Bool { @expected_cost() >= large_from }
+
+pub spec fn cents(loss: Loss, kind: Kind) -> Int {
+  loss.entries.sum(entry => if entry.kind == kind { entry.amount.units } else { 0 })
+}
+
+pub spec fn paid_cents(loss: Loss) -> Int { cents(loss, :payment) - cents(loss, :recovery) }
+
+// The revision that no other outranks, or the report's estimate if there's none.
+spec fn estimate_cents(loss: Loss) -> Int {
+  revisions = loss.entries.filter(entry => entry.kind == :estimate)
+  latest = revisions.first_where(entry => not revisions.any(other => {
+    other.date > entry.date or (other.date == entry.date and other.position > entry.position)
+  }))
+
+  if latest is some(revision) { revision.amount.units } else { loss.report.estimate.units }
+}
+
+pub spec fn expected_cents(loss: Loss) -> Int { max(estimate_cents(loss), paid_cents(loss)) }

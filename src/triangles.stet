@@ -4,7 +4,7 @@
 // the ones above them. Columns that ended on 31 December would pass off a part of this year as a
 // whole one, and every projection would come out low.
 import time { Date }
-import ./losses { Kind, Loss, Money }
+import ./losses { Loss, Money, cents }
 import ./views { View }
 
 // `paid[k]` is the payments less recoveries that are dated up to the anniversary in
@@ -61,10 +61,6 @@ pub fn Triangle.of(view: View) -> Triangle {
   }
 
   Triangle { rows }
-}
-
-spec fn cents(loss: Loss, kind: Kind) -> Int {
-  loss.entries.sum(entry => if entry.kind == kind { entry.amount.units } else { 0 })
 }
 
 spec fn cents_paid_by(loss: Loss, as_of: Date, year: Int) -> Int {
