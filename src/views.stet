@@ -2,7 +2,7 @@
 part proofs/views
 
 import time { Date }
-import ./losses { Entry, Kind, Loss, Money, Report }
+import ./losses { Entry, Kind, Loss, Money, Report, cents, expected_cents }
 import ./state { State }
 
 pub spec fn was_recorded_by(loss: Loss, day: Date) -> Bool {
@@ -140,10 +140,28 @@ pub proof fn past_view_is_fixed(earlier: State, later: State, day: Date) {
 }
 
 pub fn View.only(self, is_wanted: pure fn(Loss) -> Bool) -> View {
+  claim result.as_of == @as_of and identical(result.losses, @losses.filter(is_wanted))
+
   View { as_of: @as_of, losses: @losses.filter(is_wanted) }
 }
 
-pub fn View.total(self, kind: Kind) -> Money { @losses.sum(loss => loss.total(kind)) }
+pub fn View.total(self, kind: Kind) -> Money {
+  claim result.units == @losses.sum(loss => cents(loss, kind))
+
+  @losses.sum(loss => loss.total(kind))
+}
+
+pub spec fn ordinary_of(losses: [Loss], large_from: Money) -> [Loss] {
+  losses.filter(loss => expected_cents(loss) < large_from.units)
+}
+
+pub spec fn large_of(losses: [Loss], large_from: Money) -> [Loss] {
+  losses.filter(loss => expected_cents(loss) >= large_from.units)
+}
+
+pub spec fn of_type(losses: [Loss], building_type: Str) -> [Loss] {
+  losses.filter(loss => loss.report.building_type == building_type)
+}
 
 pub data BySize { ordinary: View, large: View }
 
@@ -158,9 +176,15 @@ pub fn View.by_size(self, large_from: Money) -> BySize {
   claim every loss in result.ordinary.losses { loss.expected_cost() < large_from }
   claim every loss in result.large.losses { loss.expected_cost() >= large_from }
 
+  // Each side has just the claims of its size.
+  claim identical(result.ordinary.losses, ordinary_of(@losses, large_from))
+  claim identical(result.large.losses, large_of(@losses, large_from))
+
   var ordinary = List<Loss>(), large = List<Loss>()
   for done, loss in @losses {
     invariant is_permutation(ordinary + large, @losses[..done])
+    invariant identical(ordinary, ordinary_of(@losses[..done], large_from))
+    invariant identical(large, large_of(@losses[..done], large_from))
 
     if loss.is_large(large_from) { large.push(loss) } else { ordinary.push(loss) }
   }
@@ -173,6 +197,18 @@ pub fn View.by_size(self, large_from: Money) -> BySize {
 
 // A view for each building type, in the order of their names.
 pub fn View.by_building_type(self) -> List<(Text, View)> {
+  // Every claim's type is listed, just once, with all of its own claims and no others.
+  claim every loss in @losses {
+    any (name, _) in result { name == loss.report.building_type }
+  }
+
+  claim result.all_distinct(((name, _)) => name)
+  claim every (name, group) in result {
+    group.as_of == @as_of
+      and group.losses.size > 0
+      and identical(group.losses, of_type(@losses, name))
+  }
+
   var groups = List<(Text, View)>()
   for name, losses in @losses.group_by(loss => copy loss.report.building_type) {
     groups.push((name, View { as_of: @as_of, losses }))
