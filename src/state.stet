@@ -28,6 +28,23 @@ pub fn State.today(self, now: Moment) -> Date {
   if date < @last_recorded_on { @last_recorded_on } else { date }
 }
 
+// No entry was recorded before its claim, so no day's view has to leave one out.
+pub spec fn State.is_valid(self) -> Bool {
+  reports_are_past = every id: Text {
+    if @reports.row(id) is some(report) { report.recorded_on <= @last_recorded_on }
+  }
+
+  entries_follow = every key: (Text, Text) {
+    if @entries.row(key) is some(entry) {
+      @reports.row(key.0) is some(report) and report.recorded_on <= entry.recorded_on
+    }
+  }
+
+  reports_are_past and entries_follow
+}
+
+pub proof fn new_state_is_valid() { claim State {}.is_valid() }
+
 pub State is saved_state.Stored {
   fn rules(before: State, after: State, edit tx: Tx) {
     State { reports, entries, building_types: _, last_recorded_on, is_live } = after
@@ -65,5 +82,9 @@ pub State is saved_state.Stored {
     in_order = reports_in_order and entries_in_order and stays_closed
     kept_in_order = tx.keeps_rule("nothing is recorded on a day that's closed", in_order)
     proved require kept_in_order
+
+    if not tx.skips_proof {
+      proved require if before.is_valid() { after.is_valid() }
+    }
   }
 }

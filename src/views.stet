@@ -3,6 +3,7 @@ part proofs/views
 
 import time { Date }
 import ./losses { Entry, Kind, Loss, Money, Report, cents, expected_cents }
+import ./proofs/sums { just_one, sum_by_keys }
 import ./state { State }
 
 pub spec fn was_recorded_by(loss: Loss, day: Date) -> Bool {
@@ -83,6 +84,15 @@ pub spec fn is_whole_book(losses: [Loss], state: State, day: Date) -> Bool {
     and every loss in losses { is_as_stored(loss, state, day) }
 }
 
+// The total of all the stored entries of one kind that were recorded by `day`.
+pub spec fn stored_cents(state: State, kind: Kind, day: Date) -> Int {
+  state.entries.entries().sum(row => cents_by(row.1, kind, day))
+}
+
+spec fn cents_by(entry: Entry, kind: Kind, day: Date) -> Int {
+  if entry.kind == kind and entry.recorded_on <= day { entry.amount.units } else { 0 }
+}
+
 // Every claim that was known at the end of `day`.
 pub fn View.of(state: State, day: Date) -> View {
   claim result.as_of == day
@@ -95,6 +105,15 @@ pub fn View.of(state: State, day: Date) -> View {
   claim every loss in result.losses { has_every_entry(loss, state, day) }
 
   claim is_whole_book(result.losses, state, day)
+
+  // So its money is that of the stored entries, to the cent.
+  claim every kind: Kind {
+    if state.is_valid() {
+      result.losses.sum(loss => cents(loss, kind)) == stored_cents(state, kind, day)
+    }
+  } by {
+    book_adds_up(result.losses, state, day, kind)
+  }
 
   ids = state.reports.all().keys()
   var losses = List<Loss>()

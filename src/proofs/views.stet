@@ -97,3 +97,33 @@ proof fn one_filter(rows: [EntryRow], claim_id: Str, day: Date) {
       .filter(entry => entry.recorded_on <= day)
     == rows.filter(row => row.0.0 == claim_id and row.1.recorded_on <= day).map(row => row.1)
 }
+
+proof fn book_adds_up(losses: [Loss], state: State, day: Date, kind: Kind) {
+  require is_whole_book(losses, state, day), state.is_valid()
+  claim losses.sum(loss => cents(loss, kind)) == stored_cents(state, kind, day)
+
+  rows = state.entries.entries()
+  ids = reported_by(state.reports.entries(), day)
+  prove ids.all_distinct(id => id)
+  prove every i in 0..losses.size { losses[i].claim_id == ids[i] }
+  prove losses.all_distinct(loss => loss.claim_id)
+  prove every row in rows {
+    if row.1.recorded_on <= day { losses.count(loss => loss.claim_id == row.0.0) == 1 }
+  } by {
+    prove ids.has(row.0.0)
+    just_one(losses, loss => loss.claim_id, row.0.0)
+  }
+
+  prove every loss in losses {
+    cents(loss, kind)
+      == rows.sum(row => if loss.claim_id == row.0.0 { cents_by(row.1, kind, day) } else { 0 })
+  }
+
+  sum_by_keys(
+    rows,
+    row => cents_by(row.1, kind, day),
+    losses,
+    loss => cents(loss, kind),
+    (row, loss) => loss.claim_id == row.0.0,
+  )
+}
