@@ -4,11 +4,11 @@ import json { Json }
 import time { Date }
 import server/http { Request, Response, SignedIn }
 import server/verbs { Verbs }
-import ./losses { BuildingType, Money }
+import ./losses { BuildingType, Loss, Money, cents, estimate_cents, paid_cents }
 import ./projections { Projection }
-import ./state { database }
+import ./state { State, database }
 import ./triangles { Triangle }
-import ./views { View }
+import ./views { View, large_of, of_type, ordinary_of }
 
 pub fn add_routes(edit router: http.Router<Text>) {
   router.read("GET /claims/:id*", show_claim)
@@ -50,20 +50,41 @@ fn show_claim(
   query: ClaimQuery,
 ) -> ClaimReply {
   now = Clock.now()
-  database.read(request, state => {
-    as_of = day_to_show(query.as_of, state.today(now))
-    loss = error.found(views.loss_as_of(state, id.text, as_of))
-    ClaimReply {
-      as_of,
-      claim_id: loss.claim_id,
-      building_type: loss.report.building_type,
-      loss_date: loss.report.loss_date,
-      payments: loss.total(:payment),
-      recoveries: loss.total(:recovery),
-      paid: loss.paid(),
-      estimate: loss.estimate(),
-    }
-  })
+  database.read(request, state => ClaimReply.of(state, id.text, query, now))
+}
+
+fn ClaimReply.of(state: State, id: Str, query: ClaimQuery, now: Moment) -> ClaimReply {
+  spec day = query.as_of else state.today(now)
+  claim succeeds
+    == (day <= state.today(now)
+      and state.reports.row(id) is some(report)
+      and report.recorded_on <= day)
+
+  // The figures are those of the stored claim, as it stood on the day that was asked for.
+  claim if succeeds {
+    result.as_of == day
+      and result.claim_id == id
+      and views.loss_as_of(state, id, day) is some(loss)
+      and result.building_type == loss.report.building_type
+      and result.loss_date == loss.report.loss_date
+      and result.payments.units == cents(loss, :payment)
+      and result.recoveries.units == cents(loss, :recovery)
+      and result.paid.units == paid_cents(loss)
+      and result.estimate.units == estimate_cents(loss)
+  }
+
+  as_of = day_to_show(query.as_of, state.today(now))
+  loss = error.found(views.loss_as_of(state, id, as_of))
+  ClaimReply {
+    as_of,
+    claim_id: loss.claim_id,
+    building_type: loss.report.building_type,
+    loss_date: loss.report.loss_date,
+    payments: loss.total(:payment),
+    recoveries: loss.total(:recovery),
+    paid: loss.paid(),
+    estimate: loss.estimate(),
+  }
 }
 
 type Threshold = Money where it > 0
@@ -89,26 +110,68 @@ data TriangleReply is Json {
 
 fn show_triangle(_: SignedIn<Text>, request: Request, query: TriangleQuery) -> TriangleReply {
   now = Clock.now()
-  database.read(request, state => {
-    group = View.of(state, day_to_show(query.as_of, state.today(now))).only(loss => {
-      query.building_type is none or query.building_type == loss.report.building_type
-    })
+  database.read(request, state => TriangleReply.of(state, query, now))
+}
 
-    view = match query.losses {
-      :all => group
-      :ordinary => group.by_size(query.large_from).ordinary
-      :large => group.by_size(query.large_from).large
-    }
+spec fn asked_for(losses: [Loss], query: TriangleQuery) -> [Loss] {
+  group = if query.building_type is some(name) { of_type(losses, name) } else { losses }
+  match query.losses {
+    :all => group
+    :ordinary => ordinary_of(group, query.large_from)
+    :large => large_of(group, query.large_from)
+  }
+}
 
-    triangle = Triangle.of(view)
-    TriangleReply {
-      as_of: view.as_of,
-      rows: triangle.rows,
-      latest_total: triangle.latest_total(),
-      payments: view.total(:payment),
-      recoveries: view.total(:recovery),
-    }
+fn TriangleReply.of(state: State, query: TriangleQuery, now: Moment) -> TriangleReply {
+  spec day = query.as_of else state.today(now)
+  claim succeeds == (day <= state.today(now))
+
+  // The latest totals equal payments minus recoveries, to the cent.
+  claim if succeeds {
+    result.latest_total.units == result.rows.sum(row => row.latest().units)
+      and result.latest_total.units == result.payments.units - result.recoveries.units
+  }
+
+  // Every figure comes from the claims that were asked for, as they stood on that day.
+  claim if succeeds {
+    chosen = asked_for(View.of(state, day).losses, query)
+    result.as_of == day
+      and triangles.are_rows_of(result.rows, chosen, day)
+      and result.payments.units == chosen.sum(loss => cents(loss, :payment))
+      and result.recoveries.units == chosen.sum(loss => cents(loss, :recovery))
+  }
+
+  // For the whole portfolio, that's all the money that had been recorded by then.
+  claim if succeeds and state.is_valid() and query.building_type is none and query.losses == :all {
+    result.payments.units == views.stored_cents(state, :payment, day)
+      and result.recoveries.units == views.stored_cents(state, :recovery, day)
+  }
+
+  whole = View.of(state, day_to_show(query.as_of, state.today(now)))
+  group = whole.only(loss => {
+    query.building_type is none or query.building_type == loss.report.building_type
   })
+
+  prove identical(
+    group.losses,
+    if query.building_type is some(name) { of_type(whole.losses, name) } else { whole.losses },
+  )
+
+  view = match query.losses {
+    :all => group
+    :ordinary => group.by_size(query.large_from).ordinary
+    :large => group.by_size(query.large_from).large
+  }
+
+  prove identical(view.losses, asked_for(whole.losses, query))
+  triangle = Triangle.of(view)
+  TriangleReply {
+    as_of: view.as_of,
+    rows: triangle.rows,
+    latest_total: triangle.latest_total(),
+    payments: view.total(:payment),
+    recoveries: view.total(:recovery),
+  }
 }
 
 data ProjectionQuery is http.Query { as_of: Date?, large_from: Threshold = usual_large_from }

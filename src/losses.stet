@@ -90,7 +90,7 @@ pub spec fn cents(loss: Loss, kind: Kind) -> Int {
 pub spec fn paid_cents(loss: Loss) -> Int { cents(loss, :payment) - cents(loss, :recovery) }
 
 // The revision that no other outranks, or the report's estimate if there's none.
-spec fn estimate_cents(loss: Loss) -> Int {
+pub spec fn estimate_cents(loss: Loss) -> Int {
   revisions = loss.entries.filter(entry => entry.kind == :estimate)
   latest = revisions.first_where(entry => not revisions.any(other => {
     other.date > entry.date or (other.date == entry.date and other.position > entry.position)

@@ -24,6 +24,9 @@ pub const database = saved_state.Database<State>.new()
 
 // The clock's date in UTC, except that it never goes back to a day that the books have left.
 pub fn State.today(self, now: Moment) -> Date {
+  claim result >= @last_recorded_on and result >= time.date(now)
+  claim result == @last_recorded_on or result == time.date(now)
+
   date = time.date(now)
   if date < @last_recorded_on { @last_recorded_on } else { date }
 }

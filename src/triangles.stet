@@ -33,7 +33,7 @@ fn paid_by(loss: Loss, as_of: Date, year: Int) -> Money {
 
 fn row_for(view: View, loss_year: Int) -> Row {
   require loss_year <= view.as_of.year
-  claim result.loss_year == loss_year and is_right(result, view)
+  claim result.loss_year == loss_year and is_right(result, view.losses, view.as_of)
 
   losses = view.losses.filter(loss => loss.year() == loss_year)
   paid = List.filled_by(view.as_of.year - loss_year + 1, elapsed => {
@@ -49,12 +49,17 @@ pub fn Triangle.of(view: View) -> Triangle {
     == view.losses.sum(loss => cents(loss, :payment) - cents(loss, :recovery))
 
   // Each cell has just its own loss year's money, up to its own anniversary.
-  claim every row in result.rows { is_right(row, view) }
+  claim every row in result.rows { is_right(row, view.losses, view.as_of) }
+
+  // No year is left out or listed twice.
+  claim are_rows_of(result.rows, view.losses, view.as_of)
 
   first_year = view.losses.map(loss => loss.year()).min() else return Triangle { rows: [] }
   var rows = List<Row>()
   for loss_year in first_year..view.as_of.year + 1 {
     invariant rows.sum(row => row.latest().units) == cents_before(view.losses, loss_year)
+    invariant rows.size == loss_year - first_year
+    invariant every at, row in rows { row.loss_year == first_year + at }
 
     proof one_more_year(view.losses, view.as_of, loss_year)
     rows.push(row_for(view, loss_year))
@@ -81,10 +86,20 @@ spec fn cell(losses: [Loss], as_of: Date, loss_year: Int, year: Int) -> Int {
   losses.sum(loss => if loss.year() == loss_year { cents_paid_by(loss, as_of, year) } else { 0 })
 }
 
-spec fn is_right(row: Row, view: View) -> Bool {
-  row.paid.size == view.as_of.year - row.loss_year + 1 and every elapsed, paid in row.paid {
-    paid.units == cell(view.losses, view.as_of, row.loss_year, row.loss_year + elapsed)
+spec fn is_right(row: Row, losses: [Loss], as_of: Date) -> Bool {
+  row.paid.size == as_of.year - row.loss_year + 1 and every elapsed, paid in row.paid {
+    paid.units == cell(losses, as_of, row.loss_year, row.loss_year + elapsed)
   }
+}
+
+// There's a right row for each year from the first loss to `as_of`, oldest first, and no other.
+pub spec fn are_rows_of(rows: [Row], losses: [Loss], as_of: Date) -> Bool {
+  first_year = as_of.year + 1 - rows.size
+  (every at, row in rows {
+    row.loss_year == first_year + at and is_right(row, losses, as_of)
+  })
+    and (every loss in losses { loss.year() >= first_year })
+    and (rows.is_empty() or losses.any(loss => loss.year() == first_year))
 }
 
 // What has been paid on the losses of the years before `year`.
