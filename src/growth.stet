@@ -1,7 +1,12 @@
 // The chain ladder method: young years are assumed to grow as older ones did.
+part proofs/growth
+
 import big { Integer }
-import ./losses { Money }
-import ./triangles { Triangle }
+import time { Date }
+import ./losses { Loss, Money }
+import ./method { Ratio }
+import ./proofs/sums { just_one, sum_by_keys }
+import ./triangles { Row, Triangle, are_rows_of }
 
 // The growth from one column of a triangle to the next. `from` and `to` are the two columns' totals
 // over the loss years that have both, so larger years weigh more.
@@ -10,8 +15,30 @@ pub data Step { from: Money, to: Money }
 // A ratio of anything else would be undefined, or would wipe out or negate younger years.
 pub fn Step.is_measurable(self) -> Bool { @from > 0 and @to > 0 }
 
+pub spec fn Step.ratio(self) -> Ratio { Ratio { from: @from.units, to: @to.units } }
+
+// The same step, from a triangle's rows. `rows_agree_with_claims` shows that it's the claims' own.
+pub spec fn ratio_in(rows: [Row], elapsed: Int) -> Ratio {
+  Ratio { from: column_in(rows, elapsed, elapsed), to: column_in(rows, elapsed, elapsed + 1) }
+}
+
+spec fn column_in(rows: [Row], elapsed: Int, column: Int) -> Int {
+  rows.sum(row => if row.paid.size >= elapsed + 2 { row.paid.get(column)?.units else 0 } else { 0 })
+}
+
+// A step that's measured on a triangle is the growth of just the claims that are old enough.
+pub proof fn rows_agree_with_claims(rows: [Row], losses: [Loss], as_of: Date, elapsed: Int) {
+  require are_rows_of(rows, losses, as_of), elapsed >= 0
+  claim ratio_in(rows, elapsed) == method.ratio(losses, as_of, elapsed)
+
+  columns_agree(rows, losses, as_of, elapsed, elapsed)
+  columns_agree(rows, losses, as_of, elapsed, elapsed + 1)
+}
+
 // The step from the column `elapsed` to the next.
 pub fn Step.measure(triangle: Triangle, elapsed: Size) -> Step {
+  claim result.ratio() == ratio_in(triangle.rows, elapsed)
+
   Step {
     from: triangle.rows.sum(row => if elapsed + 1 < row.paid.size {
       row.paid[elapsed]
@@ -33,6 +60,14 @@ pub fn steps_of(triangle: Triangle) -> List<Step> {
   // With no steps, a first year would look finished.
   claim result.size >= 1
 
+  // Each is the triangle's own, and none but the first goes beyond its oldest row.
+  claim every elapsed, step in result { step.ratio() == ratio_in(triangle.rows, elapsed) }
+  claim result.size == 1 or result.size < triangle.rows.size
+
+  // They have no gap, and they only end early where there would be one.
+  claim every elapsed in 1..result.size { not is_gap(triangle.rows, elapsed) }
+  claim if result.size < triangle.rows.size - 1 { is_gap(triangle.rows, result.size) }
+
   var steps: List<Step> = [Step.measure(triangle, 0)]
   for elapsed in 1..triangle.rows.size - 1 {
     step = Step.measure(triangle, elapsed)
@@ -41,6 +76,10 @@ pub fn steps_of(triangle: Triangle) -> List<Step> {
   }
 
   steps
+}
+
+spec fn is_gap(rows: [Row], elapsed: Int) -> Bool {
+  ratio_in(rows, elapsed - 1).is_measurable() and not ratio_in(rows, elapsed).is_measurable()
 }
 
 // Grows `paid` by each of `steps`, and rounds once, to the nearest cent. Returns none if a step

@@ -68,7 +68,7 @@ pub fn Triangle.of(view: View) -> Triangle {
   Triangle { rows }
 }
 
-spec fn cents_paid_by(loss: Loss, as_of: Date, year: Int) -> Int {
+pub spec fn cents_paid_by(loss: Loss, as_of: Date, year: Int) -> Int {
   loss.entries.sum(entry => {
     date = entry.date
     is_later_in_year =
@@ -82,7 +82,7 @@ spec fn cents_paid_by(loss: Loss, as_of: Date, year: Int) -> Int {
   })
 }
 
-spec fn cell(losses: [Loss], as_of: Date, loss_year: Int, year: Int) -> Int {
+pub spec fn cell(losses: [Loss], as_of: Date, loss_year: Int, year: Int) -> Int {
   losses.sum(loss => if loss.year() == loss_year { cents_paid_by(loss, as_of, year) } else { 0 })
 }
 
