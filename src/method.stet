@@ -1,7 +1,7 @@
 // README.md's method, stated for proofs. It works straight from the claims, in exact cents, and
 // calls none of the code that it checks. None of it runs.
 import time { Date }
-import ./losses { Loss }
+import ./losses { Loss, paid_cents }
 import ./triangles { cents_paid_by }
 
 pub spec data Ratio { from: Int, to: Int }
@@ -28,4 +28,23 @@ pub spec fn ratio(losses: [Loss], as_of: Date, elapsed: Int) -> Ratio {
     from: column_total(losses, as_of, elapsed, elapsed),
     to: column_total(losses, as_of, elapsed, elapsed + 1),
   }
+}
+
+// How many of the claims that have taken that step had a payment above zero before it.
+pub spec fn paid_claims(losses: [Loss], as_of: Date, elapsed: Int) -> Int {
+  losses.count(
+    loss => has_taken(loss, as_of, elapsed) and loss.entries.any(entry => {
+      is_in_column = not triangles.is_after_anniversary(entry.date, as_of, loss.year() + elapsed)
+      entry.kind == :payment and entry.amount.units > 0 and is_in_column
+    })
+  )
+}
+
+pub spec fn paid_for_year(losses: [Loss], loss_year: Int) -> Int {
+  losses.sum(loss => if loss.year() == loss_year { paid_cents(loss) } else { 0 })
+}
+
+// How many loss years before the view's own have a positive total.
+pub spec fn paid_years(losses: [Loss], as_of: Date) -> Int {
+  range_list(1950, as_of.year).count(loss_year => paid_for_year(losses, loss_year) > 0)
 }

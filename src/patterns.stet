@@ -1,6 +1,11 @@
 // Decides, step by step, whether a group has the history for a growth pattern of its own.
+part proofs/patterns
+
+import time { Date }
 import ./growth { Step }
-import ./triangles { Triangle }
+import ./losses { Loss }
+import ./method
+import ./triangles { Row, Triangle, are_rows_of }
 import ./views { View }
 
 // earlier loss years with a positive total, for a group to use any step of its own
@@ -12,7 +17,18 @@ const min_claims = 30
 // A step, and how many claims had been paid on in the column that it starts from.
 pub data Evidence { step: Step, paid_claims: Int }
 
+// Whether this is what these claims show of the step from `elapsed`.
+pub spec fn Evidence.is_from(self, losses: [Loss], as_of: Date, elapsed: Int) -> Bool {
+  @step.ratio() == method.ratio(losses, as_of, elapsed)
+    and @paid_claims == method.paid_claims(losses, as_of, elapsed)
+}
+
 pub fn Evidence.measure(view: View, triangle: Triangle, elapsed: Size) -> Evidence {
+  proved require are_rows_of(triangle.rows, view.losses, view.as_of)
+  claim result.is_from(view.losses, view.as_of, elapsed) by {
+    growth.rows_agree_with_claims(triangle.rows, view.losses, view.as_of, elapsed)
+  }
+
   paid_claims = view.losses.count(loss => {
     year = loss.year() + elapsed
     year < view.as_of.year and loss.entries.any(entry => {
@@ -29,7 +45,15 @@ pub fn Evidence.measure(view: View, triangle: Triangle, elapsed: Size) -> Eviden
 pub data History { paid_years: Int, evidence: List<Evidence> }
 
 pub fn History.of(view: View, triangle: Triangle, step_count: Size) -> History {
+  proved require are_rows_of(triangle.rows, view.losses, view.as_of)
   claim result.evidence.size == step_count
+  claim every elapsed, evidence in result.evidence {
+    evidence.is_from(view.losses, view.as_of, elapsed)
+  }
+
+  claim result.paid_years == method.paid_years(view.losses, view.as_of) by {
+    paid_years_agree(triangle.rows, view)
+  }
 
   History {
     paid_years: triangle.rows.count(row => row.loss_year < view.as_of.year and row.latest() > 0),

@@ -68,12 +68,15 @@ pub fn Triangle.of(view: View) -> Triangle {
   Triangle { rows }
 }
 
+pub spec fn is_after_anniversary(date: Date, as_of: Date, year: Int) -> Bool {
+  is_later_in_year =
+    date.month > as_of.month or (date.month == as_of.month and date.day > as_of.day)
+  date.year > year or (date.year == year and is_later_in_year)
+}
+
 pub spec fn cents_paid_by(loss: Loss, as_of: Date, year: Int) -> Int {
   loss.entries.sum(entry => {
-    date = entry.date
-    is_later_in_year =
-      date.month > as_of.month or (date.month == as_of.month and date.day > as_of.day)
-    if date.year > year or (date.year == year and is_later_in_year) { return 0 }
+    if is_after_anniversary(entry.date, as_of, year) { return 0 }
     match entry.kind {
       :payment => entry.amount.units
       :recovery => -entry.amount.units
