@@ -48,3 +48,33 @@ pub spec fn paid_for_year(losses: [Loss], loss_year: Int) -> Int {
 pub spec fn paid_years(losses: [Loss], as_of: Date) -> Int {
   range_list(1950, as_of.year).count(loss_year => paid_for_year(losses, loss_year) > 0)
 }
+
+// Whether the portfolio's pattern stops short of the step from `elapsed`, if it gets that far.
+spec fn ends_before(portfolio: [Loss], as_of: Date, elapsed: Int) -> Bool {
+  is_beyond_history = not portfolio.any(loss => has_taken(loss, as_of, elapsed))
+  is_gap = ratio(portfolio, as_of, elapsed - 1).is_measurable()
+    and not ratio(portfolio, as_of, elapsed).is_measurable()
+
+  turns_thin =
+    paid_claims(portfolio, as_of, elapsed - 1) >= 30 and paid_claims(portfolio, as_of, elapsed) < 30
+
+  is_beyond_history or is_gap or turns_thin
+}
+
+// Whether every pattern has `count` steps. Only one number passes.
+pub spec fn is_step_count(portfolio: [Loss], as_of: Date, count: Int) -> Bool {
+  count >= 1
+    and ends_before(portfolio, as_of, count)
+    and every elapsed in 1..count { not ends_before(portfolio, as_of, elapsed) }
+}
+
+pub spec fn has_own_step(group: [Loss], as_of: Date, elapsed: Int) -> Bool {
+  paid_years(group, as_of) >= 3
+    and paid_claims(group, as_of, elapsed) >= 30
+    and ratio(group, as_of, elapsed).is_measurable()
+}
+
+// The claims that a group's step is measured on.
+pub spec fn behind(group: [Loss], portfolio: [Loss], as_of: Date, elapsed: Int) -> [Loss] {
+  if has_own_step(group, as_of, elapsed) { group } else { portfolio }
+}

@@ -1,12 +1,15 @@
 // What each building type's loss years will finally cost. Ordinary losses are grown by the chain
 // ladder. Large ones are too few to have a pattern, so each is taken at its own expected cost.
+part projection_rules
+
 import json { Json }
 import time { Date }
 import ./growth
 import ./losses { Loss, Money }
+import ./method
 import ./patterns { History, Label, Pattern, Portfolio }
 import ./triangles { Triangle }
-import ./views { View }
+import ./views { View, large_of, of_type, ordinary_of }
 
 // A figure is none if it can't be projected, and so is every total that it's a part of.
 pub data Costs {
@@ -48,20 +51,59 @@ pub Costs is Json { writes_null = true }
 pub ShownStep is Json { writes_null = true }
 
 pub fn Projection.of(view: View, large_from: Money) -> Projection {
+  spec all_ordinary = ordinary_of(view.losses, large_from)
+  claim result.as_of == view.as_of and result.large_from == large_from
+
+  // Each type's steps and label are the method's, and come from ordinary losses alone.
+  claim every group in result.building_types {
+    own = ordinary_of(of_type(view.losses, group.building_type), large_from)
+    shows_pattern(group, own, all_ordinary, view.as_of)
+  }
+
+  // Once the portfolio has had 30 paid claims behind a step, no type has a step with fewer.
+  claim every group in result.building_types {
+    every later, step in group.steps {
+      every earlier in 0..=later {
+        if method.paid_claims(all_ordinary, view.as_of, earlier) >= 30 { step.paid_claims >= 30 }
+      }
+    }
+  }
+
   portfolio = portfolio_of(view.by_size(large_from).ordinary)
-  groups = view.by_building_type()
-    .map(((name, group)) => { project_group(name, group, portfolio, large_from) })
+  measured_on: ProofOnly<List<Loss>> = proof_only(all_ordinary)
+  groups = view.by_building_type().map(((name, group)) => {
+    project_group(name, group, portfolio, measured_on, large_from)
+  })
 
   costs = total_of(groups.map(group => group.costs))
   Projection { as_of: view.as_of, large_from, costs, building_types: groups }
 }
 
 fn portfolio_of(ordinary: View) -> Portfolio {
+  claim is_portfolio_of(result, ordinary.losses, ordinary.as_of)
+
   triangle = Triangle.of(ordinary)
+  prove every elapsed: Size {
+    growth.ratio_in(triangle.rows, elapsed)
+      == method.ratio(ordinary.losses, ordinary.as_of, elapsed)
+  } by {
+    growth.rows_agree_with_claims(triangle.rows, ordinary.losses, ordinary.as_of, elapsed)
+  }
+
   Portfolio.of(History.of(ordinary, triangle, growth.steps_of(triangle).size).evidence)
 }
 
-fn project_group(name: Str, view: View, portfolio: Portfolio, large_from: Money) -> Group {
+fn project_group(
+  name: Str,
+  view: View,
+  portfolio: Portfolio,
+  all_ordinary: ProofOnly<List<Loss>>,
+  large_from: Money,
+) -> Group {
+  proved require is_portfolio_of(portfolio, all_ordinary, view.as_of)
+  claim result.building_type == name
+  claim shows_pattern(result, ordinary_of(view.losses, large_from), all_ordinary, view.as_of)
+
   sizes = view.by_size(large_from)
   history = History.of(sizes.ordinary, Triangle.of(sizes.ordinary), portfolio.evidence.size)
   pattern = Pattern.choose(history, portfolio)
@@ -136,6 +178,15 @@ fn largest_first(large: [Loss]) -> List<LargeLoss> {
 }
 
 fn shown_steps(pattern: Pattern) -> List<ShownStep> {
+  claim result.size == pattern.choices.size
+  claim every elapsed, shown in result {
+    choice = pattern.choices[elapsed]
+    shown.years_elapsed == elapsed
+      and shown.is_borrowed == choice.is_borrowed
+      and shown.paid_claims == choice.evidence.paid_claims
+      and shows_ratio(shown.factor, choice.evidence.step.ratio())
+  }
+
   List.filled_by(pattern.choices.size, years_elapsed => {
     choice = pattern.choices[years_elapsed]
     step = choice.evidence.step
