@@ -4,7 +4,7 @@ part proofs/growth
 import big { Integer }
 import time { Date }
 import ./losses { Loss, Money }
-import ./method { Ratio }
+import ./method { Ratio, product }
 import ./proofs/sums { just_one, sum_by_keys }
 import ./triangles { Row, Triangle, are_rows_of }
 
@@ -85,15 +85,7 @@ spec fn is_gap(rows: [Row], elapsed: Int) -> Bool {
 // Grows `paid` by each of `steps`, and rounds once, to the nearest cent. Returns none if a step
 // can't be measured, or if the answer is more than Money can hold.
 pub fn grow(paid: Money, steps: [Step]) -> Money? {
-  claim if result is some(grown) {
-    steps.all(step => step.is_measurable())
-      and (2 * (grown.units * from_product(steps) - paid.units * to_product(steps))).abs()
-        <= from_product(steps)
-  }
-
-  claim if result is none and steps.all(step => step.is_measurable()) {
-    (paid.units * to_product(steps)).abs() > from_product(steps) * Int.max_value()
-  }
+  claim method.is_grown(result, paid.units, ratios(steps))
 
   // An analyst is never told that money that was paid out will turn into a gain.
   claim if result is some(grown) and paid >= 0 { grown >= 0 }
@@ -105,9 +97,9 @@ pub fn grow(paid: Money, steps: [Step]) -> Money? {
 
   var numerator = Integer.from_int(paid.units), denominator = Integer.from_int(1)
   for done, step in steps {
-    invariant numerator.value() == paid.units * to_product(steps[..done])
-      and to_product(steps[..done]) > 0
-    invariant denominator.value() == from_product(steps[..done]) and denominator.value() > 0
+    invariant numerator.value() == paid.units * product(ratios(steps)[..done]).to
+      and product(ratios(steps)[..done]).to > 0
+    invariant denominator.value() == product(ratios(steps)[..done]).from and denominator.value() > 0
 
     numerator = numerator.mul_int(step.to.units)
     denominator = denominator.mul_int(step.from.units)
@@ -117,12 +109,4 @@ pub fn grow(paid: Money, steps: [Step]) -> Money? {
   Money.units(try cents.to_int())
 }
 
-spec fn from_product(steps: [Step]) -> Int {
-  last = steps.last() else return 1
-  from_product(steps[..steps.size - 1]) * last.from.units
-}
-
-spec fn to_product(steps: [Step]) -> Int {
-  last = steps.last() else return 1
-  to_product(steps[..steps.size - 1]) * last.to.units
-}
+pub spec fn ratios(steps: [Step]) -> [Ratio] { steps.map(step => step.ratio()) }

@@ -1,7 +1,7 @@
 // README.md's method, stated for proofs. It works straight from the claims, in exact cents, and
 // calls none of the code that it checks. None of it runs.
 import time { Date }
-import ./losses { Loss, paid_cents }
+import ./losses { Loss, Money, paid_cents }
 import ./triangles { cents_paid_by }
 
 pub spec data Ratio { from: Int, to: Int }
@@ -77,4 +77,35 @@ pub spec fn has_own_step(group: [Loss], as_of: Date, elapsed: Int) -> Bool {
 // The claims that a group's step is measured on.
 pub spec fn behind(group: [Loss], portfolio: [Loss], as_of: Date, elapsed: Int) -> [Loss] {
   if has_own_step(group, as_of, elapsed) { group } else { portfolio }
+}
+
+// The steps that a group's loss year still has to take, in a pattern of `count` steps.
+pub spec fn steps_ahead(
+  group: [Loss],
+  portfolio: [Loss],
+  as_of: Date,
+  count: Int,
+  loss_year: Int,
+) -> [Ratio] {
+  range_list(min(as_of.year - loss_year, count), count).map(elapsed => {
+    ratio(behind(group, portfolio, as_of, elapsed), as_of, elapsed)
+  })
+}
+
+pub spec fn product(steps: [Ratio]) -> Ratio {
+  last = steps.last() else return Ratio { from: 1, to: 1 }
+  earlier = product(steps[..steps.size - 1])
+  Ratio { from: earlier.from * last.from, to: earlier.to * last.to }
+}
+
+// `figure` is `paid` cents grown by each step, to half a cent. It's none only if a step can't be
+// measured, or the answer doesn't fit.
+pub spec fn is_grown(figure: Money?, paid: Int, steps: [Ratio]) -> Bool {
+  whole = product(steps)
+  can_grow = steps.all(step => step.is_measurable())
+  if figure is some(grown) {
+    can_grow and (2 * (grown.units * whole.from - paid * whole.to)).abs() <= whole.from
+  } else {
+    not can_grow or (paid * whole.to).abs() > whole.from * Int.max_value()
+  }
 }

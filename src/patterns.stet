@@ -155,6 +155,9 @@ fn label_of(choices: [Choice]) -> Label {
 
 // The steps that a loss year still has to take, once `elapsed` years have passed.
 pub fn Pattern.steps_after(self, elapsed: Size) -> List<Step> {
+  claim result.size == max(@choices.size - elapsed, 0)
+  claim every ahead, step in result { step == @choices[elapsed + ahead].evidence.step }
+
   if elapsed >= @choices.size { return [] }
   @choices[elapsed..].map(choice => choice.evidence.step)
 }

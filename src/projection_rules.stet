@@ -32,3 +32,64 @@ spec fn shows_ratio(factor: Factor?, ratio: method.Ratio) -> Bool {
     not ratio.is_measurable() or 1_000_000 * ratio.to > ratio.from * Int.max_value()
   }
 }
+
+// `losses` is all of the group's claims, and `portfolio` is every group's ordinary ones.
+spec fn shows_years(
+  group: Group,
+  losses: [Loss],
+  portfolio: [Loss],
+  as_of: Date,
+  large_from: Money,
+) -> Bool {
+  own = ordinary_of(losses, large_from)
+  lists_its_years(group.years, losses) and every year in group.years {
+    are_costs_of(
+      year.costs,
+      of_year(own, year.loss_year),
+      of_year(large_of(losses, large_from), year.loss_year),
+      method.steps_ahead(own, portfolio, as_of, group.steps.size, year.loss_year),
+    )
+  }
+}
+
+spec fn ratios_after(pattern: Pattern, elapsed: Int) -> [method.Ratio] {
+  pattern.choices[elapsed.clamp(0, pattern.choices.size)..].map(
+    choice => choice.evidence.step.ratio()
+  )
+}
+
+spec fn of_year(losses: [Loss], loss_year: Int) -> [Loss] {
+  losses.filter(loss => loss.year() == loss_year)
+}
+
+spec fn lists_its_years(years: [Year], losses: [Loss]) -> Bool {
+  years.strictly_sorted((a, b) => a.loss_year < b.loss_year)
+    and (every loss in losses {
+      any year in years { year.loss_year == loss.year() }
+    })
+    and (every year in years {
+      any loss in losses { year.loss_year == loss.year() }
+    })
+}
+
+// Only ordinary losses are grown. A large one is added at its expected cost.
+spec fn are_costs_of(costs: Costs, ordinary: [Loss], large: [Loss], steps: [method.Ratio]) -> Bool {
+  costs.ordinary_claims == ordinary.size
+    and costs.ordinary_paid.units == ordinary.sum(loss => paid_cents(loss))
+    and costs.ordinary_estimated.units == ordinary.sum(loss => expected_cents(loss))
+    and method.is_grown(costs.ordinary_projected, costs.ordinary_paid.units, steps)
+    and costs.large_claims == large.size
+    and costs.large_paid.units == large.sum(loss => paid_cents(loss))
+    and costs.large_expected.units == large.sum(loss => expected_cents(loss))
+    and is_sum(costs.final_cost, [costs.ordinary_projected, some(costs.large_expected)])
+}
+
+// A total is exact. It's none only if a part is, or the parts are too large to add up.
+spec fn is_sum(total: Money?, parts: [Money?]) -> Bool {
+  has_every_part = parts.all(part => part is not none)
+  if total is some(figure) {
+    has_every_part and figure.units == parts.sum(part => part?.units else 0)
+  } else {
+    not has_every_part or parts.sum(part => (part?.units else 0).abs()) > Int.max_value()
+  }
+}

@@ -5,11 +5,11 @@ part projection_rules
 import json { Json }
 import time { Date }
 import ./growth
-import ./losses { Loss, Money }
+import ./losses { Loss, Money, expected_cents, paid_cents }
 import ./method
 import ./patterns { History, Label, Pattern, Portfolio }
 import ./triangles { Triangle }
-import ./views { View, large_of, of_type, ordinary_of }
+import ./views { BySize, View, large_of, of_type, ordinary_of }
 
 // A figure is none if it can't be projected, and so is every total that it's a part of.
 pub data Costs {
@@ -60,6 +60,18 @@ pub fn Projection.of(view: View, large_from: Money) -> Projection {
     shows_pattern(group, own, all_ordinary, view.as_of)
   }
 
+  // Each type has just the years that it has claims in, and each grows by just the steps ahead of
+  // it.
+  claim every group in result.building_types {
+    shows_years(
+      group,
+      of_type(view.losses, group.building_type),
+      all_ordinary,
+      view.as_of,
+      large_from,
+    )
+  }
+
   // Once the portfolio has had 30 paid claims behind a step, no type has a step with fewer.
   claim every group in result.building_types {
     every later, step in group.steps {
@@ -103,17 +115,31 @@ fn project_group(
   proved require is_portfolio_of(portfolio, all_ordinary, view.as_of)
   claim result.building_type == name
   claim shows_pattern(result, ordinary_of(view.losses, large_from), all_ordinary, view.as_of)
+  claim shows_years(result, view.losses, all_ordinary, view.as_of, large_from)
 
   sizes = view.by_size(large_from)
   history = History.of(sizes.ordinary, Triangle.of(sizes.ordinary), portfolio.evidence.size)
   pattern = Pattern.choose(history, portfolio)
 
-  years = Set.of(view.losses.map(loss => loss.year())).keys().sorted().map(loss_year => {
-    ordinary = sizes.ordinary.losses.filter(loss => loss.year() == loss_year)
-    large = sizes.large.losses.filter(loss => loss.year() == loss_year)
-    steps = pattern.steps_after(view.as_of.year - loss_year)
-    Year { loss_year, costs: year_costs(ordinary, large, steps) }
-  })
+  spec own = sizes.ordinary.losses
+  prove every elapsed, choice in pattern.choices {
+    choice.evidence.is_from(
+      method.behind(own, all_ordinary, view.as_of, elapsed),
+      view.as_of,
+      elapsed,
+    )
+  }
+
+  loss_years = loss_years_of(view)
+  years = loss_years.map(loss_year => project_year(sizes, pattern, loss_year))
+  prove every at, year in years { year.loss_year == loss_years[at] }
+  prove lists_its_years(years, view.losses)
+  prove every year in years {
+    identical(
+      ratios_after(pattern, view.as_of.year - year.loss_year),
+      method.steps_ahead(own, all_ordinary, view.as_of, pattern.choices.size, year.loss_year),
+    )
+  }
 
   Group {
     building_type: name,
@@ -125,7 +151,38 @@ fn project_group(
   }
 }
 
+fn loss_years_of(view: View) -> List<Int> {
+  claim result.strictly_sorted((a, b) => a < b)
+  claim every loss in view.losses { result.has(loss.year()) }
+  claim every year in result {
+    any loss in view.losses { loss.year() == year }
+  }
+
+  Set.of(view.losses.map(loss => loss.year())).keys().sorted()
+}
+
+fn project_year(sizes: BySize, pattern: Pattern, loss_year: Int) -> Year {
+  claim result.loss_year == loss_year and loss_year <= sizes.ordinary.as_of.year
+  claim are_costs_of(
+    result.costs,
+    of_year(sizes.ordinary.losses, loss_year),
+    of_year(sizes.large.losses, loss_year),
+    ratios_after(pattern, sizes.ordinary.as_of.year - loss_year),
+  )
+
+  ordinary = sizes.ordinary.losses.filter(loss => loss.year() == loss_year)
+  large = sizes.large.losses.filter(loss => loss.year() == loss_year)
+  steps = pattern.steps_after(sizes.ordinary.as_of.year - loss_year)
+  prove identical(
+    growth.ratios(steps),
+    ratios_after(pattern, sizes.ordinary.as_of.year - loss_year),
+  )
+  Year { loss_year, costs: year_costs(ordinary, large, steps) }
+}
+
 fn year_costs(ordinary: [Loss], large: [Loss], steps: [growth.Step]) -> Costs {
+  claim are_costs_of(result, ordinary, large, growth.ratios(steps))
+
   ordinary_paid = ordinary.sum(loss => loss.paid())
   ordinary_projected = growth.grow(ordinary_paid, steps)
   large_expected = large.sum(loss => loss.expected_cost())
