@@ -93,3 +93,26 @@ spec fn is_sum(total: Money?, parts: [Money?]) -> Bool {
     not has_every_part or parts.sum(part => (part?.units else 0).abs()) > Int.max_value()
   }
 }
+
+spec fn adds_up(total: Costs, parts: [Costs]) -> Bool {
+  total.ordinary_claims == parts.sum(part => part.ordinary_claims)
+    and total.ordinary_paid.units == parts.sum(part => part.ordinary_paid.units)
+    and total.ordinary_estimated.units == parts.sum(part => part.ordinary_estimated.units)
+    and is_sum(total.ordinary_projected, parts.map(part => part.ordinary_projected))
+    and total.large_claims == parts.sum(part => part.large_claims)
+    and total.large_paid.units == parts.sum(part => part.large_paid.units)
+    and total.large_expected.units == parts.sum(part => part.large_expected.units)
+    and is_sum(total.final_cost, parts.map(part => part.final_cost))
+}
+
+// Each is listed once, with its own figures, and the costliest come first.
+spec fn lists_large_losses(listed: [LargeLoss], large: [Loss]) -> Bool {
+  is_permutation(
+    listed.map(
+      shown => (shown.claim_id, shown.loss_date, shown.paid.units, shown.expected_cost.units)
+    ),
+    large.map(
+      loss => (loss.claim_id, loss.report.loss_date, paid_cents(loss), expected_cents(loss))
+    ),
+  ) and every at in 1..listed.size { listed[at - 1].expected_cost >= listed[at].expected_cost }
+}

@@ -1,6 +1,6 @@
 // What each building type's loss years will finally cost. Ordinary losses are grown by the chain
 // ladder. Large ones are too few to have a pattern, so each is taken at its own expected cost.
-part projection_rules
+part projection_rules, proofs/projections
 
 import json { Json }
 import time { Date }
@@ -72,6 +72,29 @@ pub fn Projection.of(view: View, large_from: Money) -> Projection {
     )
   }
 
+  // Every claim's type is listed just once, and no other is.
+  claim result.building_types.all_distinct(group => group.building_type)
+  claim every loss in view.losses {
+    any group in result.building_types { group.building_type == loss.report.building_type }
+  }
+
+  claim every group in result.building_types { of_type(view.losses, group.building_type).size > 0 }
+
+  // Each type lists just its own large losses.
+  claim every group in result.building_types {
+    lists_large_losses(
+      group.large_losses,
+      large_of(of_type(view.losses, group.building_type), large_from),
+    )
+  }
+
+  // The years add up to their type, and the types to the portfolio.
+  claim every group in result.building_types {
+    adds_up(group.costs, group.years.map(year => year.costs))
+  }
+
+  claim adds_up(result.costs, result.building_types.map(group => group.costs))
+
   // Once the portfolio has had 30 paid claims behind a step, no type has a step with fewer.
   claim every group in result.building_types {
     every later, step in group.steps {
@@ -116,6 +139,8 @@ fn project_group(
   claim result.building_type == name
   claim shows_pattern(result, ordinary_of(view.losses, large_from), all_ordinary, view.as_of)
   claim shows_years(result, view.losses, all_ordinary, view.as_of, large_from)
+  claim lists_large_losses(result.large_losses, large_of(view.losses, large_from))
+  claim adds_up(result.costs, result.years.map(year => year.costs))
 
   sizes = view.by_size(large_from)
   history = History.of(sizes.ordinary, Triangle.of(sizes.ordinary), portfolio.evidence.size)
@@ -206,8 +231,22 @@ fn total_of(parts: [Costs]) -> Costs {
     every part in parts { part.final_cost is not none }
   }
 
+  claim adds_up(result, parts)
+
   var total = Costs {}
-  for part in parts {
+  for done, part in parts {
+    invariant adds_up(total, parts[..done])
+
+    proof one_more_figure(
+      total.ordinary_projected,
+      parts[..done].map(earlier => earlier.ordinary_projected),
+      part.ordinary_projected,
+    )
+    proof one_more_figure(
+      total.final_cost,
+      parts[..done].map(earlier => earlier.final_cost),
+      part.final_cost,
+    )
     total = Costs {
       ordinary_claims: total.ordinary_claims + part.ordinary_claims,
       ordinary_paid: total.ordinary_paid + part.ordinary_paid,
@@ -224,6 +263,8 @@ fn total_of(parts: [Costs]) -> Costs {
 }
 
 fn largest_first(large: [Loss]) -> List<LargeLoss> {
+  claim lists_large_losses(result, large)
+
   shown = large.map(loss => LargeLoss {
     claim_id: loss.claim_id,
     loss_date: loss.report.loss_date,
