@@ -178,10 +178,37 @@ data ProjectionQuery is http.Query { as_of: Date?, large_from: Threshold = usual
 
 fn show_projection(_: SignedIn<Text>, request: Request, query: ProjectionQuery) -> Response {
   now = Clock.now()
-  database.read(request, state => {
-    view = View.of(state, day_to_show(query.as_of, state.today(now)))
 
-    // The reply can be long, and writing it out here doesn't hold up other requests.
-    http.json_of(200, Projection.of(view, query.large_from))
-  })
+  // The reply can be long, and writing it out in here doesn't hold up other requests.
+  database.read(request, state => http.json_of(200, projection_for(state, query, now)))
+}
+
+fn projection_for(state: State, query: ProjectionQuery, now: Moment) -> Projection {
+  spec day = query.as_of else state.today(now)
+  claim succeeds == (day <= state.today(now))
+
+  // It's the projection of the whole of the books, as they stood on the day that was asked for.
+  claim if succeeds {
+    result == Projection.of(View.of(state, day), query.large_from)
+  }
+
+  // It starts from all the money that had been recorded by then, to the cent.
+  claim if succeeds and state.is_valid() {
+    result.costs.ordinary_paid.units + result.costs.large_paid.units
+      == views.stored_cents(state, :payment, day) - views.stored_cents(state, :recovery, day)
+  }
+
+  view = View.of(state, day_to_show(query.as_of, state.today(now)))
+  prove view.losses.sum(loss => paid_cents(loss))
+    == view.losses.sum(loss => cents(loss, :payment))
+      - view.losses.sum(loss => cents(loss, :recovery))
+  prove if state.is_valid() {
+    view.losses.sum(loss => cents(loss, :payment)) == views.stored_cents(state, :payment, day)
+  }
+
+  prove if state.is_valid() {
+    view.losses.sum(loss => cents(loss, :recovery)) == views.stored_cents(state, :recovery, day)
+  }
+
+  Projection.of(view, query.large_from)
 }

@@ -116,3 +116,8 @@ spec fn lists_large_losses(listed: [LargeLoss], large: [Loss]) -> Bool {
     ),
   ) and every at in 1..listed.size { listed[at - 1].expected_cost >= listed[at].expected_cost }
 }
+
+spec fn counts_each_once(costs: Costs, losses: [Loss]) -> Bool {
+  costs.ordinary_claims + costs.large_claims == losses.size
+    and costs.ordinary_paid.units + costs.large_paid.units == losses.sum(loss => paid_cents(loss))
+}

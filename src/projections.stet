@@ -8,6 +8,7 @@ import ./growth
 import ./losses { Loss, Money, expected_cents, paid_cents }
 import ./method
 import ./patterns { History, Label, Pattern, Portfolio }
+import ./proofs/sums { just_one, sum_by_keys }
 import ./triangles { Triangle }
 import ./views { BySize, View, large_of, of_type, ordinary_of }
 
@@ -95,6 +96,11 @@ pub fn Projection.of(view: View, large_from: Money) -> Projection {
 
   claim adds_up(result.costs, result.building_types.map(group => group.costs))
 
+  // No claim, and no cent that was paid, is lost or counted twice.
+  claim counts_each_once(result.costs, view.losses) by {
+    types_add_up(result.costs, result.building_types, view.losses)
+  }
+
   // Once the portfolio has had 30 paid claims behind a step, no type has a step with fewer.
   claim every group in result.building_types {
     every later, step in group.steps {
@@ -141,6 +147,9 @@ fn project_group(
   claim shows_years(result, view.losses, all_ordinary, view.as_of, large_from)
   claim lists_large_losses(result.large_losses, large_of(view.losses, large_from))
   claim adds_up(result.costs, result.years.map(year => year.costs))
+  claim counts_each_once(result.costs, view.losses) by {
+    years_add_up(result.costs, result.years, view.losses, large_from)
+  }
 
   sizes = view.by_size(large_from)
   history = History.of(sizes.ordinary, Triangle.of(sizes.ordinary), portfolio.evidence.size)
