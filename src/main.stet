@@ -29,6 +29,17 @@ fn read_callers() -> Callers {
 }
 
 fn Callers.sign_in(self, request: http.SignInRequest) -> auth.SignIn<Text> {
+  // Only a listed token signs in, and only one of the claims system's gets the role that may post.
+  claim if result is :known(caller) {
+    any auth.verify_token(_, tokens) returned proof {
+      proof is not none
+        and identical(
+          tokens,
+          if caller.role >= claims_system_role { @claims_system } else { @analysts },
+        )
+    }
+  }
+
   if auth.verify_token(request.bearer(), @claims_system) is some(proof) {
     return auth.by_proof(proof, claims_system_role)
   }
@@ -37,6 +48,12 @@ fn Callers.sign_in(self, request: http.SignInRequest) -> auth.SignIn<Text> {
 }
 
 fn add_routes(edit router: http.Router<Text>) {
+  // Every route that writes is the claims system's, and all but the health check need a token.
+  claim before http.Router.adds(_, route, _) { route.entry is :staff or not route.writes }
+  claim before http.Router.adds(_, route, _) {
+    route.entry is :staff | :credential or route.text == "GET /healthz"
+  }
+
   posting_routes.add_routes(edit router)
   analyst_routes.add_routes(edit router)
   router.health("/healthz", () => true)

@@ -1,7 +1,8 @@
 import tasks
 import server/scenarios { anonymous, day, kill, move_clock, start }
 import ./scenes {
-  analyst, batch, estimate, payment, post, post_history, recovery, report, with_server,
+  analyst, batch, claims_system, estimate, payment, post, post_history, recovery, report,
+  with_server,
 }
 
 with scenarios
@@ -66,6 +67,41 @@ test "only the claims system can post" {
     expect forger.post("/postings", body).status() == 401
     expect analyst().post("/postings", body).status() == 403
     expect analyst().post("/history", body).status() == 403
+  })
+}
+
+test "every route but the health check needs a token that was issued" {
+  with_server(() => {
+    postings = [report("c1", "office", "2026-05-01")]
+    expect post_history("2026-06-01", postings).status() == 200
+    forger = anonymous().with_header("authorization", "Bearer [REDACTED]")
+    for stranger in [anonymous(), forger] {
+      for path in ["/postings", "/history"] {
+        expect stranger.post(path, batch(postings)).status() == 401
+      }
+
+      for path in ["/triangle", "/projection", "/claims/c1", "/claims/other"] {
+        expect stranger.get(path).status() == 401
+      }
+    }
+
+    for caller in [analyst(), claims_system()] {
+      for path in ["/triangle", "/projection", "/claims/c1"] {
+        expect caller.get(path).status() == 200
+      }
+    }
+
+    expect anonymous().get("/healthz").status() == 200
+  })
+}
+
+test "the service won't start if an analyst has the claims system's token" {
+  shared_token = [
+    "CLAIMS_SYSTEM_TOKENS=claims:one-token-0123456789", "ANALYST_TOKENS=ann:one-token-0123456789",
+  ]
+  scenarios.run(main, autostart: false, settings: shared_token, () => {
+    ended = scenarios.run_command("")
+    expect ended.exit_code == 2 and ended.stderr.contains("in CLAIMS_SYSTEM_TOKENS too")
   })
 }
 
