@@ -68,7 +68,7 @@ pub State is saved_state.Stored {
     proved require kept_has_claim
 
     // Together with the first rule, this keeps a past day's view from changing.
-    first_open_day = if before.is_live { before.today(tx.now) } else { before.last_recorded_on }
+    first_open_day = if is_live { before.today(tx.now) } else { before.last_recorded_on }
     reports_in_order = reports.all_new_values(
       before.reports,
       report => report.recorded_on,
@@ -85,6 +85,11 @@ pub State is saved_state.Stored {
     in_order = reports_in_order and entries_in_order and stays_closed
     kept_in_order = tx.keeps_rule("nothing is recorded on a day that's closed", in_order)
     proved require kept_in_order
+
+    // Otherwise "today" would jump ahead, for good.
+    is_by_today = last_recorded_on <= before.today(tx.now)
+    kept_by_today = tx.keeps_rule("nothing is recorded on a day that hasn't come", is_by_today)
+    proved require kept_by_today
 
     if not tx.skips_proof {
       proved require if before.is_valid() { after.is_valid() }

@@ -8,8 +8,8 @@ fn payment(date: Date) -> Entry {
 }
 
 // Returns whether the rules allow this change to books that have one claim, with one payment.
-fn allows(change: fn(edit State)) -> Bool {
-  var before = State { last_recorded_on: june(15), is_live: true }
+fn allows(is_live: Bool = true, change: fn(edit State)) -> Bool {
+  var before = State { last_recorded_on: june(15), is_live }
   before.reports.insert("c1", Report {
     building_type: "office",
     loss_date: june(10),
@@ -45,4 +45,20 @@ test "nothing is recorded on a day that's closed" {
   expect not allows(state => state.reports.insert("c2", report))
   expect not allows(state => { state.last_recorded_on = june(14) })
   expect not allows(state => { state.is_live = false })
+}
+
+test "history may be recorded on a past day, but the first live posting may not" {
+  past = Entry { ..payment(june(10)), recorded_on: june(19) }
+  expect allows(is_live: false, state => state.entries.insert(("c1", "e2"), past))
+  expect not allows(is_live: false, state => {
+    state.entries.insert(("c1", "e2"), past)
+    state.is_live = true
+  })
+}
+
+test "nothing is recorded on a day that hasn't come" {
+  expect not allows(is_live: each(false, true), state => { state.last_recorded_on = june(21) })
+
+  early = Entry { ..payment(june(10)), recorded_on: june(21) }
+  expect not allows(state => state.entries.insert(("c1", "e2"), early))
 }
