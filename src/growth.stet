@@ -31,8 +31,8 @@ pub proof fn rows_agree_with_claims(rows: [Row], losses: [Loss], as_of: Date, el
   require are_rows_of(rows, losses, as_of), elapsed >= 0
   claim ratio_in(rows, elapsed) == method.ratio(losses, as_of, elapsed)
 
-  columns_agree(rows, losses, as_of, elapsed, elapsed)
-  columns_agree(rows, losses, as_of, elapsed, elapsed + 1)
+  columns_agree(rows, losses, as_of, elapsed, elapsed)      // the column that it starts from
+  columns_agree(rows, losses, as_of, elapsed, elapsed + 1)  // the one that it goes to
 }
 
 // The step from the column `elapsed` to the next.

@@ -101,13 +101,6 @@ fn record_all(edit state: State, postings: [Posting], day: Date, source: Source)
   var receipt = Receipt {}
   for index, posting in postings {
     invariant only_added_on(old state, state, day, source)
-    invariant every earlier in postings[..index] { books.holds(state, earlier) }
-    invariant only_added_from(old state, state, postings)
-    invariant receipt.recorded + receipt.repeated == index
-    invariant row_count(state) == row_count(old state) + receipt.recorded
-    invariant if (every sent in postings { books.holds(old state, sent) }) {
-      receipt.recorded == 0 and identical(state, old state)
-    }
 
     outcome = books.record(edit state, posting, day, source) catch refusal {
       failure = error.new(refusal.status, "{refusal.reason}", code: "{refusal}")

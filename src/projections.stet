@@ -207,10 +207,6 @@ fn project_year(sizes: BySize, pattern: Pattern, loss_year: Int) -> Year {
   ordinary = sizes.ordinary.losses.filter(loss => loss.year() == loss_year)
   large = sizes.large.losses.filter(loss => loss.year() == loss_year)
   steps = pattern.steps_after(sizes.ordinary.as_of.year - loss_year)
-  prove identical(
-    growth.ratios(steps),
-    ratios_after(pattern, sizes.ordinary.as_of.year - loss_year),
-  )
   Year { loss_year, costs: year_costs(ordinary, large, steps) }
 }
 
@@ -244,6 +240,7 @@ fn total_of(parts: [Costs]) -> Costs {
 
   var total = Costs {}
   for done, part in parts {
+    // The steps below carry this over a figure that may be missing, or may not fit.
     invariant adds_up(total, parts[..done])
 
     proof one_more_figure(

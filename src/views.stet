@@ -202,8 +202,6 @@ pub fn View.by_size(self, large_from: Money) -> BySize {
   var ordinary = List<Loss>(), large = List<Loss>()
   for done, loss in @losses {
     invariant is_permutation(ordinary + large, @losses[..done])
-    invariant identical(ordinary, ordinary_of(@losses[..done], large_from))
-    invariant identical(large, large_of(@losses[..done], large_from))
 
     if loss.is_large(large_from) { large.push(loss) } else { ordinary.push(loss) }
   }

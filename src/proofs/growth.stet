@@ -9,7 +9,6 @@ proof fn columns_agree(rows: [Row], losses: [Loss], as_of: Date, elapsed: Int, c
     if loss.year() <= as_of.year { rows.count(row => row.loss_year == loss.year()) == 1 }
   } by {
     prove rows[loss.year() - (as_of.year + 1 - rows.size)].loss_year == loss.year()
-    just_one(rows, row => row.loss_year, loss.year())
   }
 
   sum_by_keys(

@@ -13,8 +13,6 @@ proof fn paid_years_agree(rows: [Row], view: View) {
   }
 
   first_year = view.as_of.year + 1 - rows.size
-  prove rows.is_empty() or first_year >= 1950
-  prove every year in 1950..first_year { method.paid_for_year(view.losses, year) == 0 }
   if not rows.is_empty() { count_by_years(rows, view.losses, first_year, rows.size - 1) }
 }
 

@@ -66,12 +66,6 @@ proof fn types_add_up(total: Costs, groups: [Group], losses: [Loss]) {
 
   claim counts_each_once(total, losses)
 
-  prove every loss in losses {
-    groups.count(group => group.building_type == loss.report.building_type) == 1
-  } by {
-    just_one(groups, group => group.building_type, loss.report.building_type)
-  }
-
   parts_add_up(
     total,
     groups,

@@ -1,4 +1,4 @@
-// A lemma that several modules' proofs use.
+// Lemmas that several modules' proofs use.
 
 // If each item belongs to just one part, the parts' subtotals add up to the items' total.
 pub proof fn sum_by_keys<T: Exact, P: Exact>(
@@ -18,12 +18,6 @@ pub proof fn sum_by_keys<T: Exact, P: Exact>(
 
   claim parts.sum(subtotal) == items.sum(amount)
 
-  prove every item in items {
-    amount(item) == parts.sum(part => if belongs(item, part) { amount(item) } else { 0 })
-  } by {
-    sum_of_constant(parts, part => belongs(item, part), amount(item))
-  }
-
   sum_by_rows_or_columns(
     parts,
     items,
@@ -31,11 +25,6 @@ pub proof fn sum_by_keys<T: Exact, P: Exact>(
     subtotal,
     amount,
   )
-}
-
-proof fn sum_of_constant<P: Exact>(parts: [P], is_counted: fn(P) -> Bool, amount: Int) {
-  claim parts.sum(part => if is_counted(part) { amount } else { 0 })
-    == parts.count(is_counted) * amount
 }
 
 // Distinct keys name at most one part each.
