@@ -1,5 +1,5 @@
 // README.md's method, stated for proofs. It works straight from the claims, in exact cents, and
-// calls none of the code that it checks. None of it runs.
+// none of it runs. Keep it apart from the code that it checks, or one slip would change both.
 import time { Date }
 import ./losses { Loss, Money, paid_cents }
 import ./triangles { cents_paid_by }

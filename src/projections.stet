@@ -61,8 +61,7 @@ pub fn Projection.of(view: View, large_from: Money) -> Projection {
     shows_pattern(group, own, all_ordinary, view.as_of)
   }
 
-  // Each type has just the years that it has claims in, and each grows by just the steps ahead of
-  // it.
+  // Each type lists the years that it has claims in, and each takes just the steps ahead of it.
   claim every group in result.building_types {
     shows_years(
       group,
@@ -134,6 +133,7 @@ fn portfolio_of(ordinary: View) -> Portfolio {
   Portfolio.of(History.of(ordinary, triangle, growth.steps_of(triangle).size).evidence)
 }
 
+// `all_ordinary` tells the proof which claims the portfolio was measured on.
 fn project_group(
   name: Str,
   view: View,

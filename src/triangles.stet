@@ -11,7 +11,11 @@ import ./views { View }
 // `loss_year + k`.
 pub data Row { loss_year: Int, paid: List<Money> } where paid.size >= 1
 
-pub fn Row.latest(self) -> Money { @paid[@paid.size - 1] }
+pub fn Row.latest(self) -> Money {
+  claim @paid.last() == result
+
+  @paid[@paid.size - 1]
+}
 
 // A row for each year from the first loss to the view's date, oldest first.
 pub data Triangle { rows: List<Row> }

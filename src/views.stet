@@ -104,6 +104,7 @@ pub fn View.of(state: State, day: Date) -> View {
 
   claim every loss in result.losses { has_every_entry(loss, state, day) }
 
+  // No claim or entry is altered, doubled or made up.
   claim is_whole_book(result.losses, state, day)
 
   // So its money is that of the stored entries, to the cent.
