@@ -20,7 +20,7 @@ The spec leaves these open. Each says what the program does until the owner deci
 - An estimate is a claim's whole cost, after recoveries, and not what's left to pay.
 - A posting that repeats an id with different contents gets 409 `id_taken`.
 - A claim has to be reported before its entries, though that may be earlier in the same batch.
-- A loss date is in 1950 or later. An entry isn't dated before its loss, and nothing is dated after the day on which it's recorded. So a sender east of UTC may have to hold today's postings until that day begins in UTC.
+- A loss date is in 1950 or later, and history may begin as early. An entry isn't dated before its loss, and nothing is dated after the day on which it's recorded. So a sender east of UTC may have to hold today's postings until that day begins in UTC.
 - The estimate with the latest date counts, and of two with one date, the one that arrived later. Any revision outranks the report's estimate.
 - Recoveries may exceed payments, so a total may be negative.
 - A claim is large or not by what was known at the view's date, and its whole past goes with it.

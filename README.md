@@ -57,13 +57,32 @@ The triangle's latest total is 1624.50. The projection doesn't know of the recov
 
 ## What's proved, and what's tested
 
-Proved, trusting the store's own code:
-- A triangle's latest totals equal its claims' payments minus recoveries, to the cent, and each cell has just its own year's money up to its own anniversary.
-- A view holds nothing recorded after its date. The full view leaves out no claim or entry recorded by then. That it lists each just once, and the grouping by building type, are only tested.
-- No route alters or removes a report or an entry, records an entry without its claim, or records anything on a day before the last one recorded. Once the books are live, none records anything before today.
-- Splitting claims by size loses and doubles none, and none with a large expected cost is among the ordinary ones. Picking a claim's latest estimate is only tested.
-- A group uses its own step just when it has the years and claims for it and can measure it, and otherwise the portfolio's, and its label says which. Counting those years and claims is only tested.
-- Once a step of the portfolio's pattern has 30 paid claims behind it, no later step of any group's pattern has fewer. This rule cuts the pattern only where the count falls below 30, and alters no step that it keeps. Counting the claims, and ending the pattern at a step that can't be measured, are only tested.
-- Growing a total by a list of steps is right to half a cent, and gives no figure only if a step can't be measured or the answer doesn't fit. Measuring the steps, choosing those that apply to a year, and adding up the projection are only tested.
+The numbers are those of the rules in NOTES.md. The proofs trust Stet's own libraries, such as the store. They cover the calls that return: sums and indexes are checked as the program runs, and a request that failed such a check would get an error and no figure.
 
-Also only tested: who may call each route, recognizing a posting that's sent again, surviving crashes and full disks, and the JSON that's sent. test/model.py compares every figure of the triangle and the projection with a separate model in exact fractions, and src/growth.tests reproduces the published reserves for the RAA triangle. Sums are checked for overflow as the program runs.
+**Postings (rule 3)**
+- Every posting of an accepted batch is stored with its fields as they were sent, and no other report or entry is added. The receipt counts each posting once, and calls it recorded just if it added a row.
+- A posting that's already there changes nothing, on any day. A new one is accepted just if its id is free, its dates fit, its claim has been reported, its day is still open, and it doesn't name a 501st building type.
+- No route alters or removes a report or an entry, or records an entry without its claim. None records anything before the last day recorded, or after today, and live postings are recorded today. These are also checked at every write.
+
+**Views and triangles (rules 1 and 2)**
+- A view has exactly the stored claims and entries that were recorded by its date, each once and unaltered. Nothing recorded on a later day makes any difference to it. While history is loading, the last day loaded and those after it can still be added to.
+- A triangle has a row for each year from the first loss of the claims that were asked for, and each cell has just its own year's money up to its own anniversary. Its latest totals equal those claims' payments minus recoveries, to the cent. With no filter, those are all the stored payments and recoveries that were recorded by its date.
+- A claim's reply has that claim's totals and latest estimate, as they stood on the day.
+
+**Projections (rules 4, 5, 6 and 8).** src/method.stet and src/projection_rules.stet state the method apart from the code, and the projection that the route works out is proved to follow it:
+- Each claim is in one building type and one loss year, and is ordinary or large by its expected cost. The claims and the money paid add up to the view's, and each large loss is listed once, under its own type.
+- Steps, paid claims and paid years are measured on ordinary losses alone.
+- A type uses its own step just when it has the years and claims for it and can measure it, and otherwise the portfolio's. Each step's `is_borrowed` and the type's `growth_pattern` say which.
+- Every pattern ends just where the method says. Once a step of the portfolio's has 30 paid claims behind it, no later step of any type's has fewer.
+- A year's projection is what it has paid, grown by just the steps ahead of it, to half a cent. Totals are the exact sums of their parts. A figure is `null` only if it needs a step that can't be measured, or its amounts are too large to hold. A total is `null` whenever one of its parts is.
+
+**Callers (rule 7)**
+- Every route that writes needs the claims system's role, and every route but the health check needs a token. Only a token that's found in the claims system's list gets that role.
+
+**Only tested**
+- What lies between HTTP and the proved functions: reading a request, what each handler passes on, a refusal's status and code, and the JSON that's sent. src/books.tests compares generated postings, repeats and power cuts with a plain list. test/model.py compares every figure of the triangle and the projection with a separate model in exact fractions.
+- That a refused batch saves none of its postings, and that an accepted one survives races, crashes and full disks.
+- Reading the lists of tokens, and that the server turns away a caller who lacks a route's role.
+- That a claim's loss year is the year of its loss date, that half a cent goes to the even cent, and that building types are in the order of their names.
+- That the method is the usual chain ladder: src/growth.tests reproduces the published reserves for the RAA triangle.
+- That valid requests don't fail a check or run out of time: src/durability.tests sends generated requests, and test/large.py runs the routes on large books.
