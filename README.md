@@ -82,7 +82,7 @@ The numbers are those of the rules in NOTES.md. The proofs trust Stet's own libr
 **Only tested**
 - What lies between HTTP and the proved functions: reading a request, what each handler passes on, a refusal's status and code, and the JSON that's sent. src/books.tests compares generated postings, repeats and power cuts with a plain list. test/model.py compares every figure of the triangle and the projection with a separate model in exact fractions.
 - That a refused batch saves none of its postings, and that an accepted one survives races, crashes and full disks.
-- Reading the lists of tokens, and that the server turns away a caller who lacks a route's role.
+- Reading the lists of tokens, that a listed token is let in, and that the server turns away a caller who lacks a route's role.
 - That a claim's loss year is the year of its loss date, that half a cent goes to the even cent, and that building types are in the order of their names.
 - That the method is the usual chain ladder: src/growth.tests reproduces the published reserves for the RAA triangle.
 - That valid requests don't fail a check or run out of time: src/durability.tests sends generated requests, and test/large.py runs the routes on large books.
