@@ -1,0 +1,80 @@
+#!/usr/bin/env python3
+"""Checks that books which were accepted can also be viewed, at sizes that are too slow for the
+gate. Run `stet build` first. It takes about a minute, and 8 GB of memory.
+"""
+import os
+import socket
+import sys
+import tempfile
+import time
+from concurrent.futures import ThreadPoolExecutor
+from contextlib import chdir
+from pathlib import Path
+
+PROJECT = Path(__file__).resolve().parent.parent
+sys.dont_write_bytecode = True
+sys.path.append(str(PROJECT / "test"))
+from support.service import CLAIMS_TOKEN, Service
+
+YEARS = range(2016, 2026)
+AS_OF = "as_of=2025-12-31"
+
+
+def postings_for(number, payments):
+    """Half of a claim's payments of 100 come in its own year, and the rest in the next, if that
+    has come. So each finally costs 100 times `payments`. Estimates fill the last year's places.
+    """
+    year = YEARS[number % len(YEARS)]
+    claim = f'"claim_id":"CLM-{year}-{number:08}"'
+    yield (
+        f'{{"type":"report",{claim},"building_type":"type-{number % 7}",'
+        f'"loss_date":"{year}-03-01","estimate":100}}'
+    )
+    for index in range(payments):
+        paid_in = year + 2 * index // payments
+        kind = "payment" if paid_in in YEARS else "estimate"
+        day = f"{min(paid_in, YEARS[-1])}-06-01"
+        yield f'{{"type":"{kind}",{claim},"id":"{index}","date":"{day}","amount":100}}'
+
+
+def load(service, claims, payments):
+    per_batch = 1000 // (payments + 1)
+
+    def post_batch(first):
+        numbers = range(first, min(first + per_batch, claims))
+        postings = [posting for number in numbers for posting in postings_for(number, payments)]
+        body = f'{{"recorded_on":"2025-12-31","postings":[{",".join(postings)}]}}'
+        reply = service.call("/history", CLAIMS_TOKEN, body.encode())
+        assert reply == (200, dict(recorded=len(postings), repeated=0)), reply
+
+    with ThreadPoolExecutor(4) as pool:
+        list(pool.map(post_batch, range(0, claims, per_batch)))
+
+
+def view(service, path):
+    start = time.monotonic()
+    reply = service.get(f"{path}?{AS_OF}")
+    print(f"  {path}: {time.monotonic() - start:.0f} s", flush=True)
+    return reply
+
+
+def check_books(claims, payments):
+    print(f"{claims:,} claims, with {claims * payments:,} entries", flush=True)
+    final_cost = claims * payments * 100
+    still_to_pay = final_cost // len(YEARS) // 2
+    with tempfile.TemporaryDirectory() as folder, chdir(folder), Service() as service:
+        load(service, claims, payments)
+        assert view(service, "/triangle")["latest_total"] == final_cost - still_to_pay
+        assert view(service, "/projection")["costs"]["final_cost"] == final_cost
+
+
+def main():
+    with socket.create_server(("127.0.0.1", 0)) as spare:
+        port = str(spare.getsockname()[1])
+    program = os.environ.get("PROGRAM", str(PROJECT / "tmp/main"))
+    os.environ.update(PROGRAM=program, PORT=port, URL=f"http://127.0.0.1:{port}")
+
+    check_books(claims=3_000_000, payments=4)
+
+
+main()
