@@ -1,6 +1,7 @@
 #!/usr/bin/env python3
 """Checks that books which were accepted can also be viewed, at sizes that are too slow for the
-gate. Run `stet build` first. It takes about a minute, and 8 GB of memory.
+gate, up to the most entries that the books hold. Run `stet build` first. It takes about five
+minutes, and needs a machine with 24 GB of memory.
 """
 import os
 import socket
@@ -52,10 +53,18 @@ def load(service, claims, payments):
 
 
 def view(service, path):
+    """The claims system goes on posting meanwhile, and is never turned away."""
     start = time.monotonic()
-    reply = service.get(f"{path}?{AS_OF}")
+    with ThreadPoolExecutor(1) as pool:
+        reply = pool.submit(service.get, f"{path}?{AS_OF}")
+        while not reply.done():
+            report = dict(type="report", claim_id=f"live-{time.monotonic_ns()}", estimate=1)
+            report |= dict(building_type="type-0", loss_date="2025-01-01")
+            assert service.post("/postings", postings=[report])[0] == 200
+            time.sleep(0.02)
+
     print(f"  {path}: {time.monotonic() - start:.0f} s", flush=True)
-    return reply
+    return reply.result()
 
 
 def check_books(claims, payments):
@@ -75,6 +84,7 @@ def main():
     os.environ.update(PROGRAM=program, PORT=port, URL=f"http://127.0.0.1:{port}")
 
     check_books(claims=3_000_000, payments=4)
+    check_books(claims=5_000_000, payments=10)
 
 
 main()
