@@ -31,4 +31,4 @@ The spec leaves these open. Each says what the program does until the owner deci
 - A projection lists only the loss years in which a type has claims. A triangle has a row for every year from its first loss, and none if no claim matches.
 - `as_of` can't be in the future. Today's view changes as postings arrive, and a posting that's being saved at midnight belongs to the day that's ending.
 - If the clock is set back, "today" stays at the last day on which anything was recorded until the clock catches up. So keep the clock right: a posting made while it's far ahead moves the books to that day.
-- The books hold up to 500 building types, 50 million claims and 50 million entries, if memory allows.
+- The books hold up to 500 building types, 50 million claims and 50 million entries, if memory allows. A triangle or a projection may use all the memory that the service can spare, and is given up after 30 minutes.

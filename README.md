@@ -11,7 +11,7 @@ The claims system posts reports, payments, recoveries and revised estimates. Ana
     export ANALYST_TOKENS=ann:[REDACTED]
     tmp/main
 
-Each setting is a list of `name:token` pairs, with commas between them. The service listens on `HOST` and `PORT` (127.0.0.1 and 8080), and keeps its data in the folder `DATA` (data). The books are held in memory, and every view goes through them all: with 2 million postings, one takes 1 to 2 seconds, and four at once need about 3 GB.
+Each setting is a list of `name:token` pairs, with commas between them. The service listens on `HOST` and `PORT` (127.0.0.1 and 8080), and keeps its data in the folder `DATA` (data). The books are held in memory, and every triangle or projection goes through them all. For each million postings, at five to a claim, allow about half a second and 300 MB for every such view that runs at once. `STET_MEMORY` limits the service's memory, which is otherwise the whole machine's, and a view that doesn't fit gets 503 or 507.
 
 Load any history first, oldest day first, since **the first live posting closes history for good**:
 
@@ -85,4 +85,4 @@ The numbers are those of the rules in NOTES.md. The proofs trust Stet's own libr
 - Reading the lists of tokens, that a listed token is let in, and that the server turns away a caller who lacks a route's role.
 - That a claim's loss year is the year of its loss date, that half a cent goes to the even cent, and that building types are in the order of their names.
 - That the method is the usual chain ladder: src/growth.tests reproduces the published reserves for the RAA triangle.
-- That valid requests don't fail a check or run out of time: src/durability.tests sends generated requests, and test/large.py runs the routes on large books.
+- That valid requests don't fail a check or run out of time: src/durability.tests sends generated requests, test/large.py runs the routes on large books, and slow/full_books.py, which is run by hand, asks for views of 50 million entries.

@@ -1,6 +1,6 @@
 #!/usr/bin/env python3
 """Checks that books which were accepted can also be viewed, at sizes that are too slow for the
-gate, up to the most entries that the books hold. Run `stet build` first. It takes about five
+gate, up to the most entries that the books hold. Run `stet build` first. It takes about four
 minutes, and needs a machine with 24 GB of memory.
 """
 import os

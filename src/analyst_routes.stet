@@ -1,6 +1,7 @@
 // The routes that analysts call. Each shows the books as of a day, which is today by default.
 import error
 import json { Json }
+import system
 import time { Date }
 import server/http { Request, Response, SignedIn }
 import server/verbs { Verbs }
@@ -13,8 +14,9 @@ import ./views { View, large_of, of_type, ordinary_of }
 pub fn add_routes(edit router: http.Router<Text>) {
   router.read("GET /claims/:id*", show_claim)
 
-  // These go through the whole of the books.
-  router.with(http.Options { cpu: 10s, memory: 4 << 30 }, group => {
+  // These go through the whole of the books, which only grow, so they may use all the memory that
+  // the process can spare. With a `time_limit`, `cpu` only limits each stretch between pauses.
+  router.with(http.Options { cpu: 10s, time_limit: 30m, memory: system.no_limit }, group => {
     group.read("GET /triangle", show_triangle)
     group.read("GET /projection", show_projection)
   })

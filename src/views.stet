@@ -227,10 +227,12 @@ pub fn View.by_building_type(self) -> List<(Text, View)> {
       and identical(group.losses, of_type(@losses, name))
   }
 
+  // Together the groups are as large as the view, so they're moved, and sorted in place.
   var groups = List<(Text, View)>()
-  for name, losses in @losses.group_by(loss => copy loss.report.building_type) {
+  for name, losses in take @losses.group_by(loss => copy loss.report.building_type) {
     groups.push((name, View { as_of: @as_of, losses }))
   }
 
-  groups.sorted_by(((name, _)) => name[..])
+  groups.sort_by(((name, _)) => name[..])
+  groups
 }
