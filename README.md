@@ -62,7 +62,8 @@ The numbers are those of the rules in NOTES.md. The proofs trust Stet's own libr
 **Postings (rule 3)**
 - Every posting of an accepted batch is stored with its fields as they were sent, and no other report or entry is added. The receipt counts each posting once, and calls it recorded just if it added a row.
 - A posting that's already there changes nothing, on any day. A new one is accepted just if its id is free, its dates fit, its claim has been reported, its day is still open, and it doesn't name a 501st building type.
-- No route alters or removes a report or an entry, or records an entry without its claim. None records anything before the last day recorded, or after today, and live postings are recorded today. These are also checked at every write.
+- No route alters or removes a report or an entry, or records an entry without its claim. None records anything before the last day recorded, or after today. These are also checked at every write.
+- `POST /postings` records its batch today, and `POST /history` on the day that it names.
 
 **Views and triangles (rules 1 and 2)**
 - A view has exactly the stored claims and entries that were recorded by its date, each once and unaltered. Nothing recorded on a later day makes any difference to it. While history is loading, the last day loaded and those after it can still be added to.
@@ -80,7 +81,7 @@ The numbers are those of the rules in NOTES.md. The proofs trust Stet's own libr
 - Every route that writes needs the claims system's role, and every route but the health check needs a token. Only a token that's found in the claims system's list gets that role.
 
 **Only tested**
-- What lies between HTTP and the proved functions: reading a request, what each handler passes on, a refusal's status and code, and the JSON that's sent. src/books.tests compares generated postings, repeats and power cuts with a plain list. test/model.py compares every figure of the triangle and the projection with a separate model in exact fractions.
+- What lies between HTTP and the proved functions: reading a request, what each analyst's handler passes on, a refusal's status and code, and the JSON that's sent. src/books.tests compares generated postings, repeats and power cuts with a plain list. test/model.py compares every figure of the triangle and the projection with a separate model in exact fractions.
 - That a refused batch saves none of its postings, and that an accepted one survives races, crashes and full disks.
 - Reading the lists of tokens, that a listed token is let in, and that the server turns away a caller who lacks a route's role.
 - That a claim's loss year is the year of its loss date, that half a cent goes to the even cent, and that building types are in the order of their names.

@@ -20,6 +20,9 @@ data Batch is Json { postings: Postings }
 data Receipt is Json { recorded: Int = 0, repeated: Int = 0 }
 
 fn post(caller: Staff<Text>, request: Request, batch: Batch) -> Response {
+  // The whole batch is recorded as live, and `State.rules` then keeps it to today.
+  claim before record_all(_, postings, _, source) { postings == batch.postings and source == :live }
+
   database.write(request, caller, (state, tx) => {
     http.json_of(200, record_all(edit state, batch.postings, state.today(tx.now), :live))
   })
@@ -28,6 +31,11 @@ fn post(caller: Staff<Text>, request: Request, batch: Batch) -> Response {
 data PastBatch is Json { recorded_on: Date, postings: Postings }
 
 fn post_history(caller: Staff<Text>, request: Request, batch: PastBatch) -> Response {
+  // The whole batch is recorded as history, on the day that it names.
+  claim before record_all(_, postings, day, source) {
+    postings == batch.postings and day == batch.recorded_on and source == :history
+  }
+
   database.write(request, caller, (state, tx) => {
     if batch.recorded_on > state.today(tx.now) {
       fail error.with_field(error.bad_request("is in the future"), "recorded_on")
