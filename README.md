@@ -48,12 +48,12 @@ The triangle's latest total is 1624.50. The projection doesn't know of the recov
 ## The method
 
 - **Columns.** In a row, `paid[k]` is the total dated up to the anniversary of `as_of` in the year `loss_year + k`. As of 31 December, those are calendar years. As of 30 June, they're 6, 18, 30… months from the start of the loss year, so a part of a year is never compared with a whole one.
-- **Steps.** A step's factor is one column's total over the previous one's, across the loss years that have both. A year's latest total is multiplied by the steps ahead of it, and rounded once. Nothing is added for growth beyond the portfolio's history. A year with nothing paid yet projects to zero, so compare it with `ordinary_estimated`, the sum of its claims' expected costs.
+- **Steps.** A step's factor is one column's total over the previous one's, across the loss years that have both. A year's latest total is multiplied by the steps ahead of it, and rounded once. Nothing is added for growth beyond the portfolio's history, so the oldest year counts as finished as soon as it has ended. A year with nothing paid yet projects to zero, so compare it with `ordinary_estimated`, the sum of its claims' expected costs.
 - **The current year.** Within a year, that year's projection covers the whole year, including ordinary losses yet to happen.
-- **Growth that too few claims have shown is left out.** The portfolio's pattern ends at the first step with fewer than 30 paid claims behind it, where the step before has 30 or more. That step and all later ones are neither used nor listed for any building type, and don't count toward its label. So if claims really do grow that late, the projection misses it. The old claims still count in the triangle, in their own year's cost, and in the steps that remain. Thin steps at the start, as in a January view or in books that never reach 30 paid claims, are used, so there one claim can still sway a figure.
-- **Large losses.** A claim's expected cost is its latest estimate, or what's been paid if that's more. At `large_from` or above, it's left out of every pattern, listed by itself, and added to `final_cost` at that cost. Nothing is added for large losses that aren't yet known.
+- **Growth that too few claims have shown is left out.** The portfolio's pattern ends at the first step with fewer than 30 paid claims behind it, where the step before has 30 or more. That step and all later ones are neither used nor listed for any building type, and don't count toward its label. So if claims really do grow that late, the projection misses it. The old claims still count in the triangle, in their own year's cost, and in the steps that remain. Thin steps at the start are used, as in a January view, or in books whose earlier years have fewer than 30 paid claims in all. There, one claim can still multiply a figure many times over, so look at each step's `paid_claims`.
+- **Large losses.** A claim's expected cost is its latest estimate, or what's been paid if that's more. At `large_from` or above, it's left out of every pattern, listed by itself, and added to `final_cost` at that cost. Nothing is added for large losses that aren't yet known. A claim whose expected cost falls below `large_from`, as after a recovery, is ordinary again, however large its payments were, and they can then bend every pattern.
 - **Borrowing.** A building type uses its own step if 3 earlier loss years have a positive total, and 30 paid claims are behind that step. Otherwise it takes the whole portfolio's, and the step says `is_borrowed`. The type's `growth_pattern` is `own`, `partly_borrowed` or `borrowed`.
-- **No figure.** If a year needs a step that even the portfolio can't measure, its projection is `null`, as is every total that includes it. Early in a year, that year's figure rests on a few days' payments, so prefer a view as of the last 31 December.
+- **No figure.** If a year needs a step that even the portfolio can't measure, its projection is `null`, as is every total that includes it. But if such a step follows one that can be measured, the pattern ends there, and years count as finished at that age. Early in a year, that year's figure rests on a few days' payments, so prefer a view as of the last 31 December.
 
 ## What's proved, and what's tested
 
@@ -78,12 +78,12 @@ The numbers are those of the rules in NOTES.md. The proofs trust Stet's own libr
 - A year's projection is what it has paid, grown by just the steps ahead of it, to half a cent. Totals are the exact sums of their parts. A figure is `null` only if it needs a step that can't be measured, or its amounts are too large to hold. A total is `null` whenever one of its parts is.
 
 **Callers (rule 7)**
-- Every route that writes needs the claims system's role, and every route but the health check needs a token. Only a token that's found in the claims system's list gets that role.
+- Every route but the health check needs a token, and every route that writes is marked as the claims system's. Only a token that's found in the claims system's list gets its role.
 
 **Only tested**
 - What lies between HTTP and the proved functions: reading a request, what each analyst's handler passes on, a refusal's status and code, and the JSON that's sent. src/books.tests compares generated postings, repeats and power cuts with a plain list. test/model.py compares every figure of the triangle and the projection with a separate model in exact fractions.
 - That a refused batch saves none of its postings, and that an accepted one survives races, crashes and full disks.
-- Reading the lists of tokens, that a listed token is let in, and that the server turns away a caller who lacks a route's role.
+- Reading the lists of tokens, that a listed token is let in, and that the server is set to turn an analyst away from the claims system's routes.
 - That a claim's loss year is the year of its loss date, that half a cent goes to the even cent, and that building types are in the order of their names.
 - That the method is the usual chain ladder: src/growth.tests reproduces the published reserves for the RAA triangle.
 - That valid requests don't fail a check or run out of time: src/durability.tests sends generated requests, test/large.py runs the routes on large books, and slow/full_books.py, which is run by hand, asks for views of 50 million entries.

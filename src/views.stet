@@ -192,7 +192,7 @@ pub fn View.by_size(self, large_from: Money) -> BySize {
   // Every claim is counted once.
   claim is_permutation(result.ordinary.losses + result.large.losses, @losses)
 
-  // No claim that has cost, or is expected to cost, a large sum is among the ordinary ones.
+  // No claim that's now expected to cost a large sum is among the ordinary ones.
   claim every loss in result.ordinary.losses { loss.expected_cost() < large_from }
   claim every loss in result.large.losses { loss.expected_cost() >= large_from }
 
