@@ -233,6 +233,8 @@ pub fn View.by_building_type(self) -> List<(Text, View)> {
     groups.push((name, View { as_of: @as_of, losses }))
   }
 
+  // Without this step, the proof that sorting keeps them distinct needs a long search.
+  prove groups.all_distinct(((name, _)) => name)
   groups.sort_by(((name, _)) => name[..])
   groups
 }
