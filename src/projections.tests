@@ -1,6 +1,6 @@
 import server/scenarios { Reply, anonymous }
 import ./losses { Amount }
-import ./scenes { analyst, payment, post, post_history, recovery, report, with_server }
+import ./scenes { analyst, estimate, payment, post, post_history, recovery, report, with_server }
 
 with scenarios
 
@@ -261,5 +261,114 @@ test "late money on a few old claims changes the final cost by just that much" (
     cost_before = ordinary_cost()
     load(late_entries)
     expect ordinary_cost() == cost_before + late_total
+  })
+}
+
+// The houses, and one more house claim from 2023.
+fn load_houses_and_fire(first_estimate: Str, entries: [Text]) {
+  load_houses()
+  load([report("FIRE", "house", "2023-03-01", first_estimate)])
+  load(entries)
+}
+
+fn large_losses(reply: Reply) -> Text { reply.json_at("building_types.0.large_losses") }
+
+fn fire_listed_with(paid: Str, peak_paid: Str, expected_cost: Str) -> Text {
+  figures = "\"paid\":{paid},\"peak_paid\":{peak_paid},\"expected_cost\":{expected_cost}"
+  `[{"claim_id":"FIRE","loss_date":"2023-03-01",` + figures + `}]`
+}
+
+test "a large loss that's mostly recovered stays large, and shrinks no other year" {
+  with_server(() => {
+    load_houses_and_fire("100000", [
+      payment("FIRE", "e0", "2023-06-01", "2000000"),
+      recovery("FIRE", "e1", "2025-06-01", "1900000"),
+    ])
+
+    reply = end_of_2025()
+    expect listed(reply, "years", "costs.final_cost") == "60000.00 160000.00 60000.00 60000.00"
+    expect reply.json_at("costs.final_cost") == "340000.00"
+    expect listed(reply, "steps", "factor") == "1.500000 1.000000 1.000000"
+    expect listed(reply, "steps", "paid_claims") == "120 80 40"
+    expect large_losses(reply) == fire_listed_with("100000.00", "2000000.00", "100000.00")
+
+    for (losses, total) in [
+      ("all", "320000.00"),
+      ("ordinary", "220000.00"),
+      ("large", "100000.00"),
+    ] {
+      triangle = analyst().get("/triangle?as_of=2025-12-31&losses={losses}")
+      expect triangle.json_at("latest_total") == total
+    }
+  })
+}
+
+test "a large loss that's wholly recovered is listed at no cost, if its peak was high enough" {
+  with_server(() => {
+    load_houses_and_fire("0", [
+      payment("FIRE", "e0", "2023-06-01", "300000"),
+      payment("FIRE", "e1", "2024-06-01", "200000"),
+      recovery("FIRE", "e2", "2025-06-01", "500000"),
+    ])
+
+    reply = end_of_2025()
+    expect large_losses(reply) == fire_listed_with("0.00", "500000.00", "0.00")
+    expect reply.json_at("costs.final_cost") == "240000.00"
+
+    a_cent_higher = analyst().get("/projection?as_of=2025-12-31&large_from=500000.01")
+    expect large_losses(a_cent_higher) == "[]"
+    expect a_cent_higher.json_at("costs.final_cost") == "144147.46"
+  })
+}
+
+fn expect_nothing_large(final_cost: Str) {
+  reply = end_of_2025()
+  expect large_losses(reply) == "[]"
+  expect reply.json_at("costs.final_cost") == final_cost
+}
+
+test "a wrong amount that's offset on its own date leaves no peak" {
+  with_server(() => {
+    load_houses_and_fire("6000", [
+      payment("FIRE", "e0", "2023-06-01", "600000"),
+      recovery("FIRE", "e1", "2023-06-01", "594000"),
+    ])
+
+    expect_nothing_large("245047.62")
+  })
+}
+
+test "an offset lowers the peak only in views from the day that it was recorded" {
+  with_server(() => {
+    load_houses_and_fire("6000", [payment("FIRE", "e0", "2023-06-01", "600000")])
+    expect post([recovery("FIRE", "e1", "2023-06-01", "594000")]).status() == 200
+
+    reply = end_of_2025()
+    expect large_losses(reply) == fire_listed_with("600000.00", "600000.00", "600000.00")
+    expect reply.json_at("costs.final_cost") == "840000.00"
+    expect large_losses(analyst().get("/projection")) == "[]"
+  })
+}
+
+test "a peak goes by the entries' dates, and not by the order that they arrived" {
+  with_server(() => {
+    load_houses_and_fire("200000", [
+      payment("FIRE", "e0", "2023-06-01", "300000"),
+      payment("FIRE", "e1", "2024-06-01", "300000"),
+      recovery("FIRE", "e2", "2024-01-10", "400000"),
+    ])
+
+    expect_nothing_large("416190.48")
+  })
+}
+
+test "an estimate that was revised down doesn't keep a claim large" {
+  with_server(() => {
+    load_houses_and_fire("800000", [
+      payment("FIRE", "e0", "2023-06-01", "6000"),
+      estimate("FIRE", "e1", "2023-09-01", "6000"),
+    ])
+
+    expect_nothing_large("245047.62")
   })
 }
