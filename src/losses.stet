@@ -100,3 +100,17 @@ pub spec fn estimate_cents(loss: Loss) -> Int {
 }
 
 pub spec fn expected_cents(loss: Loss) -> Int { max(estimate_cents(loss), paid_cents(loss)) }
+
+// Where payments less recoveries stood at the end of `day`, going by the entries' own dates.
+pub spec fn cents_at_end_of(loss: Loss, day: Date) -> Int {
+  loss.entries.sum(entry => if entry.date <= day { entry.net().units } else { 0 })
+}
+
+// The highest that they stood, or zero. They only move on a day that has an entry.
+pub spec fn peak_cents(loss: Loss) -> Int {
+  max(loss.entries.map(entry => cents_at_end_of(loss, entry.date)).max() else 0, 0)
+}
+
+pub spec fn counts_as_large(loss: Loss, large_from: Money) -> Bool {
+  expected_cents(loss) >= large_from.units or peak_cents(loss) >= large_from.units
+}

@@ -2,7 +2,7 @@
 part proofs/views
 
 import time { Date }
-import ./losses { Entry, Kind, Loss, Money, Report, cents, expected_cents }
+import ./losses { Entry, Kind, Loss, Money, Report, cents, cents_at_end_of, counts_as_large }
 import ./proofs/sums { just_one, sum_by_keys }
 import ./state { State }
 
@@ -172,11 +172,11 @@ pub fn View.total(self, kind: Kind) -> Money {
 }
 
 pub spec fn ordinary_of(losses: [Loss], large_from: Money) -> [Loss] {
-  losses.filter(loss => expected_cents(loss) < large_from.units)
+  losses.filter(loss => not counts_as_large(loss, large_from))
 }
 
 pub spec fn large_of(losses: [Loss], large_from: Money) -> [Loss] {
-  losses.filter(loss => expected_cents(loss) >= large_from.units)
+  losses.filter(loss => counts_as_large(loss, large_from))
 }
 
 pub spec fn of_type(losses: [Loss], building_type: Str) -> [Loss] {
@@ -194,7 +194,17 @@ pub fn View.by_size(self, large_from: Money) -> BySize {
 
   // No claim that's now expected to cost a large sum is among the ordinary ones.
   claim every loss in result.ordinary.losses { loss.expected_cost() < large_from }
-  claim every loss in result.large.losses { loss.expected_cost() >= large_from }
+
+  // Nor is one that ever stood at a large sum, so no one claim puts that much into a pattern.
+  claim every loss in result.ordinary.losses {
+    every day: Date { cents_at_end_of(loss, day) < large_from.units }
+  }
+
+  // No claim is set apart without one of those reasons.
+  claim every loss in result.large.losses {
+    loss.expected_cost() >= large_from
+      or any day: Date { cents_at_end_of(loss, day) >= large_from.units }
+  }
 
   // Each side has just the claims of its size.
   claim identical(result.ordinary.losses, ordinary_of(@losses, large_from))

@@ -67,6 +67,13 @@ class Claim:
     def cost(self):
         return max(self.estimate, self.paid())
 
+    def peak(self):
+        days = {day for day, _ in self.moves}
+        return max([0] + [sum(amount for day, amount in self.moves if day <= end) for end in days])
+
+    def is_large(self, large_from):
+        return self.cost() >= large_from or self.peak() >= large_from
+
 
 def claims_known(history, as_of):
     claims = {}
@@ -162,7 +169,8 @@ def project_group(name, ordinary, large, as_of, portfolio):
         costs=total(years),
         years=years,
         large_losses=[
-            dict(claim_id=c.id, loss_date=c.loss_date, paid=c.paid(), expected_cost=c.cost())
+            dict(claim_id=c.id, loss_date=c.loss_date, paid=c.paid())
+            | dict(peak_paid=c.peak(), expected_cost=c.cost())
             for c in sorted(large, key=lambda c: -c.cost())
         ],
         steps=[
@@ -176,8 +184,8 @@ def check_view(service, history, as_of, large_from):
     """Returns the projection's groups, once everything has matched."""
     claims = claims_known(history, as_of)
     query = f"as_of={as_of}&large_from={large_from}"
-    ordinary = [c for c in claims if c.cost() < large_from]
-    large = [c for c in claims if c.cost() >= large_from]
+    ordinary = [c for c in claims if not c.is_large(large_from)]
+    large = [c for c in claims if c.is_large(large_from)]
     for losses, chosen in dict(all=claims, ordinary=ordinary, large=large).items():
         reply = service.get(f"/triangle?{query}&losses={losses}")
         assert reply["rows"] == triangle_rows(chosen, as_of), (query, losses)
@@ -219,9 +227,13 @@ def main():
                 for group in check_view(service, history, as_of, large_from):
                     seen[group["growth_pattern"]] += 1
                     seen["no figure"] += group["costs"]["final_cost"] is None
+                    for loss in group["large_losses"]:
+                        seen["large by peak alone"] += loss["expected_cost"] < large_from
+                        seen["large by cost alone"] += loss["peak_paid"] < large_from
 
     # The comparison shows little unless it met each kind of answer.
-    assert all(seen[kind] for kind in ["own", "partly_borrowed", "borrowed", "no figure"]), seen
+    kinds = ["own", "partly_borrowed", "borrowed", "no figure"]
+    assert all(seen[kind] for kind in kinds + ["large by peak alone", "large by cost alone"]), seen
 
 
 main()
