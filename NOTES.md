@@ -2,20 +2,19 @@
 
 ## Open questions
 The spec leaves these open. Each says what the program does until the owner decides.
-- **Should a large loss stay large once most of it is recovered?** It doesn't, since size goes by expected cost, so its payments and recoveries then go into the patterns. Beside 40 house claims a year that cost 60,000 in all, a 2023 fire that's paid 2,000,000 and recovers 1,900,000 in 2025 takes 2025's projection from 60,000 to 4,268, though 40,000 has been paid. The other way is to call a claim large if its running total ever reached the threshold. That would also list fully recovered claims as large. This question matters most.
 - **Should thin steps at the start give no figure?** They're used. In books that have 1,000 claims from this year and one from four years back, that one claim can turn 1 million paid into 91 million projected. In a January view, it can do as much to the new year, and so to the portfolio's total. The other way is `null` for any year that needs a step with fewer than 30 paid claims, which small books would always get.
 - **Should a year with nothing paid cost nothing?** It projects to zero, so ten unpaid claims that are estimated at 400,000 each give their type a `final_cost` of 0. The other ways are `null`, or the estimates.
 - **Should a first year count as finished?** Books with one loss year give `null` for it on 31 December, and just what's been paid on 1 January, though no growth has been measured. The other way is `null` until some step can be measured.
 - **Should a day that was recorded by mistake be undone?** It can't be. One posting while the clock is ten years ahead dates every later one, and today's view, ten years ahead. A `recorded_on` that's mistyped as a later day shuts out all earlier history. Only a backup or fresh books mend either. The other way is to refuse a posting that moves the books on by more than some number of days, unless it's confirmed.
 - **Should costs be set against premiums?** Nothing posts premiums, so the service shows what a kind of building costs, and not its profit.
-- **How is a wrong loss date or building type corrected?** It can't be: a second, different report is refused. A wrong amount is offset by a recovery or a payment, which has to bear the same date, or the mistake counts as growth.
+- **How is a wrong loss date or building type corrected?** It can't be: a second, different report is refused. A wrong amount is offset by a recovery or a payment, which has to bear the same date, or the mistake counts as growth, and toward the claim's peak.
 
 ## What must always hold
 1. The triangle's latest totals equal payments minus recoveries, to the cent.
-2. A view as of a past date uses nothing recorded after it.
+2. A view as of a past date uses nothing recorded after it, also in deciding what's large.
 3. Nothing that was accepted is lost, altered or counted twice, however often it's sent.
 4. A group with too little history borrows the portfolio's growth pattern, and always says so.
-5. Every claim is counted once, as an ordinary loss or as a large one, and a large one never bends a growth pattern.
+5. Every claim is counted once, as an ordinary loss or as a large one. One that's large by its expected cost or its peak never bends a growth pattern.
 6. A projection is what has been paid, grown as older years grew. Where history can't say, no figure is made up.
 7. Only the claims system can post, and only it and the analysts can read.
 8. Once a step of the portfolio's pattern has 30 paid claims behind it, no later step that rests on fewer grows or shrinks any year.

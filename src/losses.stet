@@ -1,4 +1,6 @@
 // What the claims system tells us about a loss.
+part proofs/losses
+
 import time { Date }
 
 pub type Money = Decimal(2)
@@ -81,7 +83,36 @@ pub fn Loss.expected_cost(self) -> Money {
   max(@estimate(), @paid())
 }
 
-pub fn Loss.is_large(self, large_from: Money) -> Bool { @expected_cost() >= large_from }
+// The highest that payments less recoveries stood at the end of any day, and at least zero.
+pub fn Loss.peak_paid(self) -> Money {
+  claim result.units == peak_cents(self)
+
+  by_date = @entries.sorted_by(entry => entry.date)
+  var paid = Money(0), peak = Money(0)
+  for at, entry in by_date {
+    invariant paid.units == by_date[..at].sum(done => done.net().units)
+    invariant 0 <= peak.units <= peak_cents(self)
+    invariant every i in 0..at {
+      (at < by_date.size and by_date[i].date == by_date[at].date)
+        or cents_at_end_of(self, by_date[i].date) <= peak.units
+    }
+
+    paid += entry.net()
+    ends_day = at + 1 == by_date.size or by_date[at + 1].date > entry.date
+    if ends_day {
+      proof day_ends_at(self, by_date, at)
+      peak = max(peak, paid)
+    }
+  }
+
+  peak
+}
+
+pub fn Loss.is_large(self, large_from: Money) -> Bool {
+  claim result == counts_as_large(self, large_from)
+
+  @expected_cost() >= large_from or @peak_paid() >= large_from
+}
 
 pub spec fn cents(loss: Loss, kind: Kind) -> Int {
   loss.entries.sum(entry => if entry.kind == kind { entry.amount.units } else { 0 })
@@ -106,9 +137,25 @@ pub spec fn cents_at_end_of(loss: Loss, day: Date) -> Int {
   loss.entries.sum(entry => if entry.date <= day { entry.net().units } else { 0 })
 }
 
-// The highest that they stood, or zero. They only move on a day that has an entry.
+// The highest that they stood on any day, or zero.
 pub spec fn peak_cents(loss: Loss) -> Int {
-  max(loss.entries.map(entry => cents_at_end_of(loss, entry.date)).max() else 0, 0)
+  claim result >= 0
+  claim every day: Date { cents_at_end_of(loss, day) <= result } by {
+    moves_only_with_entries(loss, day)
+  }
+
+  claim result == 0 or any entry in loss.entries { cents_at_end_of(loss, entry.date) == result }
+
+  highest_on_dates_of(loss, loss.entries)
+}
+
+spec fn highest_on_dates_of(loss: Loss, entries: [Entry]) -> Int {
+  claim result >= 0
+  claim every entry in entries { cents_at_end_of(loss, entry.date) <= result }
+  claim result == 0 or any entry in entries { cents_at_end_of(loss, entry.date) == result }
+
+  last = entries.last() else return 0
+  max(highest_on_dates_of(loss, entries[..entries.size - 1]), cents_at_end_of(loss, last.date))
 }
 
 pub spec fn counts_as_large(loss: Loss, large_from: Money) -> Bool {

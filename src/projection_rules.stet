@@ -109,10 +109,22 @@ spec fn adds_up(total: Costs, parts: [Costs]) -> Bool {
 spec fn lists_large_losses(listed: [LargeLoss], large: [Loss]) -> Bool {
   is_permutation(
     listed.map(
-      shown => (shown.claim_id, shown.loss_date, shown.paid.units, shown.expected_cost.units)
+      shown => (
+        shown.claim_id,
+        shown.loss_date,
+        shown.paid.units,
+        shown.peak_paid.units,
+        shown.expected_cost.units,
+      )
     ),
     large.map(
-      loss => (loss.claim_id, loss.report.loss_date, paid_cents(loss), expected_cents(loss))
+      loss => (
+        loss.claim_id,
+        loss.report.loss_date,
+        paid_cents(loss),
+        peak_cents(loss),
+        expected_cents(loss),
+      )
     ),
   ) and every at in 1..listed.size { listed[at - 1].expected_cost >= listed[at].expected_cost }
 }

@@ -5,7 +5,7 @@ part projection_rules, proofs/projections
 import json { Json }
 import time { Date }
 import ./growth
-import ./losses { Loss, Money, expected_cents, paid_cents }
+import ./losses { Loss, Money, expected_cents, paid_cents, peak_cents }
 import ./method
 import ./patterns { History, Label, Pattern, Portfolio }
 import ./proofs/sums { just_one, sum_by_keys }
@@ -25,7 +25,14 @@ pub data Costs {
 }
 
 pub data Year { loss_year: Int, costs: Costs }
-pub data LargeLoss { claim_id: Text, loss_date: Date, paid: Money, expected_cost: Money }
+
+pub data LargeLoss {
+  claim_id: Text,
+  loss_date: Date,
+  paid: Money,
+  peak_paid: Money,
+  expected_cost: Money,
+}
 
 pub type Factor = Decimal(6)
 
@@ -275,6 +282,7 @@ fn largest_first(large: [Loss]) -> List<LargeLoss> {
     claim_id: loss.claim_id,
     loss_date: loss.report.loss_date,
     paid: loss.paid(),
+    peak_paid: loss.peak_paid(),
     expected_cost: loss.expected_cost(),
   })
 

@@ -67,7 +67,8 @@ test "a large loss is shown apart, and bends no pattern" {
     }
 
     expect reply.json_at("building_types.0.large_losses")
-      == `[{"claim_id":"fire","loss_date":"2024-03-01","paid":1500000.00,"expected_cost":2000000.00}]`
+      == `[{"claim_id":"fire","loss_date":"2024-03-01","paid":1500000.00,`
+        + `"peak_paid":1500000.00,"expected_cost":2000000.00}]`
 
     expect reply.json_at("costs.final_cost") == "2020130.00"
   })
