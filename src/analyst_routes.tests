@@ -1,5 +1,8 @@
 import server/scenarios { anonymous, day, move_clock }
-import ./scenes { analyst, estimate, payment, post, post_history, recovery, report, with_server }
+import ./scenes {
+  analyst, batch, claims_system, estimate, load_houses_and_fire, payment, post, post_history,
+  recovery, report, with_server,
+}
 
 with scenarios
 
@@ -111,5 +114,44 @@ test "a claim is large by its estimate or its payments, as they were known at th
     expect triangle_total("losses=large&large_from=500000.01") == "0.00"
     expect triangle_total("losses=all") == "500021.00"
     expect analyst().get("/triangle?large_from=0").status() == 400
+  })
+}
+
+fn expect_unknown_name(target: Str, name: Str) {
+  reply = analyst().get(target)
+  expect reply.status() == 400
+  expect reply.text_at("error") == "unknown_name" and reply.text_at("field") == name
+}
+
+test "a query name that a route doesn't take is refused" {
+  with_server(() => {
+    load_houses_and_fire("100000", [
+      payment("FIRE", "e0", "2023-06-01", "2000000"),
+      recovery("FIRE", "e1", "2025-06-01", "1900000"),
+    ])
+
+    expect_unknown_name("/triangle?asof=2025-12-31", "asof")
+    expect_unknown_name("/projection?building_type=shop", "building_type")
+    expect_unknown_name("/claims/FIRE?large_from=5", "large_from")
+    expect_unknown_name("/triangle?as_of=2025-12-31&Losses=", "Losses")
+  })
+}
+
+test "an empty date or building type still means the default" {
+  with_server(() => {
+    load_three_years()
+    reply = analyst().get("/triangle?as_of=&building_type=")
+    expect reply.status() == 200 and reply.body == analyst().get("/triangle").body
+  })
+}
+
+test "a stranger is refused before any name is, and the other routes take any query" {
+  with_server(() => {
+    expect anonymous().get("/triangle?asof=1").status() == 401
+    expect anonymous().get("/healthz?x=1").status() == 200
+    expect claims_system()
+        .post("/postings?x=1", batch([report("c1", "office", "2026-05-01")]))
+        .status()
+      == 200
   })
 }

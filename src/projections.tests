@@ -1,6 +1,9 @@
 import server/scenarios { Reply, anonymous }
 import ./losses { Amount }
-import ./scenes { analyst, estimate, payment, post, post_history, recovery, report, with_server }
+import ./scenes {
+  analyst, estimate, load, load_houses, load_houses_and_fire, payment, post, post_history, recovery,
+  report, with_server,
+}
 
 with scenarios
 
@@ -97,22 +100,6 @@ test "with no older year to learn from, no figure is made up" {
   })
 }
 
-// Each year from 2022 to 2025 has 40 house claims, which pay 1,000 in their own year and 500 in the
-// next. Alone, they project to 240,000.
-fn load_houses() {
-  var postings = List<Text>()
-  for year in 2022..=2025 {
-    for number in 0..40 {
-      id = "house-{year}-{number}"
-      postings.push(report(id, "house", "{year}-03-01", "1500"))
-      postings.push(payment(id, "e0", "{year}-06-01", "1000"))
-      if year < 2025 { postings.push(payment(id, "e1", "{year + 1}-06-01", "500")) }
-    }
-  }
-
-  load(postings)
-}
-
 // House claims from 2021, which are paid `first` at once and `late` four years on.
 fn load_old_claims(count: Size, first: Str, late: Str) {
   for number in 0..count {
@@ -124,8 +111,6 @@ fn load_old_claims(count: Size, first: Str, late: Str) {
     ])
   }
 }
-
-fn load(postings: [Text]) { expect post_history("2025-12-31", postings).status() == 200 }
 
 fn end_of_2025() -> Reply { analyst().get("/projection?as_of=2025-12-31") }
 
@@ -263,13 +248,6 @@ test "late money on a few old claims changes the final cost by just that much" (
     load(late_entries)
     expect ordinary_cost() == cost_before + late_total
   })
-}
-
-// The houses, and one more house claim from 2023.
-fn load_houses_and_fire(first_estimate: Str, entries: [Text]) {
-  load_houses()
-  load([report("FIRE", "house", "2023-03-01", first_estimate)])
-  load(entries)
 }
 
 fn large_losses(reply: Reply) -> Text { reply.json_at("building_types.0.large_losses") }

@@ -56,3 +56,28 @@ pub fn post_history(recorded_on: Str, postings: [Text]) -> Reply {
   body = "\{\"recorded_on\":\"{recorded_on}\",\"postings\":[{postings.join(",")}]}"
   claims_system().post("/history", body)
 }
+
+pub fn load(postings: [Text]) { expect post_history("2025-12-31", postings).status() == 200 }
+
+// Each year from 2022 to 2025 has 40 house claims, which pay 1,000 in their own year and 500 in the
+// next. Alone, they project to 240,000.
+pub fn load_houses() {
+  var postings = List<Text>()
+  for year in 2022..=2025 {
+    for number in 0..40 {
+      id = "house-{year}-{number}"
+      postings.push(report(id, "house", "{year}-03-01", "1500"))
+      postings.push(payment(id, "e0", "{year}-06-01", "1000"))
+      if year < 2025 { postings.push(payment(id, "e1", "{year + 1}-06-01", "500")) }
+    }
+  }
+
+  load(postings)
+}
+
+// The houses, and one more house claim from 2023.
+pub fn load_houses_and_fire(first_estimate: Str, entries: [Text]) {
+  load_houses()
+  load([report("FIRE", "house", "2023-03-01", first_estimate)])
+  load(entries)
+}
