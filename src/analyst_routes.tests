@@ -155,3 +155,59 @@ test "a stranger is refused before any name is, and the other routes take any qu
       == 200
   })
 }
+
+table Route  | path: Str     | takes: [Str] {
+  triangle   | "/triangle"   | ["as_of", "building_type", "losses", "large_from"]
+  projection | "/projection" | ["as_of", "large_from"]
+  one_claim  | "/claims/c1"  | ["as_of"]
+}
+
+table Name      | good_value: Str {
+  as_of         | "2025-12-31"
+  building_type | "office"
+  losses        | "large"
+  large_from    | "5"
+}
+
+type ShortText = Text where it.size <= 20
+type Spelling = right(Name) | in_capitals(Name) | with_ending(Name, ShortText) | other(ShortText)
+type Value = good | empty | left_out | other(ShortText)
+type Parts = List<(Spelling, Value)> where it.size <= 5
+
+fn Spelling.name(self) -> Text {
+  match self {
+    :right(name) => name.name
+    :in_capitals(name) => name.name.upper_ascii()
+    :with_ending(name, ending) => "{name.name}{ending}"
+    :other(text) => text
+  }
+}
+
+fn query_part(spelling: Spelling, value: Value) -> Text {
+  name = spelling.name().percent_encode()
+  match value {
+    :good => "{name}={if spelling is :right(known) { known.good_value } else { "1" }}"
+    :empty => "{name}="
+    :left_out => name
+    :other(text) => "{name}={text.percent_encode()}"
+  }
+}
+
+test "a query is refused for its first unknown name, whatever else it has" (
+  route: Route,
+  parts: Parts,
+) {
+  with_server(() => {
+    load_three_years()
+    sent = parts.filter(((spelling, value)) => query_part(spelling, value) != "")
+    target = "{route.path}?{sent.map(((spelling, value)) => query_part(spelling, value)).join("&")}"
+    names = sent.map(((spelling, _)) => spelling.name())
+    if names.first_where(name => not route.takes.has(name)) is some(unknown) {
+      expect_unknown_name(target, unknown)
+    } else if Set.of(names).size == names.size and sent.all(part => part is (:right(_), :good)) {
+      expect analyst().get(target).status() == 200
+    } else {
+      expect not analyst().get(target).contains("unknown_name")
+    }
+  })
+}
