@@ -18,6 +18,7 @@ The spec leaves these open. Each says what the program does until the owner deci
 6. A projection is what has been paid, grown as older years grew. Where history can't say, no figure is made up.
 7. Only the claims system can post, and only it and the analysts can read.
 8. Once a step of the portfolio's pattern has 30 paid claims behind it, no later step that rests on fewer grows or shrinks any year.
+9. No analyst gets figures for a query that was partly ignored.
 
 ## Other rules
 - A posting is "recorded" on the day, in UTC, on which this service saved it, whatever date it bears. Only history keeps the claims system's own days.
@@ -34,7 +35,8 @@ The spec leaves these open. Each says what the program does until the owner deci
 - Projections round half a cent to the even cent. One that's too large to hold (over 9 × 10^16) is `null`.
 - A projection lists only the loss years in which a type has claims. A triangle has a row for every year from its first loss, and none if no claim matches.
 - `as_of` can't be in the future. Today's view changes as postings arrive, and a posting that's being saved at midnight belongs to the day that's ending.
-- A query parameter that a route doesn't take is ignored, as is an empty `as_of` or `building_type`. So `?asof=…` shows today, and `/projection?building_type=…` shows every type.
+- An unknown query name is refused ahead of a bad value or an unknown claim. Names are compared, and given in `field`, after percent-decoding. The empty name in `?=5` is unknown too, but a spare `&` names nothing.
+- A query name that's sent twice gets 400, as does an empty `losses` or `large_from`. A triangle of `all` losses takes `large_from`, and is the same for any.
 - A claim id that's `.` or `..`, or has either between slashes or backslashes, is accepted and counted, but `GET /claims/ID` refuses it with 400 `odd_path`.
 - If the clock is set back, "today" stays at the last day on which anything was recorded until the clock catches up. So keep the clock right: a posting made while it's far ahead moves the books to that day.
 - The books hold up to 500 building types, 50 million claims and 50 million entries, if memory allows. A triangle or a projection may use all the memory that the service can spare, and is given up after 30 minutes.

@@ -45,6 +45,8 @@ The triangle's latest total is 1624.50. The projection doesn't know of the recov
 
 `as_of` is a day in UTC, today by default, and `large_from` is 500000 by default. Amounts run from 0 to 1,000,000,000, in whole cents. Ids are up to 64 ASCII characters with no spaces, and an entry's `id` only has to be unique within its claim. A building type is up to 40 of a-z, 0-9, _ and -. A refusal has an `error` code and a `message`, and a `field` if one is at fault, such as `postings[3]`.
 
+`GET /triangle`, `/projection` and `/claims/ID` refuse a query name that they don't take, even with an empty value: 400, with `error` `unknown_name` and `field` the first such name. Names are case-sensitive. A caller with no valid token still gets 401. An empty `as_of` or `building_type` means the default, on a route that takes it. The other routes don't look at the query.
+
 ## The method
 
 - **Columns.** In a row, `paid[k]` is the total dated up to the anniversary of `as_of` in the year `loss_year + k`. As of 31 December, those are calendar years. As of 30 June, they're 6, 18, 30… months from the start of the loss year, so a part of a year is never compared with a whole one.
@@ -83,8 +85,11 @@ The numbers are those of the rules in NOTES.md. The proofs trust Stet's own libr
 **Callers (rule 7)**
 - Every route but the health check needs a token, and every route that writes is marked as the claims system's. Only a token that's found in the claims system's list gets its role.
 
+**Queries (rule 9)**
+- No route reads the books for an analyst until the query has passed the check for unknown names, and none passes with a name that isn't in the list it's checked against. Finding the names in the request, each route's list, and that a good query passes and counts in the answer, are only tested.
+
 **Only tested**
-- What lies between HTTP and the proved functions: reading a request, what each analyst's handler passes on, a refusal's status and code, and the JSON that's sent. src/books.tests compares generated postings, repeats and power cuts with a plain list. test/model.py compares every figure of the triangle and the projection with a separate model in exact fractions.
+- What lies between HTTP and the proved functions: reading a request, what each analyst's handler passes on, a refusal's status and code, and the JSON that's sent. src/books.tests compares generated postings, repeats and power cuts with a plain list. src/analyst_routes.tests sends generated queries, with right and wrong names. test/model.py compares every figure of the triangle and the projection with a separate model in exact fractions.
 - That a refused batch saves none of its postings, and that an accepted one survives races, crashes and full disks.
 - Reading the lists of tokens, that a listed token is let in, and that the server is set to turn an analyst away from the claims system's routes.
 - That a claim's loss year is the year of its loss date, that half a cent goes to the even cent, and that building types are in the order of their names.

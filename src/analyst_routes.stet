@@ -1,9 +1,11 @@
 // The routes that analysts call. Each shows the books as of a day, which is today by default.
 import error
+import format
 import json { Json }
 import system
 import time { Date }
-import server/http { Request, Response, SignedIn }
+import url
+import server/http { Later, Request, Response, SignedIn }
 import server/verbs { Verbs }
 import ./losses { BuildingType, Loss, Money, cents, estimate_cents, paid_cents }
 import ./projections { Projection }
@@ -20,6 +22,37 @@ pub fn add_routes(edit router: http.Router<Text>) {
     group.read("GET /triangle", show_triangle)
     group.read("GET /projection", show_projection)
   })
+}
+
+const names_in<Q: http.Query>: List<Str> = format.names_of<Q, http.InQuery>()
+
+fn parts_of_query(request: Request) -> List<url.Param> {
+  (_, query) = request.target().cut('?')
+  url.parse_query(query else "")
+}
+
+// The library skips a name that Q doesn't have, and the reply would pass for what was asked. Such a
+// name is refused ahead of any bad value.
+fn read_query<Q: http.Query + Owned + http.Input>(request: Request, query: Later<Q>) -> Q {
+  claim if succeeds {
+    every part in parts_of_query(request) { names_in<Q>.has(part.name) }
+  }
+
+  for part in parts_of_query(request) {
+    if not names_in<Q>.has(part.name) {
+      refusal = error.bad_request("isn't a name that this route takes", code: "unknown_name")
+      fail error.with_field(refusal, part.name)
+    }
+  }
+
+  query.read()
+}
+
+// `http.coded_errors` would leave out `field` if the unknown name is empty, as in `?=5`.
+pub fn error_reply(request: Request, failure: error.Error) -> Response {
+  if failure.client_code() != "unknown_name" { return http.coded_errors(request, failure) }
+  body = json.object().put("error", "unknown_name").put("message", failure.public_message())
+  http.json(400, body.put("field", error.field_of(failure)).finish())
 }
 
 // A day that hasn't come would count years of development that haven't happened.
@@ -49,8 +82,9 @@ fn show_claim(
   _: SignedIn<Text>,
   request: Request,
   id: http.WithSlashes,
-  query: ClaimQuery,
+  sent: Later<ClaimQuery>,
 ) -> ClaimReply {
+  query = read_query(request, sent)
   now = Clock.now()
   database.read(request, state => ClaimReply.of(state, id.text, query, now))
 }
@@ -110,7 +144,8 @@ data TriangleReply is Json {
   recoveries: Money,
 }
 
-fn show_triangle(_: SignedIn<Text>, request: Request, query: TriangleQuery) -> TriangleReply {
+fn show_triangle(_: SignedIn<Text>, request: Request, sent: Later<TriangleQuery>) -> TriangleReply {
+  query = read_query(request, sent)
   now = Clock.now()
   database.read(request, state => TriangleReply.of(state, query, now))
 }
@@ -178,7 +213,8 @@ fn TriangleReply.of(state: State, query: TriangleQuery, now: Moment) -> Triangle
 
 data ProjectionQuery is http.Query { as_of: Date?, large_from: Threshold = usual_large_from }
 
-fn show_projection(_: SignedIn<Text>, request: Request, query: ProjectionQuery) -> Response {
+fn show_projection(_: SignedIn<Text>, request: Request, sent: Later<ProjectionQuery>) -> Response {
+  query = read_query(request, sent)
   now = Clock.now()
 
   // The reply can be long, and writing it out in here doesn't hold up other requests.

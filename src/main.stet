@@ -13,6 +13,11 @@ import ./analyst_routes
 import ./posting_routes
 import ./state { database }
 
+// No route reads the books for a caller until the names in its query have been checked.
+claim before saved_state.Database.read(_, _, _) inside http.run_route {
+  analyst_routes.read_query returned _
+}
+
 const analyst_role = 0
 const claims_system_role = 1  // Routes that take `http.Staff` need this.
 
@@ -75,7 +80,7 @@ fn main() {
         port,
         http_config,
         request => callers.sign_in(request),
-        http.coded_errors,
+        analyst_routes.error_reply,
         add_routes,
         store: database.upkeep(),
       )
