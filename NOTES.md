@@ -2,10 +2,6 @@
 
 ## Open questions
 The spec leaves these open. Each says what the program does until the owner decides.
-- **Should thin steps at the start give no figure?** They're used. In books that have 1,000 claims from this year and one from four years back, that one claim can turn 1 million paid into 91 million projected. In a January view, it can do as much to the new year, and so to the portfolio's total. The other way is `null` for any year that needs a step with fewer than 30 paid claims, which small books would always get.
-- **Should a year with nothing paid cost nothing?** It projects to zero, so ten unpaid claims that are estimated at 400,000 each give their type a `final_cost` of 0. The other ways are `null`, or the estimates.
-- **Should a first year count as finished?** Books with one loss year give `null` for it on 31 December, and just what's been paid on 1 January, though no growth has been measured. The other way is `null` until some step can be measured.
-- **Should a day that was recorded by mistake be undone?** It can't be. One posting while the clock is ten years ahead dates every later one, and today's view, ten years ahead. A `recorded_on` that's mistyped as a later day shuts out all earlier history. Only a backup or fresh books mend either. The other way is to refuse a posting that moves the books on by more than some number of days, unless it's confirmed.
 - **Should costs be set against premiums?** Nothing posts premiums, so the service shows what a kind of building costs, and not its profit.
 - **How is a wrong loss date or building type corrected?** It can't be: a second, different report is refused. A wrong amount is offset by a recovery or a payment, which has to bear the same date, or the mistake counts as growth, and toward the claim's peak.
 

@@ -32,6 +32,8 @@ Load any history first, oldest day first, since **the first live posting closes 
 
 The triangle's latest total is 1624.50. The projection doesn't know of the recovery, which was recorded later, so it has the shop's 200.00 growing to 300.00, on a pattern that's labeled `borrowed`.
 
+**A day that was recorded by mistake can't be undone.** A `recorded_on` that's mistyped as a later day shuts out all earlier history. One posting while the clock is far ahead dates every later one, and today's view, that far ahead. Only a backup or fresh books mend either.
+
 ## Routes
 
 | Route | Who | What it does |
@@ -50,7 +52,7 @@ The triangle's latest total is 1624.50. The projection doesn't know of the recov
 ## The method
 
 - **Columns.** In a row, `paid[k]` is the total dated up to the anniversary of `as_of` in the year `loss_year + k`. As of 31 December, those are calendar years. As of 30 June, they're 6, 18, 30… months from the start of the loss year, so a part of a year is never compared with a whole one.
-- **Steps.** A step's factor is one column's total over the previous one's, across the loss years that have both. A year's latest total is multiplied by the steps ahead of it, and rounded once. Nothing is added for growth beyond the portfolio's history, so the oldest year counts as finished as soon as it has ended. A year with nothing paid yet projects to zero, so compare it with `ordinary_estimated`, the sum of its claims' expected costs.
+- **Steps.** A step's factor is one column's total over the previous one's, across the loss years that have both. A year's latest total is multiplied by the steps ahead of it, and rounded once. Nothing is added for growth beyond the portfolio's history, so the oldest year counts as finished as soon as it has ended. That holds even in books of one year, which give `null` on 31 December and just what's been paid on 1 January. A year with nothing paid yet projects to zero, however much is estimated, so compare it with `ordinary_estimated`, the sum of its claims' expected costs.
 - **The current year.** Within a year, that year's projection covers the whole year, including ordinary losses yet to happen.
 - **Growth that too few claims have shown is left out.** The portfolio's pattern ends at the first step with fewer than 30 paid claims behind it, where the step before has 30 or more. That step and all later ones are neither used nor listed for any building type, and don't count toward its label. So if claims really do grow that late, the projection misses it. The old claims still count in the triangle, in their own year's cost, and in the steps that remain. Thin steps at the start are used, as in a January view, or in books whose earlier years have fewer than 30 paid claims in all. There, one claim can still multiply a figure many times over, so look at each step's `paid_claims`.
 - **Large losses.** A claim is large if its expected cost or its peak is `large_from` or more, in the projection and in the triangle's `losses` filter. It's then left out of every pattern, listed by itself with its `paid`, `peak_paid` and `expected_cost`, costliest first, and added to `final_cost` at its expected cost, even if that's zero. Nothing is added for large losses that aren't yet known.
