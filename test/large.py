@@ -1,16 +1,19 @@
 #!/usr/bin/env python3
 """Runs each route on large books: every building type, every loss year since 1950, full batches,
-the longest names and the largest amounts. CLAIMS sets the number of claims, of 5 postings each.
+the longest names and the largest amounts. CLAIMS sets the number of claims, of 5 postings each,
+and ENTRIES the length of one more claim.
 """
 import os
 import sys
 import time
 from concurrent.futures import ThreadPoolExecutor
+from datetime import date, timedelta
 
 sys.dont_write_bytecode = True
 from support.service import Service
 
 CLAIMS = int(os.environ.get("CLAIMS", 50_000))
+ENTRIES = int(os.environ.get("ENTRIES", 200_000))
 MOST = 1_000_000_000
 
 
@@ -65,9 +68,27 @@ def check_views(service):
     assert all(reply["costs"] == costs for reply in replies)
 
 
+def check_long_claim(service):
+    """Its payments fall on 10,000 days in no order, and each is recovered 10,000 days later."""
+    report = dict(type="report", building_type=f"{0:040}", loss_date="1950-01-01", estimate=0)
+    assert service.post("/postings", postings=[report | dict(claim_id="long")])[0] == 200
+    for first in range(0, ENTRIES, 1000):
+        postings = []
+        for number in range(first, first + 1000):
+            kind, delay = [("payment", 0), ("recovery", 10_000)][number % 2]
+            day = date(1950, 1, 1) + timedelta(number // 2 * 7919 % 10_000 + delay)
+            postings.append(dict(type=kind, claim_id="long", id=str(number), date=str(day), amount=MOST))
+        assert service.post("/postings", postings=postings)[0] == 200
+
+    reply = timed("one long claim", lambda: service.get(f"/projection?large_from={2 * MOST}"))
+    [listed] = reply["building_types"][0]["large_losses"]
+    assert listed["paid"] == 0 and listed["peak_paid"] == ENTRIES // 2 * MOST, listed
+
+
 with Service() as service:
     timed("load", lambda: load(service))
     assert service.post("/postings", postings=list(postings_for(0))[:1] * 1001)[0] == 400
 
 with Service() as service:
     check_views(service)
+    check_long_claim(service)
