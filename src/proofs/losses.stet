@@ -28,7 +28,6 @@ proof fn moves_only_with_entries(loss: Loss, day: Date) {
   }
 
   if loss.entries.filter(entry => entry.date <= day).max_by(entry => entry.date) is some(latest) {
-    prove every entry in loss.entries { (entry.date <= latest.date) == (entry.date <= day) }
     prove cents_at_end_of(loss, latest.date) == cents_at_end_of(loss, day)
   }
 }
