@@ -2,12 +2,12 @@
 
 ## Open questions
 The spec leaves these open. Each says what the program does until the owner decides.
-- **Should costs be set against premiums?** Nothing posts premiums, so the service shows what a kind of building costs, and not its profit.
+- **Should a year need more than a sliver of premium to be rated?** One cent is enough. So a year whose premium was refunded in pieces, which round apart, can keep a cent, and then all its claims count in its type's ratio.
 - **How is a wrong loss date or building type corrected?** It can't be: a second, different report is refused. A wrong amount is offset by a recovery or a payment, which has to bear the same date, or the mistake counts as growth, and toward the claim's peak.
 
 ## What must always hold
 1. The triangle's latest totals equal payments minus recoveries, to the cent.
-2. A view as of a past date uses nothing recorded after it, also in deciding what's large.
+2. A view as of a past date uses nothing recorded after it, whether a claim, an entry, a premium or a refund, also in deciding what's large.
 3. Nothing that was accepted is lost, altered or counted twice, however often it's sent.
 4. A group with too little history borrows the portfolio's growth pattern, and always says so.
 5. Every claim is counted once, as an ordinary loss or as a large one. One that's large by its expected cost or its peak never bends a growth pattern.
@@ -15,13 +15,18 @@ The spec leaves these open. Each says what the program does until the owner deci
 7. Only the claims system can post, and only it and the analysts can read.
 8. Once a step of the portfolio's pattern has 30 paid claims behind it, no later step that rests on fewer grows or shrinks any year.
 9. No analyst gets figures for a query that was partly ignored.
+10. A ratio sets costs against the premium of exactly the same types and years. A covered year whose claims are left out is always named.
+11. Every cent of a premium or refund is earned in exactly one year, however often it's sent.
 
 ## Other rules
 - A posting is "recorded" on the day, in UTC, on which this service saved it, whatever date it bears. Only history keeps the claims system's own days.
 - An estimate is a claim's whole cost, after recoveries, and not what's left to pay.
 - A posting that repeats an id with different contents gets 409 `id_taken`.
 - A claim has to be reported before its entries, though that may be earlier in the same batch.
-- A loss date is in 1950 or later, and history may begin as early. An entry isn't dated before its loss, and nothing is dated after the day on which it's recorded. So a sender east of UTC may have to hold today's postings until that day begins in UTC.
+- A loss date is in 1950 or later, and history may begin as early. An entry isn't dated before its loss, and neither is dated after the day on which it's recorded. So a sender east of UTC may have to hold today's postings until that day begins in UTC.
+- Cover that starts before 1950 gets 400, as such a loss date does. A premium or refund whose id is taken gets `id_taken` ahead of `bad_cover`, and `bad_cover` comes ahead of `too_many_types` and a closed day.
+- A refund names no premium, and needs none. Each premium and refund is rounded by itself, so a refund with the same cover and amount cancels a premium exactly.
+- A building type counts toward the 500 once a report, a premium or a refund has named it.
 - The estimate with the latest date counts, and of two with one date, the one that arrived later. Any revision outranks the report's estimate.
 - Recoveries may exceed payments, so a total may be negative.
 - A claim is large or not by what was known at the view's date, and its whole past goes with it.
@@ -29,10 +34,13 @@ The spec leaves these open. Each says what the program does until the owner deci
 - The portfolio's pattern ends at the first step that can't be measured after one that can, or that has fewer than 30 paid claims after one with 30 or more, whichever comes first. Every group's ends with it. The portfolio includes the group that borrows from it.
 - A step's `paid_claims` counts the claims that had a payment above zero by the column that it starts from. For a borrowed step, they're the portfolio's.
 - Projections round half a cent to the even cent. One that's too large to hold (over 9 × 10^16) is `null`.
+- In loss ratios too, an amount over 9 × 10^16 is `null`, and so is a ratio over 9 × 10^14. A total that fits is shown, however large its parts.
+- A covered year with no claim, whose earned premium is exactly zero, is in neither `years` nor `unrated_years`.
+- A type's `growth_pattern` in loss ratios is the projection's, even if its rated years need none of the borrowed steps.
 - A projection lists only the loss years in which a type has claims. A triangle has a row for every year from its first loss, and none if no claim matches.
 - `as_of` can't be in the future. Today's view changes as postings arrive, and a posting that's being saved at midnight belongs to the day that's ending.
 - An unknown query name is refused ahead of a bad value or an unknown claim. Names are compared, and given in `field`, after percent-decoding. The empty name in `?=5` is unknown too, but a spare `&` names nothing.
-- A query name that's sent twice gets 400, as does an empty `losses` or `large_from`. A triangle of `all` losses takes `large_from`, and is the same for any.
+- A query name that's sent twice gets 400, as does an empty `losses`, `large_from` or `from_year`. A triangle of `all` losses takes `large_from`, and is the same for any.
 - A claim id that's `.` or `..`, or has either between slashes or backslashes, is accepted and counted, but `GET /claims/ID` refuses it with 400 `odd_path`.
 - If the clock is set back, "today" stays at the last day on which anything was recorded until the clock catches up. So keep the clock right: a posting made while it's far ahead moves the books to that day.
-- The books hold up to 500 building types, 50 million claims and 50 million entries, if memory allows. A triangle or a projection may use all the memory that the service can spare, and is given up after 30 minutes.
+- The books hold up to 500 building types, 50 million claims, 50 million entries, and 50 million premiums and refunds together, if memory allows. A triangle, a projection or a view of loss ratios may use all the memory that the service can spare, and is given up after 30 minutes.
