@@ -3,6 +3,7 @@
 import json { Json }
 import time { Date }
 import ./losses { Amount, BuildingType, Entry, Kind, LossDate, Reference, Report }
+import ./premiums { Premium, StartDate, is_cover }
 import ./state { State }
 
 pub data NewReport {
@@ -14,7 +15,22 @@ pub data NewReport {
 
 pub data NewEntry { claim_id: Reference, id: Reference, date: Date, amount: Amount }
 
-pub type Posting = report(NewReport) | payment(NewEntry) | recovery(NewEntry) | estimate(NewEntry)
+pub data NewPremium {
+  id: Reference,
+  building_type: BuildingType,
+  starts: StartDate,
+  ends: Date,
+  amount: Amount,
+}
+
+pub type Posting =
+  | report(NewReport)
+  | payment(NewEntry)
+  | recovery(NewEntry)
+  | estimate(NewEntry)
+  | premium(NewPremium)
+  | refund(NewPremium)
+
 pub Posting is Json { tag = :member("type") }
 
 pub type Outcome = recorded | repeated
@@ -24,6 +40,7 @@ pub table Refusal      | status: u16 | reason: Literal {
   dated_in_future      | 422         | "its date is after the day on which it's recorded"
   unknown_claim        | 422         | "its claim hasn't been reported"
   dated_before_loss    | 422         | "its date is before the loss"
+  bad_cover            | 422         | "its cover isn't 1 to 3,660 days long"
   history_closed       | 409         | "history can't be added once live postings have begun"
   history_out_of_order | 409         | "a later day has already been recorded"
   too_many_types       | 422         | "there are already 500 building types"
@@ -57,6 +74,8 @@ pub fn record(edit state: State, posting: Posting, day: Date, source: Source) ->
     :payment(new) => record_entry(edit state, :payment, new, day, source)
     :recovery(new) => record_entry(edit state, :recovery, new, day, source)
     :estimate(new) => record_entry(edit state, :estimate, new, day, source)
+    :premium(new) => record_premium(edit state, is_refund: false, new, day, source)
+    :refund(new) => record_premium(edit state, is_refund: true, new, day, source)
   }
 }
 
@@ -66,6 +85,17 @@ fn advance(edit state: State, day: Date, source: Source) {
   if day < state.last_recorded_on { fail Refusal.history_out_of_order }
   state.last_recorded_on = day
   state.is_live = source == :live
+}
+
+// The same, for a posting that names a building type, which may be a new one.
+fn advance_with_type(edit state: State, building_type: Str, day: Date, source: Source) {
+  is_new_type = not state.building_types.has(building_type)
+  if is_new_type and state.building_types.size() >= max_building_types {
+    fail Refusal.too_many_types
+  }
+
+  advance(edit state, day, source)
+  if is_new_type { state.building_types.insert(building_type, ()) }
 }
 
 fn record_report(edit state: State, new: NewReport, day: Date, source: Source) -> Outcome {
@@ -79,13 +109,7 @@ fn record_report(edit state: State, new: NewReport, day: Date, source: Source) -
   }
 
   if new.loss_date > day { fail Refusal.dated_in_future }
-  is_new_type = not state.building_types.has(new.building_type)
-  if is_new_type and state.building_types.size() >= max_building_types {
-    fail Refusal.too_many_types
-  }
-
-  advance(edit state, day, source)
-  if is_new_type { state.building_types.insert(new.building_type, ()) }
+  advance_with_type(edit state, new.building_type, day, source)
   state.reports.insert(new.claim_id, Report {
     building_type: new.building_type,
     loss_date: new.loss_date,
@@ -120,6 +144,38 @@ fn record_entry(
   :recorded
 }
 
+fn record_premium(
+  edit state: State,
+  is_refund: Bool,
+  new: NewPremium,
+  day: Date,
+  source: Source,
+) -> Outcome {
+  if state.premiums.get(new.id) is some(earlier) {
+    is_same = earlier.is_refund == is_refund
+      and earlier.building_type == new.building_type
+      and earlier.starts == new.starts
+      and earlier.ends == new.ends
+      and earlier.amount == new.amount
+
+    if not is_same { fail Refusal.id_taken }
+    return :repeated
+  }
+
+  if not is_cover(new.starts, new.ends) { fail Refusal.bad_cover }
+  advance_with_type(edit state, new.building_type, day, source)
+  state.premiums.insert(new.id, Premium {
+    is_refund,
+    building_type: new.building_type,
+    starts: new.starts,
+    ends: new.ends,
+    amount: new.amount,
+    recorded_on: day,
+  })
+
+  :recorded
+}
+
 // Whether the books have this posting, with every field as it was sent.
 pub spec fn holds(state: State, posting: Posting) -> Bool {
   match posting {
@@ -130,6 +186,8 @@ pub spec fn holds(state: State, posting: Posting) -> Bool {
     :payment(new) => holds_entry(state, :payment, new)
     :recovery(new) => holds_entry(state, :recovery, new)
     :estimate(new) => holds_entry(state, :estimate, new)
+    :premium(new) => holds_premium(state, is_refund: false, new)
+    :refund(new) => holds_premium(state, is_refund: true, new)
   }
 }
 
@@ -140,34 +198,57 @@ spec fn holds_entry(state: State, kind: Kind, new: NewEntry) -> Bool {
     and entry.amount == new.amount
 }
 
+spec fn holds_premium(state: State, is_refund: Bool, new: NewPremium) -> Bool {
+  state.premiums.row(new.id) is some(premium)
+    and premium.is_refund == is_refund
+    and premium.building_type == new.building_type
+    and premium.starts == new.starts
+    and premium.ends == new.ends
+    and premium.amount == new.amount
+}
+
 // Whether this is a new posting that NOTES.md gives no reason to refuse.
 spec fn is_valid(state: State, posting: Posting, day: Date, source: Source) -> Bool {
   is_open = state.last_recorded_on <= day and (source == :live or not state.is_live)
   is_open and match posting {
     :report(new) => state.reports.row(new.claim_id) is none
       and new.loss_date <= day
-      and (state.building_types.row(new.building_type) is not none
-        or state.building_types.size() < 500)
+      and has_room_for(state, new.building_type)
     :payment(new) | :recovery(new) | :estimate(new) => state.entries.row((new.claim_id, new.id))
         is none
       and state.reports.row(new.claim_id) is some(report)
       and report.loss_date <= new.date <= day
+    :premium(new) | :refund(new) => state.premiums.row(new.id) is none
+      and 0 <= time.days_between(new.starts, new.ends) < 3_660
+      and has_room_for(state, new.building_type)
   }
+}
+
+spec fn has_room_for(state: State, building_type: Str) -> Bool {
+  state.building_types.row(building_type) is not none or state.building_types.size() < 500
 }
 
 // The posting's row is dated `day`, and an entry is numbered after all that came before it.
 spec fn added_just(before: State, after: State, posting: Posting, day: Date) -> Bool {
   match posting {
     :report(new) => identical(after.entries, before.entries)
+      and identical(after.premiums, before.premiums)
       and after.reports.differs_only_at(before.reports, new.claim_id)
       and after.reports.row(new.claim_id)?.recorded_on == day
       and after.building_types.differs_only_at(before.building_types, new.building_type)
       and after.building_types.row(new.building_type) is not none
     :payment(new) | :recovery(new) | :estimate(new) => identical(after.reports, before.reports)
+      and identical(after.premiums, before.premiums)
       and identical(after.building_types, before.building_types)
       and after.entries.differs_only_at(before.entries, (new.claim_id, new.id))
       and after.entries.row((new.claim_id, new.id)) is some(entry)
       and entry.recorded_on == day
       and entry.position == before.entries.size()
+    :premium(new) | :refund(new) => identical(after.reports, before.reports)
+      and identical(after.entries, before.entries)
+      and after.premiums.differs_only_at(before.premiums, new.id)
+      and after.premiums.row(new.id)?.recorded_on == day
+      and after.building_types.differs_only_at(before.building_types, new.building_type)
+      and after.building_types.row(new.building_type) is not none
   }
 }

@@ -62,7 +62,12 @@ spec fn only_added_on(before: State, after: State, day: Date, source: Source) ->
       or (has_advanced and after.entries.row(key)?.recorded_on == day)
   }
 
-  (is_unmoved or has_advanced) and reports_fit and entries_fit
+  premiums_fit = every id: Text {
+    after.premiums.row(id) == before.premiums.row(id)
+      or (has_advanced and after.premiums.row(id)?.recorded_on == day)
+  }
+
+  (is_unmoved or has_advanced) and reports_fit and entries_fit and premiums_fit
 }
 
 // Each row that differs is under the id of one of `postings`.
@@ -78,10 +83,17 @@ spec fn only_added_from(before: State, after: State, postings: [Posting]) -> Boo
     }
   }
 
-  reports_were_sent and entries_were_sent
+  premiums_were_sent = every id: Text {
+    after.premiums.row(id) == before.premiums.row(id)
+      or any posting in postings { posting is :premium(new) | :refund(new) and new.id == id }
+  }
+
+  reports_were_sent and entries_were_sent and premiums_were_sent
 }
 
-spec fn row_count(state: State) -> Int { state.reports.size() + state.entries.size() }
+spec fn row_count(state: State) -> Int {
+  state.reports.size() + state.entries.size() + state.premiums.size()
+}
 
 // One refusal fails the change, so a batch is saved whole or not at all.
 fn record_all(edit state: State, postings: [Posting], day: Date, source: Source) -> Receipt {

@@ -48,6 +48,29 @@ pub fn estimate(claim_id: Str, id: Str, date: Str, amount: Str) -> Text {
   entry("estimate", claim_id, id, date, amount)
 }
 
+fn cover(kind: Str, id: Str, building_type: Str, starts: Str, ends: Str, amount: Str) -> Text {
+  """
+    \{"type":"{kind}","id":"{id}","building_type":"{building_type}",
+    "starts":"{starts}","ends":"{ends}","amount":{amount}}
+    """
+}
+
+pub fn premium(id: Str, building_type: Str, starts: Str, ends: Str, amount: Str) -> Text {
+  cover("premium", id, building_type, starts, ends, amount)
+}
+
+pub fn refund(id: Str, building_type: Str, starts: Str, ends: Str, amount: Str) -> Text {
+  cover("refund", id, building_type, starts, ends, amount)
+}
+
+pub fn premium_for(year: Int, building_type: Str, amount: Str) -> Text {
+  premium("P-{building_type}-{year}", building_type, "{year}-01-01", "{year}-12-31", amount)
+}
+
+pub fn refund_for(year: Int, building_type: Str, amount: Str) -> Text {
+  refund("R-{building_type}-{year}", building_type, "{year}-01-01", "{year}-12-31", amount)
+}
+
 pub fn batch(postings: [Text]) -> Text { "\{\"postings\":[{postings.join(",")}]}" }
 
 pub fn post(postings: [Text]) -> Reply { claims_system().post("/postings", batch(postings)) }

@@ -3,6 +3,7 @@ import time { Date }
 import server/saved_state { Tx }
 import server/store
 import ./losses { Entry, Report }
+import ./premiums { Premium }
 
 const max_rows = 50_000_000
 
@@ -13,7 +14,9 @@ pub type State {
   pub reports: store.Table<Text, Report> = store.Table.new(max_rows: max_rows),  // by claim id
   // By claim id, and then by the entry's own.
   pub entries: store.Table<(Text, Text), Entry> = store.Table.new(max_rows: max_rows),
-  pub building_types: store.Table<Text, ()> = store.Table(),  // those that reports have named
+  // Premiums and refunds, by their own ids.
+  pub premiums: store.Table<Text, Premium> = store.Table.new(max_rows: max_rows),
+  pub building_types: store.Table<Text, ()> = store.Table(),  // those that postings have named
   pub last_recorded_on: Date = earliest_day,
   pub is_live: Bool = false,  // Whether the first live posting has ended the loading of history.
 }
@@ -50,10 +53,11 @@ pub proof fn new_state_is_valid() { claim State {}.is_valid() }
 
 pub State is saved_state.Stored {
   fn rules(before: State, after: State, edit tx: Tx) {
-    State { reports, entries, building_types: _, last_recorded_on, is_live } = after
+    State { reports, entries, premiums, building_types: _, last_recorded_on, is_live } = after
 
     is_append_only = reports.all_old_rows(before.reports, _ => false)
       and entries.all_old_rows(before.entries, _ => false)
+      and premiums.all_old_rows(before.premiums, _ => false)
 
     kept_append_only = tx.keeps_rule("nothing recorded is altered or removed", is_append_only)
     proved require kept_append_only
@@ -81,8 +85,14 @@ pub State is saved_state.Stored {
       day => first_open_day <= day <= last_recorded_on,
     )
 
+    premiums_in_order = premiums.all_new_values(
+      before.premiums,
+      premium => premium.recorded_on,
+      day => first_open_day <= day <= last_recorded_on,
+    )
+
     stays_closed = before.last_recorded_on <= last_recorded_on and (is_live or not before.is_live)
-    in_order = reports_in_order and entries_in_order and stays_closed
+    in_order = reports_in_order and entries_in_order and premiums_in_order and stays_closed
     kept_in_order = tx.keeps_rule("nothing is recorded on a day that's closed", in_order)
     proved require kept_in_order
 

@@ -7,7 +7,19 @@ fn payment(date: Date) -> Entry {
   Entry { kind: :payment, date, amount: 5, recorded_on: june(20), position: 0 }
 }
 
-// Returns whether the rules allow this change to books that have one claim, with one payment.
+fn premium(recorded_on: Date) -> Premium {
+  Premium {
+    is_refund: false,
+    building_type: "office",
+    starts: june(1),
+    ends: june(30),
+    amount: 5,
+    recorded_on,
+  }
+}
+
+// Returns whether the rules allow this change to books that have one claim, one payment and one
+// premium.
 fn allows(is_live: Bool = true, change: fn(edit State)) -> Bool {
   var before = State { last_recorded_on: june(15), is_live }
   before.reports.insert("c1", Report {
@@ -18,6 +30,7 @@ fn allows(is_live: Bool = true, change: fn(edit State)) -> Bool {
   })
 
   before.entries.insert(("c1", "e1"), payment(june(10)))
+  before.premiums.insert("p1", premium(june(15)))
   var after = copy before, tx = saved_state.fake_tx("", june(20).start_of_day())
   after.last_recorded_on = june(20)
   change(edit after)
@@ -29,6 +42,8 @@ test "nothing recorded is altered or removed" {
   expect not allows(state => state.reports.remove("c1"))
   expect not allows(state => state.entries.remove(("c1", "e1")))
   expect not allows(state => state.entries.put(("c1", "e1"), payment(june(11))))
+  expect not allows(state => state.premiums.remove("p1"))
+  expect not allows(state => state.premiums.put("p1", Premium { ..premium(june(15)), amount: 6 }))
 }
 
 test "an entry follows a reported loss" {
@@ -61,4 +76,10 @@ test "nothing is recorded on a day that hasn't come" {
 
   early = Entry { ..payment(june(10)), recorded_on: june(21) }
   expect not allows(state => state.entries.insert(("c1", "e2"), early))
+}
+
+test "a premium is recorded on a day that's open, and has come" {
+  expect allows(state => state.premiums.insert("p2", premium(june(20))))
+  expect allows(is_live: false, state => state.premiums.insert("p2", premium(june(19))))
+  expect not allows(state => state.premiums.insert("p2", premium(june(each(19, 21)))))
 }
