@@ -1,4 +1,3 @@
-// Posting premiums and refunds. main.tests has the other postings.
 import server/scenarios { Reply, kill, start }
 import ./scenes {
   post, post_history, premium, premium_for, refund, refund_for, report, with_server,
@@ -107,4 +106,32 @@ test "premiums and reports share the 500 building types" {
     expect post([premium_for(2025, "shop", "1"), report("c2", "type-7", "2025-03-01")]).status()
       == 200
   })
+}
+
+fn covering(starts: Str, ends: Str, amount: Amount, is_refund: Bool = false) -> Premium {
+  Premium {
+    is_refund,
+    building_type: "barn",
+    starts: Date.parse(starts) else panic("that's a date"),
+    ends: Date.parse(ends) else panic("that's a date"),
+    amount,
+    recorded_on: Date { year: 2025, month: 12, day: 31 },
+  }
+}
+
+fn Premium.parts(self, first_year: Int, count: Size) -> List<Money> {
+  List.filled_by(count, n => @earned_in(first_year + n))
+}
+
+test "a premium is earned by the day, and a refund likewise" {
+  expect covering("2023-07-01", "2024-06-30", 1000).parts(2022, 4) == [0, 502.73, 497.27, 0]
+  expect covering("2023-07-01", "2024-06-30", 1000, is_refund: true).parts(2023, 2)
+    == [-502.73, -497.27]
+  expect covering("9999-12-31", "9999-12-31", 7).parts(9998, 3) == [0, 7, 0]
+}
+
+test "what's earned so far is rounded, with ties to the even cent" {
+  expect covering("2024-12-31", "2025-01-01", 0.05).parts(2024, 2) == [0.02, 0.03]
+  expect covering("2024-12-31", "2025-01-01", 0.07).parts(2024, 2) == [0.04, 0.03]
+  expect covering("2021-01-01", "2023-12-31", 1).parts(2021, 3) == [0.33, 0.34, 0.33]
 }

@@ -1,4 +1,5 @@
-// The books as they stood at the end of a day. Analysts' routes read the tables only through here.
+// The claims as they stood at the end of a day. Analysts' routes read the tables only through here,
+// and through earnings.stet.
 part proofs/views
 
 import time { Date }
