@@ -7,6 +7,8 @@ import time { Date }
 import url
 import server/http { Later, Request, Response, SignedIn }
 import server/verbs { Verbs }
+import ./earnings { Earnings }
+import ./loss_ratios { FromYear, LossRatios }
 import ./losses { BuildingType, Loss, Money, cents, estimate_cents, paid_cents }
 import ./projections { Projection }
 import ./state { State, database }
@@ -21,6 +23,7 @@ pub fn add_routes(edit router: http.Router<Text>) {
   router.with(http.Options { cpu: 10s, time_limit: 30m, memory: system.no_limit }, group => {
     group.read("GET /triangle", show_triangle)
     group.read("GET /projection", show_projection)
+    group.read("GET /loss-ratios", show_loss_ratios)
   })
 }
 
@@ -249,4 +252,21 @@ fn projection_for(state: State, query: ProjectionQuery, now: Moment) -> Projecti
   }
 
   Projection.of(view, query.large_from)
+}
+
+data LossRatiosQuery is http.Query {
+  as_of: Date?,
+  large_from: Threshold = usual_large_from,
+  from_year: FromYear = 1950,
+}
+
+fn show_loss_ratios(_: SignedIn<Text>, request: Request, sent: Later<LossRatiosQuery>) -> Response {
+  query = read_query(request, sent)
+  now = Clock.now()
+  database.read(request, state => http.json_of(200, loss_ratios_for(state, query, now)))
+}
+
+fn loss_ratios_for(state: State, query: LossRatiosQuery, now: Moment) -> LossRatios {
+  as_of = day_to_show(query.as_of, state.today(now))
+  LossRatios.of(View.of(state, as_of), Earnings.of(state, as_of), query.large_from, query.from_year)
 }

@@ -132,6 +132,8 @@ test "a query name that a route doesn't take is refused" {
 
     expect_unknown_name("/triangle?asof=2025-12-31", "asof")
     expect_unknown_name("/projection?building_type=shop", "building_type")
+    expect_unknown_name("/projection?from_year=2024", "from_year")
+    expect_unknown_name("/loss-ratios?building_type=shop", "building_type")
     expect_unknown_name("/claims/FIRE?large_from=5", "large_from")
     expect_unknown_name("/triangle?as_of=2025-12-31&Losses=", "Losses")
     expect_unknown_name("/claims/FIRE?=", "")
@@ -157,10 +159,11 @@ test "a stranger is refused before any name is, and the other routes take any qu
   })
 }
 
-table Route  | path: Str     | takes: [Str] {
-  triangle   | "/triangle"   | ["as_of", "building_type", "losses", "large_from"]
-  projection | "/projection" | ["as_of", "large_from"]
-  one_claim  | "/claims/c1"  | ["as_of"]
+table Route   | path: Str      | takes: [Str] {
+  triangle    | "/triangle"    | ["as_of", "building_type", "losses", "large_from"]
+  projection  | "/projection"  | ["as_of", "large_from"]
+  loss_ratios | "/loss-ratios" | ["as_of", "large_from", "from_year"]
+  one_claim   | "/claims/c1"   | ["as_of"]
 }
 
 table Name      | good_value: Str {
@@ -168,6 +171,7 @@ table Name      | good_value: Str {
   building_type | "office"
   losses        | "large"
   large_from    | "5"
+  from_year     | "2024"
 }
 
 type ShortText = Text where it.size <= 20

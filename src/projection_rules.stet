@@ -2,7 +2,7 @@
 // these.
 part of projections
 
-spec fn is_portfolio_of(portfolio: Portfolio, ordinary: [Loss], as_of: Date) -> Bool {
+pub spec fn is_portfolio_of(portfolio: Portfolio, ordinary: [Loss], as_of: Date) -> Bool {
   method.is_step_count(ordinary, as_of, portfolio.evidence.size)
     and every elapsed, evidence in portfolio.evidence { evidence.is_from(ordinary, as_of, elapsed) }
 }

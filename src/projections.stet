@@ -126,7 +126,7 @@ pub fn Projection.of(view: View, large_from: Money) -> Projection {
   Projection { as_of: view.as_of, large_from, costs, building_types: groups }
 }
 
-fn portfolio_of(ordinary: View) -> Portfolio {
+pub fn portfolio_of(ordinary: View) -> Portfolio {
   claim is_portfolio_of(result, ordinary.losses, ordinary.as_of)
 
   triangle = Triangle.of(ordinary)
@@ -138,6 +138,11 @@ fn portfolio_of(ordinary: View) -> Portfolio {
   }
 
   Portfolio.of(History.of(ordinary, triangle, growth.steps_of(triangle).size).evidence)
+}
+
+// The pattern of a group that has these ordinary losses.
+pub fn pattern_of(ordinary: View, portfolio: Portfolio) -> Pattern {
+  Pattern.choose(History.of(ordinary, Triangle.of(ordinary), portfolio.evidence.size), portfolio)
 }
 
 // `all_ordinary` tells the proof which claims the portfolio was measured on.
@@ -159,8 +164,7 @@ fn project_group(
   }
 
   sizes = view.by_size(large_from)
-  history = History.of(sizes.ordinary, Triangle.of(sizes.ordinary), portfolio.evidence.size)
-  pattern = Pattern.choose(history, portfolio)
+  pattern = pattern_of(sizes.ordinary, portfolio)
 
   spec own = sizes.ordinary.losses
   prove every elapsed, choice in pattern.choices {
@@ -192,7 +196,7 @@ fn project_group(
   }
 }
 
-fn loss_years_of(view: View) -> List<Int> {
+pub fn loss_years_of(view: View) -> List<Int> {
   claim result.strictly_sorted((a, b) => a < b)
   claim every loss in view.losses { result.has(loss.year()) }
   claim every year in result {
