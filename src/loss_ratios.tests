@@ -1,5 +1,9 @@
-import server/scenarios { Reply }
-import ./scenes { analyst, load, load_houses, payment, premium_for, report, with_server }
+import tasks
+import server/scenarios { Reply, power_loss, start }
+import ./scenes {
+  analyst, load, load_houses, payment, post, premium, premium_for, recovery, refund, refund_for,
+  report, with_server,
+}
 
 with scenarios
 
@@ -95,5 +99,158 @@ test "a bad year, threshold or date is refused" {
     }
 
     expect analyst().get("/loss-ratios?from_year=1950&as_of=").status() == 200
+  })
+}
+
+fn other_views() -> List<Text> {
+  ["/projection", "/triangle"].map(path => copy analyst().get("{path}?as_of=2025-12-31").body)
+}
+
+test "a type with premiums and no claims is rated, and premiums change no other view" {
+  with_server(() => {
+    load_houses()
+    without_premiums = other_views()
+    load_house_premiums()
+    load([
+      premium("H1", "hut", "2024-12-31", "2025-01-01", "0.05"),
+      premium("P1", "barn", "2023-07-01", "2024-06-30", "1000"),
+      refund("R1", "barn", "2024-04-01", "2024-06-30", "250"),
+    ])
+
+    reply = end_of_2025()
+    expect each_of(reply, "building_types", "building_type") == `"house" "barn" "hut"`
+    expect each_of(reply, "building_types", "growth_pattern") == `"own" "borrowed" "borrowed"`
+    expect each_of(reply, "building_types.1.years", "loss_year") == "2023 2024"
+    expect by_year(reply, 1, "earned_premium") == "502.73 247.27"
+    expect each_of(reply, "building_types.2.years", "loss_year") == "2024 2025"
+    expect by_year(reply, 2, "earned_premium") == "0.02 0.03"
+    expect summary(reply, "building_types.1.") == "0.00 on 750.00 is 0.0000"
+    expect summary(reply, "building_types.2.") == "0.00 on 0.05 is 0.0000"
+    expect other_views() == without_premiums
+  })
+}
+
+fn unrated_in_2024(building_type: Str) -> Text {
+  """
+    \{"building_type":"{building_type}","growth_pattern":"borrowed","figures":{no_figures},"years":[],"unrated_years":[2024]}
+    """
+}
+
+test "a year with claims and no premium, or with less than none, is named and adds nothing" {
+  with_server(() => {
+    load_insured_houses()
+    load([
+      refund_for(2022, "house", "100000"),
+      refund_for(2025, "house", "20000"),
+      refund_for(2024, "barn", "50"),
+      report("M1", "mill", "2024-03-01", "900000"),
+      premium_for(2024, "canceled", "70"),
+      refund_for(2024, "canceled", "70"),
+    ])
+
+    reply = end_of_2025()
+    expect reply.int_at("building_types.size") == 3
+    expect reply.json_at("building_types.0.unrated_years") == "[2022]"
+    expect by_year(reply, 0, "ordinary_cost") == "60000.00 60000.00 56842.11"
+    expect by_year(reply, 0, "earned_premium") == "100000.00 100000.00 80000.00"
+    expect summary(reply, "building_types.0.") == "176842.11 on 280000.00 is 0.6316"
+    expect reply.json_at("figures") == reply.json_at("building_types.0.figures")
+    expect reply.json_at("building_types.1") == unrated_in_2024("barn")
+    expect reply.json_at("building_types.2") == unrated_in_2024("mill")
+  })
+}
+
+test "a view covers the years that have ended, and uses no refund that was recorded later" {
+  with_server(() => {
+    load_insured_houses()
+    at_first = end_of_2025().body
+    load([premium_for(2026, "house", "100000")])
+    expect post([refund_for(2023, "house", "40000")]).status() == 200
+    expect end_of_2025().body == at_first
+
+    for as_of in ["2026-06-30", "2026-12-30"] {
+      reply = analyst().get("/loss-ratios?as_of={as_of}")
+      expect each_of(reply, "building_types.0.years", "loss_year") == "2022 2023 2024 2025"
+      expect reply.json_at("building_types.0.unrated_years") == "[]"
+      expect reply.json_at("building_types.0.years.1.figures.earned_premium") == "100000.00"
+      expect reply.json_at("building_types.0.years.3.figures.ordinary_cost") == "40000.00"
+    }
+
+    today = analyst().get("/loss-ratios")
+    expect summary(today, "building_types.0.years.1.") == "60000.00 on 60000.00 is 1.0000"
+
+    power_loss()
+    start([])
+    expect end_of_2025().body == at_first and analyst().get("/loss-ratios").body == today.body
+  })
+}
+
+test "with no older claims to learn from, no cost or ratio is made up" {
+  with_server(() => {
+    load_house_premiums()
+    load(List.filled_by(40, n => report("c{n}", "house", "2025-03-01", "1500")))
+    load(List.filled_by(40, n => payment("c{n}", "e0", "2025-06-01", "1000")))
+
+    reply = end_of_2025()
+    expect reply.json_at("figures") == reply.json_at("building_types.0.figures")
+    expect reply.json_at("figures")
+      == `{"earned_premium":400000.00,"ordinary_paid":40000.00,"ordinary_cost":null,`
+        + `"large_expected":0.00,"cost":null,"loss_ratio":null,"ordinary_loss_ratio":null}`
+
+    for figure in ["ordinary_cost", "cost", "loss_ratio", "ordinary_loss_ratio"] {
+      expect by_year(reply, 0, figure) == "null null null null"
+    }
+  })
+}
+
+test "types are ranked by the ratio that's shown, with null last and ties by name" {
+  with_server(() => {
+    load_houses()
+    for (name, paid) in [
+      ("a", "0.50"),
+      ("b", "1.50"),
+      ("c", "2.50"),
+      ("d", "2.51"),
+      ("gain", "0"),
+    ] {
+      load([
+        premium_for(2022, name, "10000"),
+        report(name, name, "2022-03-01"),
+        payment(name, "e0", "2022-06-01", paid),
+      ])
+    }
+
+    load([recovery("gain", "e1", "2022-06-01", "1.50"), refund_for(2022, "back", "1")])
+    reply = end_of_2025()
+    expect each_of(reply, "building_types", "building_type")
+      == `"d" "b" "c" "a" "gain" "back" "house"`
+    expect each_of(reply, "building_types", "figures.loss_ratio")
+      == "0.0003 0.0002 0.0002 0.0000 -0.0002 null null"
+  })
+}
+
+test "a figure that's too large is null, and a total that fits isn't" {
+  most = Money.units(Int.max_value())
+  expect sum_of([some(most), some(0.01)]) is none and sum_of([some(1), none]) is none
+  expect sum_of([some(most), some(0.01), some(-0.01)]) == most
+
+  figures = Figures.of(0.01, 0, 1, most - 1)
+  expect figures.cost == most and figures.loss_ratio is none and figures.ordinary_loss_ratio == 100
+}
+
+test "a premium that's sent three times at once is earned once, and views see whole batches" {
+  with_server(() => {
+    earned = simulate(only: [], () => tasks.map_index(3, n => {
+      _ = post([
+        premium_for(2025, "shop", "100"),
+        premium("P{n}", "shop", "2024-07-01", "2025-06-30", "11"),
+        refund("R{n}", "shop", "2025-01-01", "2025-01-01", "1"),
+      ])
+
+      analyst().get("/loss-ratios").json_at("figures.earned_premium")
+    }))
+
+    expect earned.all(total => total is "110.00" | "120.00" | "130.00")
+    expect analyst().get("/loss-ratios").json_at("figures.earned_premium") == "130.00"
   })
 }
