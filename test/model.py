@@ -1,9 +1,11 @@
 #!/usr/bin/env python3
-"""Compares every figure of the triangle and the projection with a slow model in exact fractions.
+"""Compares every figure of the triangle, the projection and the loss ratios with a slow model in
+exact fractions.
 
 The model is written from README.md and NOTES.md. For a past day, it's simply given the postings
 that had been recorded by then.
 """
+import math
 import random
 import sys
 from collections import Counter, defaultdict
@@ -40,6 +42,21 @@ def make_history(rng):
                 entry["amount"] = rng.choice([0] + [rng.randrange(cents // 2)] * 9) / 100
                 history.append((max(recorded_on, day + timedelta(rng.choice([0, 400]))), entry))
     return sorted((pair for pair in history if pair[0] <= LAST_DAY), key=lambda pair: pair[0])
+
+
+def make_premiums(rng):
+    """The same, for premiums and refunds. No barn has a claim, and some years have few premiums."""
+    history = []
+    for building_type, count in dict(house=300, office=40, shop=6, solar=3, barn=9).items():
+        for number in range(count):
+            starts = date(2016, 1, 1) + timedelta(rng.randrange(4000))
+            ends = starts + timedelta(rng.choice([0, 1, 364, 364, 365, rng.randrange(3660)]))
+            kind = rng.choice(["premium", "premium", "refund"])
+            premium = dict(type=kind, id=f"{building_type}-{number}", building_type=building_type)
+            premium |= dict(starts=str(starts), ends=str(ends))
+            premium["amount"] = rng.randrange(rng.choice([10, 10**7, 10**7])) / 100
+            history.append((starts + timedelta(rng.choice([-400, 0, 700])), premium))
+    return [pair for pair in history if pair[0] <= LAST_DAY]
 
 
 class Claim:
@@ -129,6 +146,11 @@ def group_steps(claims, as_of, portfolio):
     return steps
 
 
+def label(steps):
+    borrowed = sum(step[2] for step in steps)
+    return {0: "own", len(steps): "borrowed"}.get(borrowed, "partly_borrowed")
+
+
 def rounded(value, places):
     return None if value is None else Decimal(round(value * 10**places)).scaleb(-places)
 
@@ -162,10 +184,9 @@ def project_group(name, ordinary, large, as_of, portfolio):
     for year in sorted({c.year for c in ordinary + large}):
         of_year = [[c for c in claims if c.year == year] for claims in (ordinary, large)]
         years.append(dict(loss_year=year, costs=year_costs(*of_year, steps[as_of.year - year :])))
-    borrowed = sum(step[2] for step in steps)
     return dict(
         building_type=name,
-        growth_pattern={0: "own", len(steps): "borrowed"}.get(borrowed, "partly_borrowed"),
+        growth_pattern=label(steps),
         costs=total(years),
         years=years,
         large_losses=[
@@ -205,11 +226,102 @@ def check_view(service, history, as_of, large_from):
     return groups
 
 
+def earned_premiums(premiums, as_of):
+    """Returns the earned premium of each (building type, year), counting the days one by one."""
+    earned = defaultdict(Decimal)
+    for premium in (premium for recorded_on, premium in premiums if recorded_on <= as_of):
+        starts, ends = (date.fromisoformat(premium[end]) for end in ("starts", "ends"))
+        days = Counter((starts + timedelta(n)).year for n in range((ends - starts).days + 1))
+        passed = so_far = 0
+        for year, count in days.items():
+            passed += count
+            by_then = rounded(Fraction(str(premium["amount"])) * passed / days.total(), 2)
+            sign = -1 if premium["type"] == "refund" else 1
+            earned[premium["building_type"], year] += sign * (by_then - so_far)
+            so_far = by_then
+    return earned
+
+
+AMOUNTS = ["earned_premium", "ordinary_paid", "ordinary_cost", "large_expected", "cost"]
+
+
+def with_ratios(amounts):
+    figures = dict(zip(AMOUNTS, amounts))
+    for ratio, cost in dict(loss_ratio="cost", ordinary_loss_ratio="ordinary_cost").items():
+        cost, premium = figures[cost], Fraction(figures["earned_premium"])
+        figures[ratio] = rounded(Fraction(cost) / premium, 4) if premium and cost is not None else None
+    return figures
+
+
+def total_figures(parts):
+    columns = [[part["figures"][name] for part in parts] for name in AMOUNTS]
+    return with_ratios(None if None in values else sum(values) for values in columns)
+
+
+def cape_cod(earned, paid, factors_ahead):
+    """Each argument, and the result, has a value for each rated year."""
+    if any(None in factors for factors in factors_ahead.values()):
+        return dict.fromkeys(earned)
+    share = {year: Fraction(1) / math.prod(factors_ahead[year]) for year in earned}
+    used = sum(Fraction(earned[year]) * share[year] for year in earned)
+    costs = {}
+    for year in earned:
+        to_come = Fraction(earned[year]) * Fraction(sum(paid.values())) / used * (1 - share[year])
+        costs[year] = rounded(Fraction(paid[year]) + to_come, 2)
+    return costs
+
+
+def rate_group(name, ordinary, large, earned, as_of, from_year, portfolio):
+    covered = [year for year in range(from_year, as_of.year + 1) if date(year, 12, 31) <= as_of]
+    rated = {year: earned[name, year] for year in covered if earned[name, year] > 0}
+    steps = group_steps(ordinary, as_of, portfolio)
+    paid = {year: sum(c.paid() for c in ordinary if c.year == year) for year in rated}
+    ahead = {year: [step[0] for step in steps[as_of.year - year :]] for year in rated}
+    years = []
+    for year, cost in cape_cod(rated, paid, ahead).items():
+        expected = sum(c.cost() for c in large if c.year == year)
+        amounts = [rated[year], paid[year], cost, expected, None if cost is None else cost + expected]
+        years.append(dict(loss_year=year, figures=with_ratios(amounts)))
+    loss_years = {c.year for c in ordinary + large}
+    return dict(
+        building_type=name,
+        growth_pattern=label(steps),
+        figures=total_figures(years),
+        years=years,
+        unrated_years=[
+            year
+            for year in covered
+            if year not in rated and (year in loss_years or earned[name, year] < 0)
+        ],
+    )
+
+
+def check_ratios(service, claims, earned, as_of, large_from, from_year):
+    """Returns the listed types, once everything has matched."""
+    ordinary = [c for c in claims if not c.is_large(large_from)]
+    large = [c for c in claims if c.is_large(large_from)]
+    portfolio = portfolio_steps(ordinary, as_of)
+    groups = []
+    for name in sorted({c.type for c in claims} | {name for name, _ in earned}):
+        of_type = [[c for c in chosen if c.type == name] for chosen in (ordinary, large)]
+        groups.append(rate_group(name, *of_type, earned, as_of, from_year, portfolio))
+
+    listed = [group for group in groups if group["years"] or group["unrated_years"]]
+    ranked = [group for group in listed if group["figures"]["loss_ratio"] is not None]
+    ranked.sort(key=lambda group: -group["figures"]["loss_ratio"])
+    ranked += [group for group in listed if group not in ranked]
+    query = f"as_of={as_of}&large_from={large_from}&from_year={from_year}"
+    expected = dict(as_of=str(as_of), large_from=large_from, figures=total_figures(listed))
+    assert service.get(f"/loss-ratios?{query}") == expected | dict(building_types=ranked), query
+    return listed
+
+
 def main():
     rng = random.Random(1)
     history = make_history(rng)
+    premiums = make_premiums(random.Random(2))
     by_day = defaultdict(list)
-    for recorded_on, posting in history:
+    for recorded_on, posting in sorted(history + premiums, key=lambda pair: pair[0]):
         by_day[recorded_on].append(posting)
 
     with Service() as service:
@@ -219,7 +331,7 @@ def main():
 
     days = [date(year, 12, 31) for year in range(2017, 2026)]
     days += [date(2024, 2, 29), date(2025, 2, 28), date(2025, 3, 1), date(2020, 1, 1)]
-    days += rng.sample(list(by_day), 20)
+    days += rng.sample(sorted({recorded_on for recorded_on, _ in history}), 20)
     seen = Counter()
     with Service() as service:
         for as_of in days:
@@ -231,8 +343,20 @@ def main():
                         seen["large by peak alone"] += loss["expected_cost"] < large_from
                         seen["large by cost alone"] += loss["peak_paid"] < large_from
 
+            claims, earned = claims_known(history, as_of), earned_premiums(premiums, as_of)
+            for large_from, from_year in [(500_000, 1950), (2_000, 2021)]:
+                for group in check_ratios(service, claims, earned, as_of, large_from, from_year):
+                    figures = group["figures"]
+                    seen["no cost"] += figures["cost"] is None
+                    seen["only unrated"] += not group["years"]
+                    seen["partly unrated"] += bool(group["years"] and group["unrated_years"])
+                    if figures["cost"] not in (None, figures["ordinary_paid"]):
+                        seen[f"rated on {group['growth_pattern']}"] += 1
+
     # The comparison shows little unless it met each kind of answer.
     kinds = ["own", "partly_borrowed", "borrowed", "no figure"]
+    kinds += ["rated on own", "rated on partly_borrowed", "rated on borrowed"]
+    kinds += ["no cost", "only unrated", "partly unrated"]
     assert all(seen[kind] for kind in kinds + ["large by peak alone", "large by cost alone"]), seen
 
 
