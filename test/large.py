@@ -1,7 +1,7 @@
 #!/usr/bin/env python3
 """Runs each route on large books: every building type, every loss year since 1950, full batches,
 the longest names and the largest amounts. CLAIMS sets the number of claims, of 5 postings each,
-and ENTRIES the length of one more claim.
+ENTRIES the length of one more claim, and PREMIUMS the number of premiums, of the longest cover.
 """
 import os
 import sys
@@ -14,6 +14,7 @@ from support.service import Service
 
 CLAIMS = int(os.environ.get("CLAIMS", 50_000))
 ENTRIES = int(os.environ.get("ENTRIES", 200_000))
+PREMIUMS = int(os.environ.get("PREMIUMS", 100_000))
 MOST = 1_000_000_000
 
 
@@ -68,6 +69,31 @@ def check_views(service):
     assert all(reply["costs"] == costs for reply in replies)
 
 
+def post_premiums(service, first):
+    postings = []
+    for number in range(first, first + 1000):
+        starts = date(1950 + number % 67, 1, 1) - timedelta(number % 67 > 0)
+        premium = dict(type="premium", id=f"{number:064}", building_type=f"{number % 500:040}")
+        postings.append(premium | dict(starts=str(starts), ends=str(starts + timedelta(3659)), amount=MOST))
+    assert service.post("/postings", postings=postings) == (200, dict(recorded=1000, repeated=0))
+
+
+def check_loss_ratios(service):
+    """Every type has premium in every year from 1950 to 2026, so every claim counts."""
+    path = f"/projection?large_from={2 * MOST}"
+    without_premiums = service.get(path)["building_types"]
+    with ThreadPoolExecutor(4) as pool:
+        batches = range(0, PREMIUMS, 1000)
+        timed("premiums", lambda: list(pool.map(lambda first: post_premiums(service, first), batches)))
+    assert timed("projection beside them", lambda: service.get(path))["building_types"] == without_premiums
+
+    for large_from in [MOST, 2 * MOST]:
+        reply = timed("loss ratios", lambda: service.get(f"/loss-ratios?large_from={large_from}"))
+        assert [len(group["years"]) for group in reply["building_types"]] == [77] * 500
+        assert reply["figures"]["earned_premium"] == PREMIUMS * MOST
+        assert reply["figures"]["cost"] * 100 == CLAIMS * (MOST * 100 + 5)
+
+
 def check_long_claim(service):
     """Its payments fall on 10,000 days in no order, and each is recovered 10,000 days later."""
     report = dict(type="report", building_type=f"{0:040}", loss_date="1950-01-01", estimate=0)
@@ -91,4 +117,5 @@ with Service() as service:
 
 with Service() as service:
     check_views(service)
+    check_loss_ratios(service)
     check_long_claim(service)
