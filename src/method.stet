@@ -109,3 +109,18 @@ pub spec fn is_grown(figure: Money?, paid: Int, steps: [Ratio]) -> Bool {
     not can_grow or (paid * whole.to).abs() > whole.from * Int.max_value()
   }
 }
+
+// Whether `whole` is the nearest whole number to `dividend / divisor`, with a half going to the
+// even one.
+pub spec fn is_rounded(whole: Int, dividend: Int, divisor: Int) -> Bool {
+  twice_error = (2 * (whole * divisor - dividend)).abs()
+  twice_error < divisor or (twice_error == divisor and whole % 2 == 0)
+}
+
+pub spec fn rounded(dividend: Int, divisor: Int) -> Int {
+  claim if divisor > 0 { is_rounded(result, dividend, divisor) }
+
+  if divisor <= 0 { return 0 }
+  below = dividend.floor_div(divisor)
+  if is_rounded(below, dividend, divisor) { below } else { below + 1 }
+}
