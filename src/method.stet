@@ -124,3 +124,43 @@ pub spec fn rounded(dividend: Int, divisor: Int) -> Int {
   below = dividend.floor_div(divisor)
   if is_rounded(below, dividend, divisor) { below } else { below + 1 }
 }
+
+// A year with earned premium above zero, and the steps that it still has to take.
+pub spec data Rated { earned: Int, paid: Int, steps: List<Ratio> }
+
+pub spec data Fraction { top: Int, bottom: Int }
+
+// The sum of earned premium times share paid. A share is 1 over the product of the steps ahead.
+pub spec fn used_premium(years: [Rated]) -> Fraction {
+  last = years.last() else return Fraction { top: 0, bottom: 1 }
+  earlier = used_premium(years[..years.size - 1])
+  growth = product(last.steps)
+  Fraction {
+    top: earlier.top * growth.to + last.earned * growth.from * earlier.bottom,
+    bottom: earlier.bottom * growth.to,
+  }
+}
+
+// paid + earned × (the type's paid / used premium) × (1 − share paid), for one of a type's `years`.
+pub spec fn exact_cost(year: Rated, years: [Rated]) -> Fraction {
+  used = used_premium(years)
+  growth = product(year.steps)
+  to_come = year.earned * years.sum(rated => rated.paid) * used.bottom * (growth.to - growth.from)
+  Fraction { top: year.paid * used.top * growth.to + to_come, bottom: used.top * growth.to }
+}
+
+// `cost` is that, to the cent. It's none only if any year needs a step that can't be measured, or
+// it doesn't fit.
+pub spec fn is_cape_cod(cost: Money?, year: Rated, years: [Rated]) -> Bool {
+  can_grow = years.all(rated => rated.steps.all(step => step.is_measurable()))
+  exact = exact_cost(year, years)
+  if can_grow { is_in_cents(cost, exact.top, exact.bottom) } else { cost is none }
+}
+
+pub spec fn is_in_cents(figure: Money?, top: Int, bottom: Int) -> Bool {
+  if figure is some(shown) {
+    is_rounded(shown.units, top, bottom)
+  } else {
+    top.abs() > bottom * Int.max_value()
+  }
+}
