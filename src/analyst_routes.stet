@@ -267,6 +267,19 @@ fn show_loss_ratios(_: SignedIn<Text>, request: Request, sent: Later<LossRatiosQ
 }
 
 fn loss_ratios_for(state: State, query: LossRatiosQuery, now: Moment) -> LossRatios {
+  spec day = query.as_of else state.today(now)
+  claim succeeds == (day <= state.today(now))
+
+  // Both the claims and the premiums are as they stood on the day that was asked for.
+  claim if succeeds {
+    result == LossRatios.of(
+      View.of(state, day),
+      Earnings.of(state, day),
+      query.large_from,
+      query.from_year,
+    )
+  }
+
   as_of = day_to_show(query.as_of, state.today(now))
   LossRatios.of(View.of(state, as_of), Earnings.of(state, as_of), query.large_from, query.from_year)
 }

@@ -1,13 +1,17 @@
 // Each building type's costs against its earned premium, over the years that have ended. The growth
 // patterns and the large losses are the projection's.
+part loss_ratio_rules, proofs/loss_ratios
+
 import json { Json }
 import time { Date }
 import ./cape_cod { RatedYear }
 import ./earnings { Earnings }
-import ./losses { Money }
-import ./patterns { Label, Portfolio }
-import ./projections { loss_years_of, pattern_of, portfolio_of }
-import ./views { BySize, View }
+import ./growth
+import ./losses { Loss, Money, expected_cents }
+import ./method
+import ./patterns { Label, Pattern, Portfolio }
+import ./projections { is_portfolio_of, loss_years_of, pattern_of, portfolio_of }
+import ./views { BySize, View, large_of, of_type, ordinary_of }
 
 pub type LossRatio = Decimal(4)
 
@@ -50,9 +54,76 @@ pub fn LossRatios.of(
   large_from: Money,
   from_year: FromYear,
 ) -> LossRatios {
+  spec all_ordinary = ordinary_of(view.losses, large_from)
+  claim result.as_of == view.as_of and result.large_from == large_from
+
+  // A type is listed, just once, if it has a covered year with claims or earnings. No other is.
+  claim result.building_types.all_distinct(group => group.building_type)
+  claim every group in result.building_types { group.years.size + group.unrated_years.size > 0 }
+  claim every name: Text {
+    every year: Int {
+      if is_covered(year, from_year, view.as_of)
+          and has_business(of_type(view.losses, name), earnings, name, year) {
+        any group in result.building_types { group.building_type == name }
+      }
+    }
+  }
+
+  claim every group in result.building_types {
+    lists_its_years(
+      group,
+      of_type(view.losses, group.building_type),
+      earnings,
+      from_year,
+      view.as_of,
+    )
+  }
+
+  // No covered claim is left out in silence: its year has premium to set it against, or is named.
+  claim every loss in view.losses {
+    if is_covered(loss.year(), from_year, view.as_of) {
+      any group in result.building_types {
+        group.building_type == loss.report.building_type
+          and group.unrated_years.has(loss.year())
+            != group.years.map(year => year.loss_year).has(loss.year())
+      }
+    }
+  } by {
+    claim_is_listed(result.building_types, view, earnings, from_year, loss)
+  }
+
+  // Each year sets its own claims against its own premium.
+  claim every group in result.building_types {
+    own = of_type(view.losses, group.building_type)
+    every year in group.years {
+      has_own_amounts(
+        year,
+        earnings.cents(group.building_type, year.loss_year),
+        ordinary_of(own, large_from),
+        large_of(own, large_from),
+      )
+    }
+  }
+
+  // Ordinary costs and labels come from the projection's steps, whatever `from_year` is.
+  claim any count: Int {
+    method.is_step_count(all_ordinary, view.as_of, count) and every group in result.building_types {
+      own = ordinary_of(of_type(view.losses, group.building_type), large_from)
+      follows_method(group, own, all_ordinary, view.as_of, count)
+    }
+  }
+
+  // The rated years add up to their type, and the types to the portfolio.
+  claim every group in result.building_types {
+    adds_up(group.figures, group.years.map(year => year.figures))
+  }
+
+  claim adds_up(result.figures, result.building_types.map(group => group.figures))
+
   portfolio = portfolio_of(view.by_size(large_from).ordinary)
+  measured_on: ProofOnly<List<Loss>> = proof_only(all_ordinary)
   groups = views_by_type(view, earnings).map(((name, group)) => {
-    rate_group(name, group, earnings, portfolio, large_from, from_year)
+    rate_group(name, group, earnings, portfolio, measured_on, large_from, from_year)
   })
 
   listed = worst_first(groups.filter(group => group.years.size + group.unrated_years.size > 0))
@@ -62,6 +133,19 @@ pub fn LossRatios.of(
 
 // A type that has only premiums or refunds gets an empty view.
 fn views_by_type(view: View, earnings: Earnings) -> List<(Text, View)> {
+  claim result.all_distinct(((name, _)) => name)
+  claim every (name, group) in result {
+    group.as_of == view.as_of and identical(group.losses, of_type(view.losses, name))
+  }
+
+  claim every name: Text {
+    every year: Int {
+      if has_business(of_type(view.losses, name), earnings, name, year) {
+        any (listed, _) in result { listed == name }
+      }
+    }
+  }
+
   var groups = view.by_building_type()
   no_claims = view.only(_ => false)
   for name in earnings.building_types() {
@@ -72,6 +156,8 @@ fn views_by_type(view: View, earnings: Earnings) -> List<(Text, View)> {
 }
 
 fn worst_first(groups: [Group]) -> List<Group> {
+  claim is_permutation(result, groups)
+
   groups.sorted_by(group => {
     ratio = group.figures.loss_ratio
     (ratio is none, -i128(ratio?.units else 0), group.building_type[..])
@@ -79,18 +165,41 @@ fn worst_first(groups: [Group]) -> List<Group> {
 }
 
 fn covered_years(from_year: FromYear, as_of: Date) -> List<Int> {
+  claim result.strictly_sorted((a, b) => a < b)
+  claim every year: Int { result.has(year) == is_covered(year, from_year, as_of) } by {
+    prove if is_covered(year, from_year, as_of) { result[year - from_year] == year }
+  }
+
   last_ended = if as_of.month == 12 and as_of.day == 31 { as_of.year } else { as_of.year - 1 }
   List.filled_by(max(last_ended - from_year + 1, 0), n => from_year + n)
 }
 
+// `all_ordinary` tells the proof which claims the portfolio was measured on.
 fn rate_group(
   name: Str,
   view: View,
   earnings: Earnings,
   portfolio: Portfolio,
+  all_ordinary: ProofOnly<List<Loss>>,
   large_from: Money,
   from_year: FromYear,
 ) -> Group {
+  spec own = ordinary_of(view.losses, large_from)
+  proved require is_portfolio_of(portfolio, all_ordinary, view.as_of)
+  claim result.building_type == name
+  claim lists_its_years(result, view.losses, earnings, from_year, view.as_of)
+  claim every year in result.years {
+    has_own_amounts(
+      year,
+      earnings.cents(name, year.loss_year),
+      own,
+      large_of(view.losses, large_from),
+    )
+  }
+
+  claim follows_method(result, own, all_ordinary, view.as_of, portfolio.evidence.size)
+  claim adds_up(result.figures, result.years.map(year => year.figures))
+
   covered = covered_years(from_year, view.as_of)
   loss_years = loss_years_of(view)
   rated = covered.filter(year => earnings.earned(name, year) > 0)
@@ -101,26 +210,33 @@ fn rate_group(
 
   sizes = view.by_size(large_from)
   pattern = pattern_of(sizes.ordinary, portfolio)
-  bases = rated.map(year => RatedYear {
-    earned: earnings.earned(name, year),
-    paid: sizes.ordinary.losses.sum(loss => if loss.year() == year {
-      loss.paid()
-    } else {
-      Money(0)
-    }),
-    elapsed: view.as_of.year - year,
-  })
+  steps = pattern.steps_after(0)
+  years = rate_years(name, rated, sizes, earnings, steps)
 
-  costs = cape_cod.ordinary_costs(bases, pattern.steps_after(0))
-  years = List.filled_by(rated.size, at => Year {
-    loss_year: rated[at],
-    figures: Figures.of(
-      bases[at].earned,
-      bases[at].paid,
-      costs[at],
-      large_expected_in(sizes.large, rated[at]),
-    ),
-  })
+  prove every elapsed, choice in pattern.choices {
+    choice.evidence.is_from(
+      method.behind(own, all_ordinary, view.as_of, elapsed),
+      view.as_of,
+      elapsed,
+    )
+  }
+
+  prove every elapsed in 0..steps.size {
+    pattern.choices[elapsed].is_borrowed != method.has_own_step(own, view.as_of, elapsed)
+  }
+
+  prove every year in years {
+    identical(
+      ratios_after(steps, view.as_of.year - year.loss_year),
+      method.steps_ahead(own, all_ordinary, view.as_of, steps.size, year.loss_year),
+    )
+  }
+
+  proof same_steps(
+    years,
+    year => ratios_after(steps, view.as_of.year - year),
+    year => method.steps_ahead(own, all_ordinary, view.as_of, steps.size, year),
+  )
 
   Group {
     building_type: name,
@@ -131,7 +247,56 @@ fn rate_group(
   }
 }
 
+fn rate_years(
+  name: Str,
+  rated: [Int],
+  sizes: BySize,
+  earnings: Earnings,
+  steps: [growth.Step],
+) -> List<Year> {
+  spec as_of = sizes.ordinary.as_of
+  claim identical(result.map(year => year.loss_year), rated)
+  claim every year in result {
+    year.loss_year <= as_of.year
+      and has_own_amounts(
+        year,
+        earnings.cents(name, year.loss_year),
+        sizes.ordinary.losses,
+        sizes.large.losses,
+      )
+  }
+
+  claim are_cape_cod(result, year => ratios_after(steps, as_of.year - year))
+
+  bases = rated.map(year => RatedYear {
+    earned: earnings.earned(name, year),
+    paid: paid_in(sizes.ordinary, year),
+    elapsed: sizes.ordinary.as_of.year - year,
+  })
+
+  costs = cape_cod.ordinary_costs(bases, steps)
+  List.filled_by(rated.size, at => {
+    large_expected = large_expected_in(sizes.large, rated[at])
+    Year {
+      loss_year: rated[at],
+      figures: Figures.of(bases[at].earned, bases[at].paid, costs[at], large_expected),
+    }
+  })
+}
+
+fn paid_in(view: View, year: Int) -> Money {
+  claim result.units == method.paid_for_year(view.losses, year)
+
+  view.losses.sum(loss => if loss.year() == year { loss.paid() } else { Money(0) })
+}
+
 fn large_expected_in(large: View, year: Int) -> Money? {
+  claim is_amount(result, large.losses.sum(loss => if loss.year() == year {
+    expected_cents(loss)
+  } else {
+    0
+  }))
+
   money_of(
     large.losses.sum(loss => i128(if loss.year() == year { loss.expected_cost().units } else { 0 }))
   )
@@ -143,6 +308,10 @@ fn Figures.of(
   ordinary_cost: Money?,
   large_expected: Money?,
 ) -> Figures {
+  claim result.earned_premium == earned_premium and result.ordinary_paid == ordinary_paid
+  claim result.ordinary_cost == ordinary_cost and result.large_expected == large_expected
+  claim has_own_ratios(result)
+
   cost = sum_of([ordinary_cost, large_expected])
   Figures {
     earned_premium,
@@ -156,10 +325,15 @@ fn Figures.of(
 }
 
 fn ratio_of(cost: Money?, earned_premium: Money) -> LossRatio? {
+  require earned_premium >= 0
+  claim is_ratio(result, cost, earned_premium)
+
   LossRatio.from_ratio((try cost).units, earned_premium.units, :half_even)
 }
 
 fn total_of(parts: [Figures]) -> Figures {
+  claim adds_up(result, parts)
+
   Figures.of(
     parts.sum(part => part.earned_premium),
     parts.sum(part => part.ordinary_paid),
@@ -170,6 +344,8 @@ fn total_of(parts: [Figures]) -> Figures {
 
 // Costs may be negative, so a total can fit though a running sum of its parts wouldn't.
 fn sum_of(parts: [Money?]) -> Money? {
+  claim is_sum(result, parts)
+
   if parts.any(part => part is none) { return none }
   money_of(parts.sum(part => i128(part?.units else 0)))
 }
