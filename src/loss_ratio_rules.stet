@@ -116,3 +116,23 @@ spec fn adds_up(total: Figures, parts: [Figures]) -> Bool {
     and is_sum(total.large_expected, parts.map(part => part.large_expected))
     and has_own_ratios(total)
 }
+
+// So `cost` adds up too, though a total's is worked out from its own two parts.
+pub proof fn costs_add_up(total: Figures, parts: [Figures]) {
+  require adds_up(total, parts),
+    every part in parts { has_own_ratios(part) and part.cost is not none }
+  claim if total.cost is some(cost) { cost.units == parts.sum(part => part.cost?.units else 0) }
+}
+
+// The highest ratio that's shown comes first, none comes last, and ties go by name.
+spec fn is_ranked(groups: [Group]) -> Bool {
+  every at in 1..groups.size {
+    above = groups[at - 1].figures.loss_ratio
+    below = groups[at].figures.loss_ratio
+    if above == below {
+      groups[at - 1].building_type <= groups[at].building_type
+    } else {
+      above is some(higher) and (below is not some(lower) or higher > lower)
+    }
+  }
+}

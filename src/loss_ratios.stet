@@ -120,6 +120,8 @@ pub fn LossRatios.of(
 
   claim adds_up(result.figures, result.building_types.map(group => group.figures))
 
+  claim is_ranked(result.building_types)
+
   portfolio = portfolio_of(view.by_size(large_from).ordinary)
   measured_on: ProofOnly<List<Loss>> = proof_only(all_ordinary)
   groups = views_by_type(view, earnings).map(((name, group)) => {
@@ -156,7 +158,7 @@ fn views_by_type(view: View, earnings: Earnings) -> List<(Text, View)> {
 }
 
 fn worst_first(groups: [Group]) -> List<Group> {
-  claim is_permutation(result, groups)
+  claim is_permutation(result, groups) and is_ranked(result)
 
   groups.sorted_by(group => {
     ratio = group.figures.loss_ratio
