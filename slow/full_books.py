@@ -1,7 +1,7 @@
 #!/usr/bin/env python3
 """Checks that books which were accepted can also be viewed, at sizes that are too slow for the
-gate, up to the most entries that the books hold. Run `stet build` first. It takes about four
-minutes, and needs a machine with 24 GB of memory.
+gate, up to the most entries and premiums that the books hold. Run `stet build` first. It takes about
+ten minutes, and needs a machine with 24 GB of memory.
 """
 import os
 import socket
@@ -18,6 +18,7 @@ sys.path.append(str(PROJECT / "test"))
 from support.service import CLAIMS_TOKEN, Service
 
 YEARS = range(2016, 2026)
+MOST = 1_000_000_000
 AS_OF = "as_of=2025-12-31"
 
 
@@ -52,6 +53,23 @@ def load(service, claims, payments):
         list(pool.map(post_batch, range(0, claims, per_batch)))
 
 
+def load_premiums(service, count, types, amount):
+    """Each has the longest cover, which touches 11 years, and is wholly earned by `AS_OF`."""
+
+    def post_batch(first):
+        postings = [
+            f'{{"type":"premium","id":"POL-{number:08}","building_type":"type-{number % types}",'
+            f'"starts":"2015-12-25","ends":"2025-12-31","amount":{amount}}}'
+            for number in range(first, first + 1000)
+        ]
+        body = f'{{"recorded_on":"2025-12-31","postings":[{",".join(postings)}]}}'
+        reply = service.call("/history", CLAIMS_TOKEN, body.encode())
+        assert reply == (200, dict(recorded=1000, repeated=0)), reply
+
+    with ThreadPoolExecutor(4) as pool:
+        list(pool.map(post_batch, range(0, count, 1000)))
+
+
 def view(service, path):
     """The claims system goes on posting meanwhile, and is never turned away."""
     start = time.monotonic()
@@ -73,8 +91,20 @@ def check_books(claims, payments):
     still_to_pay = final_cost // len(YEARS) // 2
     with tempfile.TemporaryDirectory() as folder, chdir(folder), Service() as service:
         load(service, claims, payments)
+        load_premiums(service, count=7_000, types=7, amount=100_000)
         assert view(service, "/triangle")["latest_total"] == final_cost - still_to_pay
         assert view(service, "/projection")["costs"]["final_cost"] == final_cost
+        figures = view(service, "/loss-ratios")["figures"]
+        assert figures["ordinary_paid"] == final_cost - still_to_pay < figures["cost"]
+
+
+def check_most_premiums():
+    premiums = 50_000_000
+    print(f"{premiums:,} premiums", flush=True)
+    with tempfile.TemporaryDirectory() as folder, chdir(folder), Service() as service:
+        load_premiums(service, premiums, types=500, amount=MOST)
+        assert view(service, "/loss-ratios")["figures"]["earned_premium"] == premiums * MOST
+        assert view(service, "/projection")["building_types"] == []
 
 
 def main():
@@ -85,6 +115,7 @@ def main():
 
     check_books(claims=3_000_000, payments=4)
     check_books(claims=5_000_000, payments=10)
+    check_most_premiums()
 
 
 main()
