@@ -2,7 +2,7 @@
 
 An HTTP service that arranges property insurance payments by when the loss happened and how long they took, and projects what recent years will finally cost.
 
-The claims system posts reports, payments, recoveries and revised estimates. Analysts get a triangle of totals, and chain ladder projections by building type, with very large losses shown apart. Either can be asked for as of any past day.
+The claims system posts reports, payments, recoveries, revised estimates, premiums and refunds. Analysts get a triangle of totals, chain ladder projections by building type, with very large losses shown apart, and each type's loss ratio. Each can be asked for as of any past day.
 
 ## Running it
 
@@ -11,7 +11,7 @@ The claims system posts reports, payments, recoveries and revised estimates. Ana
     export ANALYST_TOKENS=ann:[REDACTED]
     tmp/main
 
-Each setting is a list of `name:token` pairs, with commas between them. The service listens on `HOST` and `PORT` (127.0.0.1 and 8080), and keeps its data in the folder `DATA` (data). The books are held in memory, and every triangle or projection goes through them all. For each million postings, at five to a claim, allow about half a second and 300 MB for every such view that runs at once. `STET_MEMORY` limits the service's memory, which is otherwise the whole machine's, and a view that doesn't fit gets 503 or 507.
+Each setting is a list of `name:token` pairs, with commas between them. The service listens on `HOST` and `PORT` (127.0.0.1 and 8080), and keeps its data in the folder `DATA` (data). The books are held in memory, and every triangle, projection or view of loss ratios goes through all the claims. For each million of their postings, at five to a claim, allow about half a second and 300 MB for every such view that runs at once. Only loss ratios go through the premiums, which takes up to a third of a second for each million, and little memory. `STET_MEMORY` limits the service's memory, which is otherwise the whole machine's, and a view that doesn't fit gets 503 or 507.
 
 Load any history first, oldest day first, since **the first live posting closes history for good**:
 
@@ -21,7 +21,10 @@ Load any history first, oldest day first, since **the first live posting closes 
       {"type": "payment", "claim_id": "A1", "id": "1", "date": "2024-06-01", "amount": 1000},
       {"type": "payment", "claim_id": "A1", "id": "2", "date": "2025-02-01", "amount": 500},
       {"type": "report", "claim_id": "B1", "building_type": "shop", "loss_date": "2025-04-01", "estimate": 250},
-      {"type": "payment", "claim_id": "B1", "id": "1", "date": "2025-05-01", "amount": 200}]}'
+      {"type": "payment", "claim_id": "B1", "id": "1", "date": "2025-05-01", "amount": 200},
+      {"type": "premium", "id": "P1", "building_type": "office", "starts": "2024-01-01", "ends": "2024-12-31", "amount": 1200},
+      {"type": "premium", "id": "P2", "building_type": "shop", "starts": "2025-01-01", "ends": "2026-12-31", "amount": 1200},
+      {"type": "refund", "id": "R1", "building_type": "shop", "starts": "2025-01-01", "ends": "2026-12-31", "amount": 200}]}'
 
     curl 127.0.0.1:8080/postings -H 'authorization: Bearer [REDACTED]' --json '{"postings": [
       {"type": "recovery", "claim_id": "A1", "id": "3", "date": "2025-11-01", "amount": 75.50},
@@ -29,8 +32,14 @@ Load any history first, oldest day first, since **the first live posting closes 
 
     curl '127.0.0.1:8080/triangle' -H 'authorization: Bearer [REDACTED]'
     curl '127.0.0.1:8080/projection?as_of=2025-12-31' -H 'authorization: Bearer [REDACTED]'
+    curl '127.0.0.1:8080/loss-ratios?as_of=2025-12-31&from_year=2024' -H 'authorization: Bearer [REDACTED]'
 
 The triangle's latest total is 1624.50. The projection doesn't know of the recovery, which was recorded later, so it has the shop's 200.00 growing to 300.00, on a pattern that's labeled `borrowed`.
+
+The loss ratios put the office first, since it cost 1500.00 on 1200.00 of premium, or 1.2500. The shop has earned half of its two years' cover, less half of the refund, and its `years` are:
+
+    [{"loss_year": 2025, "figures": {"earned_premium": 500.00, "ordinary_paid": 200.00, "ordinary_cost": 300.00,
+      "large_expected": 0.00, "cost": 300.00, "loss_ratio": 0.6000, "ordinary_loss_ratio": 0.6000}}]
 
 **A day that was recorded by mistake can't be undone.** A `recorded_on` that's mistyped as a later day shuts out all earlier history. One posting while the clock is far ahead dates every later one, and today's view, that far ahead. Only a backup or fresh books mend either.
 
@@ -42,12 +51,13 @@ The triangle's latest total is 1624.50. The projection doesn't know of the recov
 | `POST /history` | claims system | The same, on the day `recorded_on` |
 | `GET /triangle` | either | Running totals of payments less recoveries. Takes `as_of`, `building_type`, `losses` (`all`, `ordinary` or `large`) and `large_from` |
 | `GET /projection` | either | Costs for the portfolio, each building type and each of its loss years, with each type's growth pattern and large losses. Takes `as_of` and `large_from` |
+| `GET /loss-ratios` | either | Costs against earned premium, for the portfolio, each building type and each of its rated years, with the worst type first. Takes `as_of`, `large_from` and `from_year` (1950, the default, to 9999) |
 | `GET /claims/ID` | either | One claim's totals and estimate. Takes `as_of`. Send a slash in the id as %2F |
 | `GET /healthz` | anyone | Says whether the service is up |
 
-`as_of` is a day in UTC, today by default, and `large_from` is 500000 by default. Amounts run from 0 to 1,000,000,000, in whole cents. Ids are up to 64 ASCII characters with no spaces, and an entry's `id` only has to be unique within its claim. A building type is up to 40 of a-z, 0-9, _ and -. A refusal has an `error` code and a `message`, and a `field` if one is at fault, such as `postings[3]`.
+`as_of` is a day in UTC, today by default, and `large_from` is 500000 by default. Amounts run from 0 to 1,000,000,000, in whole cents. Ids are up to 64 ASCII characters with no spaces, and an entry's `id` only has to be unique within its claim. Premiums and refunds share one set of ids, apart from claims'. Their cover includes both days, starts in 1950 or later, may lie in the future, and gets 422 `bad_cover` unless it's 1 to 3,660 days long. A building type is up to 40 of a-z, 0-9, _ and -. A refusal has an `error` code and a `message`, and a `field` if one is at fault, such as `postings[3]`.
 
-`GET /triangle`, `/projection` and `/claims/ID` refuse a query name that they don't take, even with an empty value: 400, with `error` `unknown_name` and `field` the first such name. Names are case-sensitive. A caller with no valid token still gets 401. An empty `as_of` or `building_type` means the default, on a route that takes it. The other routes don't look at the query.
+`GET /triangle`, `/projection`, `/loss-ratios` and `/claims/ID` refuse a query name that they don't take, even with an empty value: 400, with `error` `unknown_name` and `field` the first such name. Names are case-sensitive. A caller with no valid token still gets 401. An empty `as_of` or `building_type` means the default, on a route that takes it. The other routes don't look at the query.
 
 ## The method
 
@@ -62,14 +72,27 @@ The triangle's latest total is 1624.50. The projection doesn't know of the recov
 - **Borrowing.** A building type uses its own step if 3 earlier loss years have a positive total, and 30 paid claims are behind that step. Otherwise it takes the whole portfolio's, and the step says `is_borrowed`. The type's `growth_pattern` is `own`, `partly_borrowed` or `borrowed`.
 - **No figure.** If a year needs a step that even the portfolio can't measure, its projection is `null`, as is every total that includes it. But if such a step follows one that can be measured, the pattern ends there, and years count as finished at that age. Early in a year, that year's figure rests on a few days' payments, so prefer a view as of the last 31 December.
 
+## Loss ratios
+
+**Ratios leave out expenses,** so a type can lose money with a ratio under 1. **Set `from_year` to the first year with all its premiums and claims loaded.** An earlier year with only some of its premiums looks worse than it was, and one with only some of its claims looks better. Either also shifts the cost of its type's young years.
+
+- **Earned premium.** By the end of a year, a premium has earned its amount times the share of its days that have passed, rounded to the cent. A year's part is what that grew by. Refunds earn likewise, and are subtracted.
+- **Years.** A view covers the years from `from_year` that have ended by `as_of`, counting 31 December as ended. A type's covered year is *rated* if its earned premium is above zero, even with no claims. Other covered years with a claim, or with earned premium below zero, are named in `unrated_years`, and add to no figure. A type is listed if it has a year of either sort.
+- **Ordinary costs** follow the Cape Cod method, on the projection's own steps and large losses, which `from_year` doesn't change. A type with no claims borrows every step.
+  - A year's *share paid* is 1 over the product of the steps ahead of it.
+  - Across a type's rated years, its *expected ratio* is the sum of ordinary paid, over the sum of earned premium × share paid.
+  - A year's `ordinary_cost` is its ordinary paid, plus earned premium × expected ratio × (1 − share paid), rounded once. So it can differ from the projection's figure. A type with nothing paid yet costs zero, however much is estimated, and where the steps ahead shrink, a year with no claims can cost less than zero.
+- **Figures.** `cost` is `ordinary_cost` plus `large_expected`. Years add up exactly to their type, and types to the portfolio. At each level, `loss_ratio` and `ordinary_loss_ratio` are `cost` and `ordinary_cost` over `earned_premium`, to four decimals. All halves round to even. Types come highest shown `loss_ratio` first, `null` last, and ties by name.
+- **No figure.** If any of a type's rated years needs a step that can't be measured, all its ordinary costs are `null`. So is a ratio with no premium, a figure that's too large to hold, and any that depends on a `null`.
+
 ## What's proved, and what's tested
 
 The numbers are those of the rules in NOTES.md. The proofs trust Stet's own libraries, such as the store. They cover the calls that return: sums and indexes are checked as the program runs, and a request that failed such a check would get an error and no figure.
 
 **Postings (rule 3)**
-- Every posting of an accepted batch is stored with its fields as they were sent, and no other report or entry is added. The receipt counts each posting once, and calls it recorded just if it added a row.
-- A posting that's already there changes nothing, on any day. A new one is accepted just if its id is free, its dates fit, its claim has been reported, its day is still open, and it doesn't name a 501st building type.
-- No route alters or removes a report or an entry, or records an entry without its claim. None records anything before the last day recorded, or after today. These are also checked at every write.
+- Every posting of an accepted batch is stored with its fields as they were sent, and no other report, entry, premium or refund is added. The receipt counts each posting once, and calls it recorded just if it added a row.
+- A posting that's already there changes nothing, on any day. A new one is accepted just if its id is free, its dates fit, an entry's claim has been reported, its day is still open, and it doesn't name a 501st building type.
+- No route alters or removes a report, an entry, a premium or a refund, or records an entry without its claim. None records anything before the last day recorded, or after today. These are also checked at every write.
 - `POST /postings` records its batch today, and `POST /history` on the day that it names.
 
 **Views and triangles (rules 1 and 2)**
@@ -84,6 +107,13 @@ The numbers are those of the rules in NOTES.md. The proofs trust Stet's own libr
 - Every pattern ends just where the method says. Once a step of the portfolio's has 30 paid claims behind it, no later step of any type's has fewer.
 - A year's projection is what it has paid, grown by just the steps ahead of it, to half a cent. Totals are the exact sums of their parts. A figure is `null` only if it needs a step that can't be measured, or its amounts are too large to hold. A total is `null` whenever one of its parts is.
 
+**Premiums and loss ratios (rules 2, 4, 6, 10 and 11).** src/method.stet and src/loss_ratio_rules.stet state these apart from the code:
+- A premium's or a refund's parts are rounded as above, and add up to just its amount. No year's part takes back another's, and none falls outside its cover.
+- A type's earned premium for a year counts each of its stored premiums and refunds that was recorded by the view's date, once. Those recorded on a later day make no difference to it.
+- Just the types and years above are listed, each once, with years oldest first and types in the order above. Every claim of a covered year is in a year that's either rated or named as unrated.
+- A rated year has the premium, the ordinary paid and the large losses of just its own type and year, and a total has just its own parts'. Each ratio is its own cost over its own premium, rounded as above.
+- Each `ordinary_cost` is the Cape Cod figure to the cent, on the steps that the projection is proved to use, and `growth_pattern` says whose they are. A figure is `null` just in the cases above.
+
 **Callers (rule 7)**
 - Every route but the health check needs a token, and every route that writes is marked as the claims system's. Only a token that's found in the claims system's list gets its role.
 
@@ -91,9 +121,10 @@ The numbers are those of the rules in NOTES.md. The proofs trust Stet's own libr
 - No route reads the books for an analyst until the query has passed the check for unknown names, and none passes with a name that isn't in the list it's checked against. Finding the names in the request, each route's list, and that a good query passes and counts in the answer, are only tested.
 
 **Only tested**
-- What lies between HTTP and the proved functions: reading a request, what each analyst's handler passes on, a refusal's status and code, and the JSON that's sent. src/books.tests compares generated postings, repeats and power cuts with a plain list. src/analyst_routes.tests sends generated queries, with right and wrong names. test/model.py compares every figure of the triangle and the projection with a separate model in exact fractions.
+- What lies between HTTP and the proved functions: reading a request, what each analyst's handler passes on, a refusal's status and code, and the JSON that's sent. src/books.tests compares generated postings, repeats and power cuts with a plain list. src/analyst_routes.tests sends generated queries, with right and wrong names. test/model.py compares every figure of the triangle, the projection and the loss ratios with a separate model in exact fractions.
 - That a refused batch saves none of its postings, and that an accepted one survives races, crashes and full disks.
 - Reading the lists of tokens, that a listed token is let in, and that the server is set to turn an analyst away from the claims system's routes.
-- That a claim's loss year is the year of its loss date, that half a cent goes to the even cent, and that building types are in the order of their names.
+- That a claim's loss year is the year of its loss date, that a projection's half a cent goes to the even cent, and that its building types are in the order of their names.
+- That premiums change no figure of the other routes.
 - That the method is the usual chain ladder: src/growth.tests reproduces the published reserves for the RAA triangle.
-- That valid requests don't fail a check or run out of time: src/durability.tests sends generated requests, test/large.py runs the routes on large books, and slow/full_books.py, which is run by hand, asks for views of 50 million entries.
+- That valid requests don't fail a check or run out of time: src/durability.tests sends generated requests, test/large.py runs the routes on large books, and slow/full_books.py, which is run by hand, asks for views of 50 million entries, and of 50 million premiums.
