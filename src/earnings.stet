@@ -107,6 +107,7 @@ pub proof fn past_earnings_are_fixed(
   require agree_up_to(earlier, later, day)
   claim stored_cents(earlier, day, building_type, year)
       == stored_cents(later, day, building_type, year) by {
+    // Both books have the same premiums up to that day, and only those count in either.
     same_premiums(earlier, later, day)
     only_known_count(earlier, day, building_type, year)
     only_known_count(later, day, building_type, year)

@@ -25,33 +25,12 @@ proof fn one_more_step(share: Int, steps: [Ratio], taken: Int, at: Int) {
     product(steps[..at + 1]).to,
     steps[min(taken, at + 1)..at + 1],
   )
-
-  prove product(steps[..at + 1]).to == product(steps[..at]).to * steps[at].to
-
-  if at >= taken {
-    ahead = product(steps[taken..at])
-    prove product(steps[taken..at + 1]).to == ahead.to * steps[at].to
-    prove product(steps[taken..at + 1]).from == ahead.from * steps[at].from
-    multiply_both_sides(
-      share * ahead.to,
-      product(steps[..at]).to * ahead.from,
-      steps[at].from * steps[at].to,
-    )
-  }
 }
 
 proof fn one_more_year(used: Int, whole: Int, share: Int, years: [Rated], at: Int) {
   require 0 <= at < years.size, years[at].earned > 0
   require is_used(used, whole, years[..at]), is_share(share, whole, years[at].steps)
   claim is_used(used + share * years[at].earned, whole, years[..at + 1])
-
-  earlier = method.used_premium(years[..at])
-  growth = product(years[at].steps)
-  prove method.used_premium(years[..at + 1]).bottom == earlier.bottom * growth.to
-  prove method.used_premium(years[..at + 1]).top
-    == earlier.top * growth.to + years[at].earned * growth.from * earlier.bottom
-  multiply_both_sides(used * earlier.bottom, earlier.top * whole, growth.to)
-  multiply_both_sides(share * growth.to, whole * growth.from, years[at].earned * earlier.bottom)
 }
 
 proof fn scale_cancels(
@@ -71,15 +50,7 @@ proof fn scale_cancels(
 
   claim is_in_cents(cost, exact.top, exact.bottom)
 
-  sum = method.used_premium(years)
-  growth = product(year.steps)
-  prove sum.top > 0
-  multiply_both_sides(
-    used * sum.bottom,
-    sum.top * whole,
-    year.earned * paid * (growth.to - growth.from),
-  )
-  multiply_both_sides(share * growth.to, whole * growth.from, year.earned * paid * sum.top)
+  prove method.used_premium(years).top > 0
   same_fraction(cost, top, used, exact.top, exact.bottom)
 }
 

@@ -33,9 +33,6 @@ proof fn claim_is_listed(
           != group.years.map(year => year.loss_year).has(loss.year())
     }
   }
-
-  prove of_type(view.losses, name).has(loss)
-  prove has_business(of_type(view.losses, name), earnings, name, loss.year())
 }
 
 proof fn same_steps(
