@@ -1,7 +1,7 @@
 #!/usr/bin/env python3
 """Checks that books which were accepted can also be viewed, at sizes that are too slow for the
 gate, up to the most entries and premiums that the books hold. Run `stet build` first. It takes about
-ten minutes, and needs a machine with 24 GB of memory.
+six minutes, and needs a machine with 24 GB of memory.
 """
 import os
 import socket
