@@ -11,7 +11,7 @@ The claims system posts reports, payments, recoveries, revised estimates, premiu
     export ANALYST_TOKENS=ann:[REDACTED]
     tmp/main
 
-Each setting is a list of `name:token` pairs, with commas between them. The service listens on `HOST` and `PORT` (127.0.0.1 and 8080), and keeps its data in the folder `DATA` (data). The books are held in memory, and every triangle, projection or view of loss ratios goes through all the claims. For each million of their postings, at five to a claim, allow about half a second and 300 MB for every such view that runs at once. Only loss ratios go through the premiums, which takes up to a third of a second for each million, and little memory. `STET_MEMORY` limits the service's memory, which is otherwise the whole machine's, and a view that doesn't fit gets 503 or 507.
+Each setting is a list of `name:token` pairs, with commas between them. The service listens on `HOST` and `PORT` (127.0.0.1 and 8080), and keeps its data in the folder `DATA` (data). The books are held in memory, and every triangle, projection or view of loss ratios goes through all the claims. For each million of their postings, at five to a claim, allow about half a second and 300 MB for every such view that runs at once. Only loss ratios go through the premiums, which takes about a third of a second for each million, and little memory. `STET_MEMORY` limits the service's memory, which is otherwise the whole machine's, and a view that doesn't fit gets 503 or 507.
 
 Load any history first, oldest day first, since **the first live posting closes history for good**:
 
