@@ -2,12 +2,11 @@
 
 ## Open questions
 The spec leaves these open. Each says what the program does until the owner decides.
-- **Should a year need more than a sliver of premium to be rated?** One cent is enough. So a year whose premium was refunded in pieces, which round apart, can keep a cent, and then all its claims count in its type's ratio.
-- **How is a wrong loss date or building type corrected?** It can't be: a second, different report is refused. A wrong amount is offset by a recovery or a payment, which has to bear the same date, or the mistake counts as growth, and toward the claim's peak.
+- **May a correction move a loss date past an entry that its claim already has?** No, since no entry may be dated before its loss: it gets 422 `dated_before_loss`. Entries can't be corrected, so one whose own date was typed too early limits its claim's loss date for good, even if it's an estimate or has been offset.
 
 ## What must always hold
 1. The triangle's latest totals equal payments minus recoveries, to the cent.
-2. A view as of a past date uses nothing recorded after it, whether a claim, an entry, a premium or a refund, also in deciding what's large.
+2. A view as of a past date uses nothing recorded after it, whether a claim, an entry, a correction, a premium or a refund, also in deciding what's large.
 3. Nothing that was accepted is lost, altered or counted twice, however often it's sent.
 4. A group with too little history borrows the portfolio's growth pattern, and always says so.
 5. Every claim is counted once, as an ordinary loss or as a large one. One that's large by its expected cost or its peak never bends a growth pattern.
@@ -17,16 +16,22 @@ The spec leaves these open. Each says what the program does until the owner deci
 9. No analyst gets figures for a query that was partly ignored.
 10. A ratio sets costs against the premium of exactly the same types and years. A covered year whose claims are left out is always named.
 11. Every cent of a premium or refund is earned in exactly one year, however often it's sent.
+12. A claim is counted under one building type and one loss year, never under both its old and its new.
+13. A correction that's sent again changes nothing.
 
 ## Other rules
 - A posting is "recorded" on the day, in UTC, on which this service saved it, whatever date it bears. Only history keeps the claims system's own days.
 - An estimate is a claim's whole cost, after recoveries, and not what's left to pay.
 - A posting that repeats an id with different contents gets 409 `id_taken`.
-- A claim has to be reported before its entries, though that may be earlier in the same batch.
-- A loss date is in 1950 or later, and history may begin as early. An entry isn't dated before its loss, and neither is dated after the day on which it's recorded. So a sender east of UTC may have to hold today's postings until that day begins in UTC.
+- A claim has to be reported before its entries and corrections, though that may be earlier in the same batch.
+- A loss date is in 1950 or later, and history may begin as early. An entry isn't dated before its loss, as last corrected, and neither is dated after the day on which it's recorded. So a sender east of UTC may have to hold today's postings until that day begins in UTC.
+- A correction counts from the day on which it's recorded, so a view as of an earlier day still has the old type and date. Its loss date may be later than the day on which the report was recorded.
+- A report that's sent again is compared with the report as it was first sent, whatever has been corrected since.
+- A correction's refusals come in this order: `id_taken`, `unknown_claim`, `dated_in_future`, `dated_before_loss`, `too_many_types`, and a closed day. One that changes nothing is still `recorded`, and takes its id.
+- A wrong amount is offset by a recovery or a payment, which has to bear the same date, or the mistake counts as growth, and toward the claim's peak.
 - Cover that starts before 1950 gets 400, as such a loss date does. A premium or refund whose id is taken gets `id_taken` ahead of `bad_cover`, and `bad_cover` comes ahead of `too_many_types` and a closed day.
 - A refund names no premium, and needs none. Each premium and refund is rounded by itself, so a refund with the same cover and amount cancels a premium exactly.
-- A building type counts toward the 500 once a report, a premium or a refund has named it.
+- A building type counts toward the 500 once a report, a correction, a premium or a refund has named it, even if it's left with no claims.
 - The estimate with the latest date counts, and of two with one date, the one that arrived later. Any revision outranks the report's estimate.
 - Recoveries may exceed payments, so a total may be negative.
 - A claim is large or not by what was known at the view's date, and its whole past goes with it.
