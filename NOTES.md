@@ -30,7 +30,7 @@ The spec leaves these open. Each says what the program does until the owner deci
 - A correction's refusals come in this order: `id_taken`, `unknown_claim`, `dated_in_future`, `dated_before_loss`, `too_many_types`, and a closed day. One that changes nothing is still `recorded`, and takes its id.
 - A wrong amount is offset by a recovery or a payment, which has to bear the same date, or the mistake counts as growth, and toward the claim's peak.
 - Cover that starts before 1950 gets 400, as such a loss date does. A premium or refund whose id is taken gets `id_taken` ahead of `bad_cover`, and `bad_cover` comes ahead of `too_many_types` and a closed day.
-- A refund names no premium, and needs none. Each premium and refund is rounded by itself, so a refund with the same cover and amount cancels a premium exactly.
+- A refund names no premium, and needs none.
 - A building type counts toward the 500 once a report, a correction, a premium or a refund has named it, even if it's left with no claims.
 - The estimate with the latest date counts, and of two with one date, the one that arrived later. Any revision outranks the report's estimate.
 - Recoveries may exceed payments, so a total may be negative.

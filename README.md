@@ -78,6 +78,7 @@ The loss ratios put the office first, since it cost 1500.00 on 1200.00 of premiu
 
 - **Earned premium.** By the end of a year, a premium has earned its amount times the share of its days that have passed, rounded to the cent. A year's part is what that grew by. Refunds earn likewise, and are subtracted.
 - **Years.** A view covers the years from `from_year` that have ended by `as_of`, counting 31 December as ended. A type's covered year is *rated* if its earned premium is above zero, even with no claims. Other covered years with a claim, or with earned premium below zero, are named in `unrated_years`, and add to no figure. A type is listed if it has a year of either sort.
+- **One cent of premium is enough to rate a year.** Each premium and refund is rounded by itself, so a premium that's refunded in pieces can leave a cent, and all that year's claims then count in its type's ratio. A refund with the same cover and amount cancels a premium exactly.
 - **Ordinary costs** follow the Cape Cod method, on the projection's own steps and large losses, which `from_year` doesn't change. A type with no claims borrows every step.
   - A year's *share paid* is 1 over the product of the steps ahead of it.
   - Across a type's rated years, its *expected ratio* is the sum of ordinary paid, over the sum of earned premium × share paid.
