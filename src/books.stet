@@ -2,6 +2,7 @@
 // recognized however much later it comes.
 import json { Json }
 import time { Date }
+import ./corrections { Correction }
 import ./losses { Amount, BuildingType, Entry, Kind, LossDate, Reference, Report }
 import ./premiums { Premium, StartDate, is_cover }
 import ./state { State }
@@ -14,6 +15,13 @@ pub data NewReport {
 }
 
 pub data NewEntry { claim_id: Reference, id: Reference, date: Date, amount: Amount }
+
+pub data NewCorrection {
+  claim_id: Reference,
+  id: Reference,
+  building_type: BuildingType,
+  loss_date: LossDate,
+}
 
 pub data NewPremium {
   id: Reference,
@@ -28,6 +36,7 @@ pub type Posting =
   | payment(NewEntry)
   | recovery(NewEntry)
   | estimate(NewEntry)
+  | correction(NewCorrection)
   | premium(NewPremium)
   | refund(NewPremium)
 
@@ -74,6 +83,7 @@ pub fn record(edit state: State, posting: Posting, day: Date, source: Source) ->
     :payment(new) => record_entry(edit state, :payment, new, day, source)
     :recovery(new) => record_entry(edit state, :recovery, new, day, source)
     :estimate(new) => record_entry(edit state, :estimate, new, day, source)
+    :correction(new) => record_correction(edit state, new, day, source)
     :premium(new) => record_premium(edit state, is_refund: false, new, day, source)
     :refund(new) => record_premium(edit state, is_refund: true, new, day, source)
   }
@@ -133,6 +143,10 @@ fn record_entry(
     return :repeated
   }
 
+  if corrections.with_id(state.corrections, new.claim_id, new.id) is not none {
+    fail Refusal.id_taken
+  }
+
   report = state.reports.get(new.claim_id) else fail Refusal.unknown_claim
   if new.date < report.loss_date { fail Refusal.dated_before_loss }
   if new.date > day { fail Refusal.dated_in_future }
@@ -141,6 +155,29 @@ fn record_entry(
   position = state.entries.size()
   entry = Entry { kind, date: new.date, amount: new.amount, recorded_on: day, position }
   state.entries.insert((new.claim_id, new.id), entry)
+  :recorded
+}
+
+fn record_correction(edit state: State, new: NewCorrection, day: Date, source: Source) -> Outcome {
+  if corrections.with_id(state.corrections, new.claim_id, new.id) is some(earlier) {
+    is_same = earlier.building_type == new.building_type and earlier.loss_date == new.loss_date
+    if not is_same { fail Refusal.id_taken }
+    return :repeated
+  }
+
+  if state.entries.has((new.claim_id, new.id)) { fail Refusal.id_taken }
+  if not state.reports.has(new.claim_id) { fail Refusal.unknown_claim }
+  if new.loss_date > day { fail Refusal.dated_in_future }
+  advance_with_type(edit state, new.building_type, day, source)
+
+  number = corrections.next_number(state.corrections, new.claim_id)
+  state.corrections.insert((new.claim_id, number), Correction {
+    id: new.id,
+    building_type: new.building_type,
+    loss_date: new.loss_date,
+    recorded_on: day,
+  })
+
   :recorded
 }
 
@@ -186,6 +223,7 @@ pub spec fn holds(state: State, posting: Posting) -> Bool {
     :payment(new) => holds_entry(state, :payment, new)
     :recovery(new) => holds_entry(state, :recovery, new)
     :estimate(new) => holds_entry(state, :estimate, new)
+    :correction(new) => any number: Int { holds_correction(state, number, new) }
     :premium(new) => holds_premium(state, is_refund: false, new)
     :refund(new) => holds_premium(state, is_refund: true, new)
   }
@@ -196,6 +234,13 @@ spec fn holds_entry(state: State, kind: Kind, new: NewEntry) -> Bool {
     and entry.kind == kind
     and entry.date == new.date
     and entry.amount == new.amount
+}
+
+spec fn holds_correction(state: State, number: Int, new: NewCorrection) -> Bool {
+  state.corrections.row((new.claim_id, number)) is some(correction)
+    and correction.id == new.id
+    and correction.building_type == new.building_type
+    and correction.loss_date == new.loss_date
 }
 
 spec fn holds_premium(state: State, is_refund: Bool, new: NewPremium) -> Bool {
@@ -214,38 +259,62 @@ spec fn is_valid(state: State, posting: Posting, day: Date, source: Source) -> B
     :report(new) => state.reports.row(new.claim_id) is none
       and new.loss_date <= day
       and has_room_for(state, new.building_type)
-    :payment(new) | :recovery(new) | :estimate(new) => state.entries.row((new.claim_id, new.id))
-        is none
+    :payment(new) | :recovery(new) | :estimate(new) => is_free(state, new.claim_id, new.id)
       and state.reports.row(new.claim_id) is some(report)
       and report.loss_date <= new.date <= day
+    :correction(new) => is_free(state, new.claim_id, new.id)
+      and state.reports.row(new.claim_id) is not none
+      and new.loss_date <= day
+      and has_room_for(state, new.building_type)
     :premium(new) | :refund(new) => state.premiums.row(new.id) is none
       and 0 <= time.days_between(new.starts, new.ends) < 3_660
       and has_room_for(state, new.building_type)
   }
 }
 
+// A claim's entries and corrections share one set of ids.
+spec fn is_free(state: State, claim_id: Str, id: Str) -> Bool {
+  state.entries.row((claim_id, id)) is none
+    and corrections.is_unused(state.corrections, claim_id, id)
+}
+
 spec fn has_room_for(state: State, building_type: Str) -> Bool {
   state.building_types.row(building_type) is not none or state.building_types.size() < 500
 }
 
-// The posting's row is dated `day`, and an entry is numbered after all that came before it.
+// The posting's row is dated `day`, and an entry or a correction is numbered after those that came
+// before it.
 spec fn added_just(before: State, after: State, posting: Posting, day: Date) -> Bool {
   match posting {
     :report(new) => identical(after.entries, before.entries)
+      and identical(after.corrections, before.corrections)
       and identical(after.premiums, before.premiums)
       and after.reports.differs_only_at(before.reports, new.claim_id)
       and after.reports.row(new.claim_id)?.recorded_on == day
       and after.building_types.differs_only_at(before.building_types, new.building_type)
       and after.building_types.row(new.building_type) is not none
     :payment(new) | :recovery(new) | :estimate(new) => identical(after.reports, before.reports)
+      and identical(after.corrections, before.corrections)
       and identical(after.premiums, before.premiums)
       and identical(after.building_types, before.building_types)
       and after.entries.differs_only_at(before.entries, (new.claim_id, new.id))
       and after.entries.row((new.claim_id, new.id)) is some(entry)
       and entry.recorded_on == day
       and entry.position == before.entries.size()
+    :correction(new) => identical(after.reports, before.reports)
+      and identical(after.entries, before.entries)
+      and identical(after.premiums, before.premiums)
+      and (any number: Int {
+        after.corrections.differs_only_at(before.corrections, (new.claim_id, number))
+          and holds_correction(after, number, new)
+          and after.corrections.row((new.claim_id, number))?.recorded_on == day
+          and corrections.are_all_before(before.corrections, new.claim_id, number)
+      })
+      and after.building_types.differs_only_at(before.building_types, new.building_type)
+      and after.building_types.row(new.building_type) is not none
     :premium(new) | :refund(new) => identical(after.reports, before.reports)
       and identical(after.entries, before.entries)
+      and identical(after.corrections, before.corrections)
       and after.premiums.differs_only_at(before.premiums, new.id)
       and after.premiums.row(new.id)?.recorded_on == day
       and after.building_types.differs_only_at(before.building_types, new.building_type)

@@ -8,8 +8,8 @@ pub type Money = Decimal(2)
 // The most that one posting may carry. With the limit on rows in state.stet, no total overflows.
 pub type Amount = Money where 0 <= it <= 1_000_000_000
 
-// The claims system's own name for a claim, a premium or a refund, or for an entry within one
-// claim.
+// The claims system's own name for a claim, a premium or a refund, or for an entry or a correction
+// within one claim.
 pub type Reference = Text
   where 1 <= it.size <= 64 and it.bytes.all(byte => byte is '!'..='~'),
     "must be 1 to 64 ASCII characters, with no spaces"

@@ -5,6 +5,7 @@ import time { Date }
 import server/http { Request, Response, Staff }
 import server/verbs { Verbs }
 import ./books { Posting, Source }
+import ./corrections { CorrectionKey }
 import ./state { database, State }
 
 pub fn add_routes(edit router: http.Router<Text>) {
@@ -62,12 +63,17 @@ spec fn only_added_on(before: State, after: State, day: Date, source: Source) ->
       or (has_advanced and after.entries.row(key)?.recorded_on == day)
   }
 
+  corrections_fit = every key: CorrectionKey {
+    after.corrections.row(key) == before.corrections.row(key)
+      or (has_advanced and after.corrections.row(key)?.recorded_on == day)
+  }
+
   premiums_fit = every id: Text {
     after.premiums.row(id) == before.premiums.row(id)
       or (has_advanced and after.premiums.row(id)?.recorded_on == day)
   }
 
-  (is_unmoved or has_advanced) and reports_fit and entries_fit and premiums_fit
+  (is_unmoved or has_advanced) and reports_fit and entries_fit and corrections_fit and premiums_fit
 }
 
 // Each row that differs is under the id of one of `postings`.
@@ -83,16 +89,24 @@ spec fn only_added_from(before: State, after: State, postings: [Posting]) -> Boo
     }
   }
 
+  corrections_were_sent = every key: CorrectionKey {
+    after.corrections.row(key) == before.corrections.row(key) or any posting in postings {
+      posting is :correction(new)
+        and new.claim_id == key.0
+        and after.corrections.row(key)?.id == new.id
+    }
+  }
+
   premiums_were_sent = every id: Text {
     after.premiums.row(id) == before.premiums.row(id)
       or any posting in postings { posting is :premium(new) | :refund(new) and new.id == id }
   }
 
-  reports_were_sent and entries_were_sent and premiums_were_sent
+  reports_were_sent and entries_were_sent and corrections_were_sent and premiums_were_sent
 }
 
 spec fn row_count(state: State) -> Int {
-  state.reports.size() + state.entries.size() + state.premiums.size()
+  state.reports.size() + state.entries.size() + state.corrections.size() + state.premiums.size()
 }
 
 // One refusal fails the change, so a batch is saved whole or not at all.

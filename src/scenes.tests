@@ -48,6 +48,13 @@ pub fn estimate(claim_id: Str, id: Str, date: Str, amount: Str) -> Text {
   entry("estimate", claim_id, id, date, amount)
 }
 
+pub fn correction(claim_id: Str, id: Str, building_type: Str, loss_date: Str) -> Text {
+  """
+    \{"type":"correction","claim_id":"{claim_id}","id":"{id}",
+    "building_type":"{building_type}","loss_date":"{loss_date}"}
+    """
+}
+
 fn cover(kind: Str, id: Str, building_type: Str, starts: Str, ends: Str, amount: Str) -> Text {
   """
     \{"type":"{kind}","id":"{id}","building_type":"{building_type}",

@@ -2,6 +2,7 @@
 import time { Date }
 import server/saved_state { Tx }
 import server/store
+import ./corrections { Corrections }
 import ./losses { Entry, Report }
 import ./premiums { Premium }
 
@@ -14,6 +15,7 @@ pub type State {
   pub reports: store.Table<Text, Report> = store.Table.new(max_rows: max_rows),  // by claim id
   // By claim id, and then by the entry's own.
   pub entries: store.Table<(Text, Text), Entry> = store.Table.new(max_rows: max_rows),
+  pub corrections: Corrections = store.Table(),
   // Premiums and refunds, by their own ids.
   pub premiums: store.Table<Text, Premium> = store.Table.new(max_rows: max_rows),
   pub building_types: store.Table<Text, ()> = store.Table(),  // those that postings have named
@@ -53,10 +55,19 @@ pub proof fn new_state_is_valid() { claim State {}.is_valid() }
 
 pub State is saved_state.Stored {
   fn rules(before: State, after: State, edit tx: Tx) {
-    State { reports, entries, premiums, building_types: _, last_recorded_on, is_live } = after
+    State {
+      reports,
+      entries,
+      corrections,
+      premiums,
+      building_types: _,
+      last_recorded_on,
+      is_live,
+    } = after
 
     is_append_only = reports.all_old_rows(before.reports, _ => false)
       and entries.all_old_rows(before.entries, _ => false)
+      and corrections.all_old_rows(before.corrections, _ => false)
       and premiums.all_old_rows(before.premiums, _ => false)
 
     kept_append_only = tx.keeps_rule("nothing recorded is altered or removed", is_append_only)
@@ -70,6 +81,10 @@ pub State is saved_state.Stored {
 
     kept_has_claim = tx.keeps_rule("an entry follows a reported loss", has_claim)
     proved require kept_has_claim
+
+    corrects_claim = corrections.all_changes(before.corrections, (key, _, _) => reports.has(key.0))
+    kept_corrects_claim = tx.keeps_rule("a correction follows a report", corrects_claim)
+    proved require kept_corrects_claim
 
     // Together with the first rule, this keeps a past day's view from changing.
     first_open_day = if is_live { before.today(tx.now) } else { before.last_recorded_on }
@@ -85,6 +100,12 @@ pub State is saved_state.Stored {
       day => first_open_day <= day <= last_recorded_on,
     )
 
+    corrections_in_order = corrections.all_new_values(
+      before.corrections,
+      correction => correction.recorded_on,
+      day => first_open_day <= day <= last_recorded_on,
+    )
+
     premiums_in_order = premiums.all_new_values(
       before.premiums,
       premium => premium.recorded_on,
@@ -92,7 +113,11 @@ pub State is saved_state.Stored {
     )
 
     stays_closed = before.last_recorded_on <= last_recorded_on and (is_live or not before.is_live)
-    in_order = reports_in_order and entries_in_order and premiums_in_order and stays_closed
+    in_order = reports_in_order
+      and entries_in_order
+      and corrections_in_order
+      and premiums_in_order
+      and stays_closed
     kept_in_order = tx.keeps_rule("nothing is recorded on a day that's closed", in_order)
     proved require kept_in_order
 

@@ -1,10 +1,16 @@
 // Each test breaks a rule in `State.rules` on purpose, so that it's noticed if one is weakened.
 import time { Date }
+import ./corrections { Correction }
+import ./losses { Reference }
 
 fn june(day: Int) -> Date { Date.of(2026, 6, day) else panic("June has that day") }
 
 fn payment(date: Date) -> Entry {
   Entry { kind: :payment, date, amount: 5, recorded_on: june(20), position: 0 }
+}
+
+fn correction(id: Reference, loss_date: Date, recorded_on: Date = june(20)) -> Correction {
+  Correction { id, building_type: "shop", loss_date, recorded_on }
 }
 
 fn premium(recorded_on: Date) -> Premium {
@@ -18,8 +24,8 @@ fn premium(recorded_on: Date) -> Premium {
   }
 }
 
-// Returns whether the rules allow this change to books that have one claim, one payment and one
-// premium.
+// Returns whether the rules allow this change to books that have one claim, one payment, one
+// correction and one premium.
 fn allows(is_live: Bool = true, change: fn(edit State)) -> Bool {
   var before = State { last_recorded_on: june(15), is_live }
   before.reports.insert("c1", Report {
@@ -30,6 +36,7 @@ fn allows(is_live: Bool = true, change: fn(edit State)) -> Bool {
   })
 
   before.entries.insert(("c1", "e1"), payment(june(10)))
+  before.corrections.insert(("c1", 0), correction("k1", june(10)))
   before.premiums.insert("p1", premium(june(15)))
   var after = copy before, tx = saved_state.fake_tx("", june(20).start_of_day())
   after.last_recorded_on = june(20)
@@ -42,6 +49,8 @@ test "nothing recorded is altered or removed" {
   expect not allows(state => state.reports.remove("c1"))
   expect not allows(state => state.entries.remove(("c1", "e1")))
   expect not allows(state => state.entries.put(("c1", "e1"), payment(june(11))))
+  expect not allows(state => state.corrections.remove(("c1", 0)))
+  expect not allows(state => state.corrections.put(("c1", 0), correction("k1", june(9))))
   expect not allows(state => state.premiums.remove("p1"))
   expect not allows(state => state.premiums.put("p1", Premium { ..premium(june(15)), amount: 6 }))
 }
@@ -82,4 +91,12 @@ test "a premium is recorded on a day that's open, and has come" {
   expect allows(state => state.premiums.insert("p2", premium(june(20))))
   expect allows(is_live: false, state => state.premiums.insert("p2", premium(june(19))))
   expect not allows(state => state.premiums.insert("p2", premium(june(each(19, 21)))))
+}
+
+test "a correction follows a report, on a day that's open and has come" {
+  expect allows(state => state.corrections.insert(("c1", 1), correction("k2", june(9))))
+  expect not allows(state => state.corrections.insert(("c2", 0), correction("k2", june(9))))
+
+  off_day = correction("k2", june(9), recorded_on: june(each(19, 21)))
+  expect not allows(state => state.corrections.insert(("c1", 1), off_day))
 }

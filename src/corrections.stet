@@ -1,0 +1,50 @@
+// Corrections of a claim's building type and loss date. A report is never altered, so each is kept
+// beside it.
+import time { Date }
+import server/store
+import ./losses { BuildingType, LossDate, Reference }
+
+pub data Correction {
+  id: Reference,
+  building_type: BuildingType,
+  loss_date: LossDate,
+  recorded_on: Date,
+} where loss_date <= recorded_on
+
+// A claim's id, and a number that's higher for each later correction of that claim.
+pub type CorrectionKey = (Text, Int)
+
+pub data CorrectionIndexes { id: store.Index<(Text, Text)> }
+
+pub CorrectionIndexes is store.Indexes<CorrectionKey, Correction> {
+  fn add_keys(edit self, key: CorrectionKey, correction: Correction) {
+    @id.add_unique((key.0, correction.id))
+  }
+}
+
+pub type Corrections = store.Table<CorrectionKey, Correction, store.InMemory, CorrectionIndexes>
+
+pub fn with_id(corrections: Corrections, claim_id: Str, id: Str) -> Correction? {
+  claim match result {
+    some(found) => found.id == id
+      and any number: Int { corrections.row((claim_id, number)) == found }
+    none => is_unused(corrections, claim_id, id)
+  }
+
+  corrections.find(it => it.id, (claim_id, id))?.1
+}
+
+pub spec fn is_unused(corrections: Corrections, claim_id: Str, id: Str) -> Bool {
+  every number: Int { corrections.row((claim_id, number))?.id != id }
+}
+
+pub fn next_number(corrections: Corrections, claim_id: Str) -> Int {
+  claim are_all_before(corrections, claim_id, result)
+
+  for row in corrections.all().under(claim_id).reversed() { return row.key().1 + 1 }
+  0
+}
+
+pub spec fn are_all_before(corrections: Corrections, claim_id: Str, end: Int) -> Bool {
+  every number: Int { number < end or corrections.row((claim_id, number)) is none }
+}
