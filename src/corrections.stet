@@ -2,7 +2,7 @@
 // beside it.
 import time { Date }
 import server/store
-import ./losses { BuildingType, LossDate, Reference }
+import ./losses { BuildingType, LossDate, Reference, Report }
 
 pub data Correction {
   id: Reference,
@@ -47,4 +47,43 @@ pub fn next_number(corrections: Corrections, claim_id: Str) -> Int {
 
 pub spec fn are_all_before(corrections: Corrections, claim_id: Str, end: Int) -> Bool {
   every number: Int { number < end or corrections.row((claim_id, number)) is none }
+}
+
+// The report, with the type and date of the last correction that was recorded by `day`.
+pub fn apply(corrections: Corrections, claim_id: Str, take report: Report, day: Date) -> Report {
+  claim is_corrected(result, report, last_known(corrections, claim_id, day))
+
+  correction = last_by(corrections, claim_id, day) else return report
+
+  // The loss may now be dated after the report was recorded, so this takes the correction's day.
+  Report {
+    building_type: correction.building_type,
+    loss_date: correction.loss_date,
+    estimate: report.estimate,
+    recorded_on: correction.recorded_on,
+  }
+}
+
+pub spec fn is_corrected(shown: Report, sent: Report, last: Correction?) -> Bool {
+  correction = last else return shown == sent
+  shown.building_type == correction.building_type
+    and shown.loss_date == correction.loss_date
+    and shown.estimate == sent.estimate
+    and shown.recorded_on == correction.recorded_on
+}
+
+fn last_by(corrections: Corrections, claim_id: Str, day: Date) -> Correction? {
+  claim result == last_known(corrections, claim_id, day)
+
+  for row in corrections.all().under(claim_id).reversed() {
+    correction = row.value()
+    if correction.recorded_on <= day { return correction }
+  }
+
+  none
+}
+
+// Of the claim's corrections that were recorded by `day`, the one that arrived last.
+pub spec fn last_known(corrections: Corrections, claim_id: Str, day: Date) -> Correction? {
+  corrections.entries().last_where(row => row.0.0 == claim_id and row.1.recorded_on <= day)?.1
 }

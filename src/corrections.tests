@@ -1,6 +1,7 @@
-import server/scenarios { Reply, kill, start }
+import server/scenarios { Reply, day, kill, move_clock, start }
 import ./scenes {
-  correction, load, load_houses, payment, post, post_history, premium_for, report, with_server,
+  analyst, correction, load, load_houses, payment, post, post_history, premium_for, report,
+  with_server,
 }
 
 with scenarios
@@ -104,5 +105,135 @@ test "corrections are loaded in order of their days" {
     expect_refusal(post_history("2025-12-30", postings), 409, "history_out_of_order")
     expect post_history("2026-01-02", postings).int_at("recorded") == 1
     expect_refusal(send([payment("S", "4", "2025-06-01", "1")]), 409, "history_out_of_order")
+  })
+}
+
+fn view(path: Str) -> Reply {
+  analyst().get("{path}{if path.contains("?") { "&" } else { "?" }}as_of=2025-12-31")
+}
+
+// One field of each building type in a reply, after the type's name.
+fn by_type(reply: Reply, field: Str) -> Text {
+  List
+    .filled_by(reply.int_at("building_types.size"), at => {
+      group = "building_types.{at}"
+      "{reply.text_at("{group}.building_type")} {reply.json_at("{group}.{field}")}"
+    })
+    .join(", ")
+}
+
+fn ratios() -> Text { by_type(view("/loss-ratios"), "figures.loss_ratio") }
+
+fn expect_s_is_shop() {
+  expect ratios() == "shop 0.6750, house 0.6000"
+  expect by_type(view("/projection"), "costs.final_cost") == "house 240000.00, shop 18000.00"
+
+  reply = view("/claims/S")
+  expect reply.text_at("building_type") == "shop" and reply.text_at("loss_date") == "2024-03-01"
+  expect reply.json_at("paid") == "18000.00" and reply.json_at("estimate") == "18000.00"
+}
+
+test "a corrected claim takes its money to its new type" {
+  with_misfiled_shop(() => {
+    expect ratios() == "house 0.6491, shop 0.0000"
+    load([correction("S", "3", "shop", "2024-03-01")])
+    expect_s_is_shop()
+  })
+}
+
+test "a corrected claim takes its money to its new loss year" {
+  with_misfiled_shop(() => {
+    load([correction("S", "3", "shop", "2023-11-15")])
+    expect view("/triangle?building_type=shop").json_at("rows")
+      == `[{"loss_year":2023,"paid":[0.00,12000.00,18000.00]},`
+        + `{"loss_year":2024,"paid":[0.00,0.00]},{"loss_year":2025,"paid":[0.00]}]`
+
+    expect ratios() == "shop 0.7047, house 0.6000"
+    expect view("/claims/S").text_at("loss_date") == "2023-11-15"
+    expect view("/triangle?building_type=house").json_at("latest_total") == "220000.00"
+  })
+}
+
+test "a corrected large loss is listed once, and the type that it left isn't listed" {
+  with_misfiled_shop(() => {
+    load([
+      report("FIRE", "barn", "2023-03-01", "800000"),
+      correction("FIRE", "1", "shop", "2024-03-01"),
+    ])
+
+    projection = view("/projection")
+    expect by_type(projection, "costs.large_claims") == "house 0, shop 1"
+    expect projection.body.count("FIRE") == 1
+    expect projection.text_at("building_types.1.large_losses.0.claim_id") == "FIRE"
+    expect projection.text_at("building_types.1.large_losses.0.loss_date") == "2024-03-01"
+    expect ratios() == "shop 26.6667, house 0.6491"
+  })
+}
+
+test "the correction that arrived last counts, even if an earlier one is sent again" {
+  with_misfiled_shop(() => {
+    first = correction("S", "z", "barn", "2024-02-01")
+    load([first, correction("S", "a", "shop", "2024-03-01")])
+    expect_s_is_shop()
+
+    expect send([first]).body == `{"recorded":0,"repeated":1}`
+    expect_refusal(send([correction("S", "z", "mill", "2024-02-01")]), 409, "id_taken")
+    expect_s_is_shop()
+  })
+}
+
+test "after a correction, only the report as it was first sent is a repeat, and it undoes nothing" {
+  with_misfiled_shop(() => {
+    load([correction("S", "3", "shop", "2024-03-01")])
+    expect send([report("S", "house", "2024-03-01", "18000")]).int_at("repeated") == 1
+    expect_refusal(send([report("S", "shop", "2024-03-01", "18000")]), 409, "id_taken")
+    expect_s_is_shop()
+  })
+}
+
+fn expect_s_is_shop_today() {
+  expect analyst().get("/claims/S").text_at("building_type") == "shop"
+  expect analyst().get("/triangle?building_type=shop").json_at("latest_total") == "18000.00"
+  expect_refusal(send([correction("S", "4", "barn", "2024-03-01")]), 409, "history_closed")
+}
+
+test "a live correction shows today and closes history, even across a restart" {
+  with_misfiled_shop(() => {
+    expect post([correction("S", "3", "shop", "2024-03-01")]).status() == 200
+    expect_s_is_shop_today()
+    kill()
+    start([])
+    expect_s_is_shop_today()
+  })
+}
+
+fn replies_as_of(date: Str) -> List<Text> {
+  ["/triangle", "/projection", "/loss-ratios", "/claims/S"].map(path => {
+    copy analyst().get("{path}?as_of={date}").body
+  })
+}
+
+test "a correction changes no view of an earlier day" {
+  with_misfiled_shop(() => {
+    as_reported = replies_as_of("2027-02-28")
+    expect post([correction("S", "3", "shop", "2023-11-15")]).status() == 200
+    as_first_corrected = replies_as_of("2027-03-01")
+
+    move_clock(day)
+    expect post([correction("S", "4", "barn", "2022-01-01")]).status() == 200
+    expect analyst().get("/claims/S").text_at("building_type") == "barn"
+    expect replies_as_of("2027-03-01") == as_first_corrected
+    expect replies_as_of("2027-02-28") == as_reported
+  })
+}
+
+test "a loss may be moved to a day after its report was recorded" {
+  with_misfiled_shop(() => {
+    load([report("N", "shop", "2025-03-01")])
+    expect post([correction("N", "1", "shop", "2027-03-01")]).status() == 200
+    expect analyst().get("/triangle?building_type=shop").json_at("rows")
+      == `[{"loss_year":2027,"paid":[0.00]}]`
+
+    expect view("/claims/N").text_at("loss_date") == "2025-03-01"
   })
 }

@@ -51,7 +51,8 @@ pub fn Entry.net(self) -> Money {
   }
 }
 
-// A claim, with the entries that were known on some day. They're in no particular order.
+// A claim as it was known on some day: its report as corrected by then, and its entries, in no
+// particular order.
 pub data Loss { claim_id: Text, report: Report, entries: List<Entry> }
 
 pub fn Loss.year(self) -> Int { @report.loss_date.year }

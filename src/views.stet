@@ -3,6 +3,7 @@
 part proofs/views
 
 import time { Date }
+import ./corrections { CorrectionKey, is_corrected, last_known }
 import ./losses { Entry, Kind, Loss, Money, Report, cents, cents_at_end_of, counts_as_large }
 import ./proofs/sums { just_one, sum_by_keys }
 import ./state { State }
@@ -19,9 +20,11 @@ spec fn has_every_entry(loss: Loss, state: State, day: Date) -> Bool {
   }
 }
 
-// The claim has its stored report, and its own stored entries up to `day`, each once.
+// The claim has its stored report, as last corrected by `day`, and its own stored entries up to
+// that day, each once.
 pub spec fn is_as_stored(loss: Loss, state: State, day: Date) -> Bool {
-  state.reports.row(loss.claim_id) == loss.report
+  state.reports.row(loss.claim_id) is some(report)
+    and is_corrected(loss.report, report, last_known(state.corrections, loss.claim_id, day))
     and loss.entries == entries_of(state, loss.claim_id).filter(entry => entry.recorded_on <= day)
 }
 
@@ -67,7 +70,7 @@ pub fn loss_as_of(state: State, claim_id: Str, day: Date) -> Loss? {
   report = try state.reports.get(claim_id)
   if report.recorded_on > day { return none }
   entries = read_entries(state, claim_id).filter(entry => entry.recorded_on <= day)
-  Loss { claim_id, report, entries }
+  Loss { claim_id, report: corrections.apply(state.corrections, claim_id, report, day), entries }
 }
 
 // Some of the claims that were known at the end of `as_of`.
@@ -149,7 +152,13 @@ spec fn agree_up_to(a: State, b: State, day: Date) -> Bool {
         and (b.entries.row(key) is not some(second) or second.recorded_on > day))
   }
 
-  same_reports and same_entries
+  same_corrections = every key: CorrectionKey {
+    a.corrections.row(key) == b.corrections.row(key)
+      or ((a.corrections.row(key) is not some(first) or first.recorded_on > day)
+        and (b.corrections.row(key) is not some(second) or second.recorded_on > day))
+  }
+
+  same_reports and same_entries and same_corrections
 }
 
 // Nothing that's recorded after a day makes any difference to that day's view.
