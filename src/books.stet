@@ -1,5 +1,6 @@
 // Records the claims system's postings. Each is named by the sender, so one that's sent again is
 // recognized however much later it comes.
+import error
 import json { Json }
 import time { Date }
 import ./corrections { Correction }
@@ -49,10 +50,16 @@ pub table Refusal      | status: u16 | reason: Literal {
   dated_in_future      | 422         | "its date is after the day on which it's recorded"
   unknown_claim        | 422         | "its claim hasn't been reported"
   dated_before_loss    | 422         | "its date is before the loss"
+  loss_after_entry     | 422         | "its claim has an entry that's dated before this loss date"
   bad_cover            | 422         | "its cover isn't 1 to 3,660 days long"
   history_closed       | 409         | "history can't be added once live postings have begun"
   history_out_of_order | 409         | "a later day has already been recorded"
   too_many_types       | 422         | "there are already 500 building types"
+}
+
+// An entry before its loss has one code, whether the entry or the loss date came second.
+pub fn Refusal.code(self) -> error.Sentence {
+  if self == :loss_after_entry { "dated_before_loss" } else { "{self}" }
 }
 
 // A projection has every year and step for each type, so a feed that sent something else as the
@@ -147,8 +154,8 @@ fn record_entry(
     fail Refusal.id_taken
   }
 
-  report = state.reports.get(new.claim_id) else fail Refusal.unknown_claim
-  if new.date < report.loss_date { fail Refusal.dated_before_loss }
+  loss_date = state.loss_date(new.claim_id) else fail Refusal.unknown_claim
+  if new.date < loss_date { fail Refusal.dated_before_loss }
   if new.date > day { fail Refusal.dated_in_future }
   advance(edit state, day, source)
 
@@ -166,8 +173,9 @@ fn record_correction(edit state: State, new: NewCorrection, day: Date, source: S
   }
 
   if state.entries.has((new.claim_id, new.id)) { fail Refusal.id_taken }
-  if not state.reports.has(new.claim_id) { fail Refusal.unknown_claim }
+  loss_date = state.loss_date(new.claim_id) else fail Refusal.unknown_claim
   if new.loss_date > day { fail Refusal.dated_in_future }
+  if state.passes_entry(new.claim_id, loss_date, new.loss_date) { fail Refusal.loss_after_entry }
   advance_with_type(edit state, new.building_type, day, source)
 
   number = corrections.next_number(state.corrections, new.claim_id)
@@ -260,11 +268,12 @@ spec fn is_valid(state: State, posting: Posting, day: Date, source: Source) -> B
       and new.loss_date <= day
       and has_room_for(state, new.building_type)
     :payment(new) | :recovery(new) | :estimate(new) => is_free(state, new.claim_id, new.id)
-      and state.reports.row(new.claim_id) is some(report)
-      and report.loss_date <= new.date <= day
+      and state.stored_loss_date(new.claim_id) is some(loss_date)
+      and loss_date <= new.date <= day
     :correction(new) => is_free(state, new.claim_id, new.id)
-      and state.reports.row(new.claim_id) is not none
+      and state.stored_loss_date(new.claim_id) is some(loss_date)
       and new.loss_date <= day
+      and (new.loss_date <= loss_date or state.has_no_entry_before(new.claim_id, new.loss_date))
       and has_room_for(state, new.building_type)
     :premium(new) | :refund(new) => state.premiums.row(new.id) is none
       and 0 <= time.days_between(new.starts, new.ends) < 3_660

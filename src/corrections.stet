@@ -72,6 +72,19 @@ pub spec fn is_corrected(shown: Report, sent: Report, last: Correction?) -> Bool
     and shown.recorded_on == correction.recorded_on
 }
 
+const last_day = Date { year: 9999, month: 12, day: 31 }
+
+// The loss date that the claim has now, if it was reported with this one.
+pub fn loss_date(corrections: Corrections, claim_id: Str, reported: Date) -> Date {
+  claim result == latest_loss_date(corrections, claim_id, reported)
+
+  last_by(corrections, claim_id, last_day)?.loss_date else reported
+}
+
+pub spec fn latest_loss_date(corrections: Corrections, claim_id: Str, reported: Date) -> Date {
+  last_known(corrections, claim_id, last_day)?.loss_date else reported
+}
+
 fn last_by(corrections: Corrections, claim_id: Str, day: Date) -> Correction? {
   claim result == last_known(corrections, claim_id, day)
 

@@ -1,7 +1,7 @@
 import server/scenarios { Reply, day, kill, move_clock, start }
 import ./scenes {
-  analyst, correction, load, load_houses, payment, post, post_history, premium_for, report,
-  with_server,
+  analyst, correction, estimate, load, load_houses, payment, post, post_history, premium_for,
+  recovery, report, with_server,
 }
 
 with scenarios
@@ -65,6 +65,8 @@ test "a correction that doesn't fit is refused, and nothing else in its batch is
       (correction("never", "3", "shop", "2024-03-01"), 422, "unknown_claim"),
       (correction("S", "1", "shop", "2024-03-01"), 409, "id_taken"),
       (correction("N", "2", "shop", "2026-01-01"), 422, "dated_in_future"),
+      (correction("S", "3", "shop", "2026-01-01"), 422, "dated_in_future"),
+      (correction("S", "3", "shop", "2024-06-02"), 422, "dated_before_loss"),
     ]
 
     for (posting, status, code) in refused {
@@ -235,5 +237,56 @@ test "a loss may be moved to a day after its report was recorded" {
       == `[{"loss_year":2027,"paid":[0.00]}]`
 
     expect view("/claims/N").text_at("loss_date") == "2025-03-01"
+  })
+}
+
+test "an earlier loss date lets in the payments that were shut out" {
+  with_misfiled_shop(() => {
+    early = payment("S", "3", "2024-01-10", "100")
+    expect_refusal(send([early]), 422, "dated_before_loss")
+    expect send([correction("S", "4", "house", "2024-01-05"), early]).int_at("recorded") == 2
+    expect view("/claims/S").json_at("paid") == "18100.00"
+
+    // That payment now keeps the loss from being moved back.
+    expect_refusal(send([correction("S", "5", "house", "2024-03-01")]), 422, "dated_before_loss")
+  })
+}
+
+test "a later loss date shuts out the entries before it" {
+  with_misfiled_shop(() => {
+    load([correction("S", "3", "house", "2024-06-01")])
+    expect_refusal(send([payment("S", "4", "2024-05-31", "1")]), 422, "dated_before_loss")
+    expect send([payment("S", "4", "2024-06-01", "1")]).int_at("recorded") == 1
+  })
+}
+
+test "a loss can't be moved past an entry of any kind, even within a batch" {
+  with_misfiled_shop(() => {
+    entries = [
+      payment("S", "9", "2024-04-01", "0"),
+      recovery("S", "9", "2024-04-01", "1"),
+      estimate("S", "9", "2024-04-01", "1"),
+    ]
+
+    for entry in entries {
+      reply = send([entry, correction("S", "3", "shop", "2024-04-02")])
+      expect_refusal(reply, 422, "dated_before_loss")
+      expect reply.text_at("field") == "postings[1]"
+      expect reply.text_at("message").contains("its claim has an entry")
+    }
+  })
+}
+
+test "a correction is still a repeat once its date no longer fits" {
+  with_misfiled_shop(() => {
+    postings = [
+      correction("S", "3", "shop", "2024-05-01"),
+      correction("S", "4", "shop", "2024-01-01"),
+      payment("S", "5", "2024-01-01", "1"),
+    ]
+
+    load(postings)
+    expect post(postings).body == `{"recorded":0,"repeated":3}`
+    expect analyst().get("/claims/S").text_at("loss_date") == "2024-01-01"
   })
 }

@@ -137,7 +137,7 @@ fn record_all(edit state: State, postings: [Posting], day: Date, source: Source)
     invariant only_added_on(old state, state, day, source)
 
     outcome = books.record(edit state, posting, day, source) catch refusal {
-      failure = error.new(refusal.status, "{refusal.reason}", code: "{refusal}")
+      failure = error.new(refusal.status, "{refusal.reason}", code: refusal.code())
       fail error.with_field(failure, "postings[{index}]")
     }
 

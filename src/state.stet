@@ -2,7 +2,7 @@
 import time { Date }
 import server/saved_state { Tx }
 import server/store
-import ./corrections { Corrections }
+import ./corrections { Corrections, latest_loss_date }
 import ./losses { Entry, Report }
 import ./premiums { Premium }
 
@@ -34,6 +34,32 @@ pub fn State.today(self, now: Moment) -> Date {
 
   date = time.date(now)
   if date < @last_recorded_on { @last_recorded_on } else { date }
+}
+
+// As last corrected. It's none if the claim hasn't been reported.
+pub fn State.loss_date(self, claim_id: Str) -> Date? {
+  claim result == @stored_loss_date(claim_id)
+
+  report = try @reports.get(claim_id)
+  corrections.loss_date(@corrections, claim_id, report.loss_date)
+}
+
+pub spec fn State.stored_loss_date(self, claim_id: Str) -> Date? {
+  @reports.row(claim_id).map(report => latest_loss_date(@corrections, claim_id, report.loss_date))
+}
+
+// Whether moving a claim's loss date would put it after one of its entries. None is dated before
+// `from`, so only a move to a later day has to read them.
+pub fn State.passes_entry(self, claim_id: Str, from: Date, to: Date) -> Bool {
+  claim result == (from < to and not @has_no_entry_before(claim_id, to))
+
+  from < to and @entries.all().under(claim_id).any(row => row.value().date < to)
+}
+
+pub spec fn State.has_no_entry_before(self, claim_id: Str, date: Date) -> Bool {
+  every id: Text {
+    @entries.row((claim_id, id)) is not some(entry) or date <= entry.date
+  }
 }
 
 // No entry was recorded before its claim, so no day's view has to leave one out.
@@ -76,7 +102,7 @@ pub State is saved_state.Stored {
     // Otherwise the entry would have no cell in a triangle.
     has_claim = entries.all_changes(before.entries, (key, _, new_entry) => {
       entry = new_entry else return true
-      reports.get(key.0) is some(report) and report.loss_date <= entry.date
+      after.loss_date(key.0) is some(loss_date) and loss_date <= entry.date
     })
 
     kept_has_claim = tx.keeps_rule("an entry follows a reported loss", has_claim)
@@ -85,6 +111,16 @@ pub State is saved_state.Stored {
     corrects_claim = corrections.all_changes(before.corrections, (key, _, _) => reports.has(key.0))
     kept_corrects_claim = tx.keeps_rule("a correction follows a report", corrects_claim)
     proved require kept_corrects_claim
+
+    // `has_claim` only looks at new entries. Of a claim's corrections, the last counts.
+    passes_no_entry = corrections.all_changes(before.corrections, ((claim_id, number), _, _) => {
+      if corrections.has((claim_id, number + 1)) { return true }
+      from = before.loss_date(claim_id) else return true
+      after.loss_date(claim_id) is some(to) and not after.passes_entry(claim_id, from, to)
+    })
+
+    kept_passes_no_entry = tx.keeps_rule("a loss isn't moved past an entry", passes_no_entry)
+    proved require kept_passes_no_entry
 
     // Together with the first rule, this keeps a past day's view from changing.
     first_open_day = if is_live { before.today(tx.now) } else { before.last_recorded_on }

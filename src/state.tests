@@ -100,3 +100,31 @@ test "a correction follows a report, on a day that's open and has come" {
   off_day = correction("k2", june(9), recorded_on: june(each(19, 21)))
   expect not allows(state => state.corrections.insert(("c1", 1), off_day))
 }
+
+test "an entry is held to the corrected loss date" {
+  expect allows(state => {
+    state.corrections.insert(("c1", 1), correction("k2", june(8)))
+    state.entries.insert(("c1", "e2"), payment(june(8)))
+  })
+
+  expect not allows(state => {
+    report = Report {
+      building_type: "shop",
+      loss_date: june(1),
+      estimate: 0,
+      recorded_on: june(20),
+    }
+
+    state.reports.insert("c2", report)
+    state.corrections.insert(("c2", 0), correction("k1", june(5)))
+    state.entries.insert(("c2", "e1"), payment(june(4)))
+  })
+}
+
+test "a loss isn't moved past an entry" {
+  expect not allows(state => state.corrections.insert(("c1", 1), correction("k2", june(11))))
+  expect not allows(state => {
+    state.corrections.insert(("c1", 1), correction("k2", june(9)))
+    state.corrections.insert(("c1", 2), correction("k3", june(11)))
+  })
+}
