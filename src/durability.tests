@@ -3,8 +3,8 @@ import server/access_test { Customer }
 import server/request_search
 import server/scenarios { power_loss, start }
 import ./scenes {
-  analyst, claims_system, estimate, payment, post, post_history, premium, recovery, refund, report,
-  with_server,
+  analyst, claims_system, correction, estimate, payment, post, post_history, premium, recovery,
+  refund, report, with_server,
 }
 
 with scenarios
@@ -51,6 +51,7 @@ fn one_claim(id: Str) -> List<Text> {
     payment(id, "e1", "2026-06-01", "10"),
     recovery(id, "e2", "2026-07-01", "3"),
     estimate(id, "e3", "2026-07-01", "20"),
+    correction(id, "e4", "shop", "2026-04-01"),
     premium("P-{id}", "office", "2026-01-01", "2026-12-31", "50"),
     refund("R-{id}", "office", "2026-07-01", "2027-06-30", "5"),
   ]

@@ -44,6 +44,31 @@ def make_history(rng):
     return sorted((pair for pair in history if pair[0] <= LAST_DAY), key=lambda pair: pair[0])
 
 
+def make_corrections(rng, history):
+    """The same, for corrections of one claim in six, and for payments that they let in. Their ids
+    are in no order, and only a correction makes a claim a mill.
+    """
+    first_entries = defaultdict(lambda: LAST_DAY)
+    for _, entry in (pair for pair in history if pair[1]["type"] != "report"):
+        day = date.fromisoformat(entry["date"])
+        first_entries[entry["claim_id"]] = min(first_entries[entry["claim_id"]], day)
+
+    added = []
+    reports = [pair for pair in history if pair[1]["type"] == "report"]
+    for recorded_on, report in rng.sample(reports, len(reports) // 6):
+        claim_id, reported = report["claim_id"], date.fromisoformat(report["loss_date"])
+        for number in rng.sample(range(9), rng.choice([1, 1, 2, 4])):
+            recorded_on += timedelta(rng.choice([0, 0, 30, 400]))
+            wanted = reported + timedelta(rng.choice([0, -300, 300]))
+            loss_date = min(wanted, recorded_on, first_entries[claim_id])
+            correction = dict(type="correction", claim_id=claim_id, id=f"k{number}")
+            correction |= dict(building_type=rng.choice([*BOOK, "mill"]), loss_date=str(loss_date))
+            added.append((recorded_on, correction))
+        payment = dict(type="payment", claim_id=claim_id, id="p", date=str(loss_date), amount=250)
+        added.append((recorded_on, payment))
+    return [pair for pair in added if pair[0] <= LAST_DAY]
+
+
 def make_premiums(rng):
     """The same, for premiums and refunds. No barn has a claim, and some years have few premiums."""
     history = []
@@ -61,11 +86,14 @@ def make_premiums(rng):
 
 class Claim:
     def __init__(self, report):
-        self.id, self.type = report["claim_id"], report["building_type"]
-        self.loss_date = report["loss_date"]
-        self.year = int(self.loss_date[:4])
+        self.id = report["claim_id"]
+        self.file_as(report)
         self.estimated_on, self.estimate = "", Decimal(str(report["estimate"]))
         self.moves = []
+
+    def file_as(self, posting):
+        self.type, self.loss_date = posting["building_type"], posting["loss_date"]
+        self.year = int(self.loss_date[:4])
 
     def add(self, entry):
         amount = Decimal(str(entry["amount"]))
@@ -97,6 +125,8 @@ def claims_known(history, as_of):
     for recorded_on, posting in history:
         if recorded_on <= as_of and posting["type"] == "report":
             claims[posting["claim_id"]] = Claim(posting)
+        elif recorded_on <= as_of and posting["type"] == "correction":
+            claims[posting["claim_id"]].file_as(posting)
         elif recorded_on <= as_of:
             claims[posting["claim_id"]].add(posting)
     return [claims[claim_id] for claim_id in sorted(claims)]
@@ -319,6 +349,8 @@ def check_ratios(service, claims, earned, as_of, large_from, from_year):
 def main():
     rng = random.Random(1)
     history = make_history(rng)
+    history += make_corrections(random.Random(3), history)
+    history.sort(key=lambda pair: pair[0])
     premiums = make_premiums(random.Random(2))
     by_day = defaultdict(list)
     for recorded_on, posting in sorted(history + premiums, key=lambda pair: pair[0]):
@@ -338,6 +370,7 @@ def main():
             for large_from in [500_000, 2_000]:
                 for group in check_view(service, history, as_of, large_from):
                     seen[group["growth_pattern"]] += 1
+                    seen["only corrected claims"] += group["building_type"] == "mill"
                     seen["no figure"] += group["costs"]["final_cost"] is None
                     for loss in group["large_losses"]:
                         seen["large by peak alone"] += loss["expected_cost"] < large_from
@@ -356,7 +389,7 @@ def main():
     # The comparison shows little unless it met each kind of answer.
     kinds = ["own", "partly_borrowed", "borrowed", "no figure"]
     kinds += ["rated on own", "rated on partly_borrowed", "rated on borrowed"]
-    kinds += ["no cost", "only unrated", "partly unrated"]
+    kinds += ["no cost", "only unrated", "partly unrated", "only corrected claims"]
     assert all(seen[kind] for kind in kinds + ["large by peak alone", "large by cost alone"]), seen
 
 
