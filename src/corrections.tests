@@ -1,4 +1,5 @@
-import server/scenarios { Reply, day, kill, move_clock, start }
+import tasks
+import server/scenarios { Reply, day, kill, move_clock, power_loss, start }
 import ./scenes {
   analyst, correction, estimate, load, load_houses, payment, post, post_history, premium_for,
   recovery, report, with_server,
@@ -288,5 +289,125 @@ test "a correction is still a repeat once its date no longer fits" {
     load(postings)
     expect post(postings).body == `{"recorded":0,"repeated":3}`
     expect analyst().get("/claims/S").text_at("loss_date") == "2024-01-01"
+  })
+}
+
+test "of a payment and a correction that race, and can't both stand, just one is recorded" {
+  with_server(() => {
+    _ = post([report("c1", "house", "2026-05-01")])
+    rivals = [payment("c1", "1", "2026-06-01", "10"), correction("c1", "2", "shop", "2026-07-01")]
+    statuses = simulate(only: [], () => tasks.map_index(2, n => post([rivals[n]]).status()))
+
+    reply = analyst().get("/claims/c1")
+    expect (statuses, "{reply.text_at("loss_date")} {reply.json_at("paid")}") is (
+      [200, 422],
+      "2026-05-01 10.00",
+    ) | ([422, 200], "2026-07-01 0.00")
+  })
+}
+
+test "a projection that's read during corrections has the claim once, as one of them left it" {
+  with_server(() => {
+    _ = post([report("c1", "house", "2026-05-01"), payment("c1", "1", "2026-06-01", "10")])
+    _ = simulate(only: [], () => tasks.map_index(3, n => {
+      _ = post([correction("c1", "k{n}", "type-{2020 + n}", "{2020 + n}-05-01")])
+      reply = analyst().get("/projection")
+      year = reply.json_at("building_types.0.years.0.loss_year")
+      expect by_type(reply, "costs.ordinary_paid") == "type-{year} 10.00"
+      expect by_type(reply, "years.size") == "type-{year} 1"
+    }))
+  })
+}
+
+// With so few values, postings often share an id, repeat one another, or clash over a date. One
+// claim's id begins with the other's.
+type ClaimName = a | ab
+type PostingName = w | x | y | z
+type TypeName = house | shop
+type Year = Int where 2023 <= it <= 2025
+
+// It's a correction if it has a type, and otherwise a payment of 1.
+data Sent { claim_name: ClaimName, id: PostingName, building_type: TypeName?, year: Year }
+data Kept { sent: Sent, day_number: Int }
+
+type Sents = List<Sent> where 1 <= it.size <= 3
+type Action = send(Sents) | next_day | cut_power
+type Actions = List<Action> where it.size <= 12
+
+fn Sent.text(self) -> Text {
+  date = "{@year}-06-01"
+  building_type = @building_type else return payment(@claim_name.name, @id.name, date, "1")
+  correction(@claim_name.name, @id.name, building_type.name, date)
+}
+
+type Model { kept: List<Kept> = [], day_number: Int = 1 }
+
+fn Model.known(self, claim_name: ClaimName, day_number: Int) -> List<Sent> {
+  @kept
+    .filter(kept => kept.sent.claim_name == claim_name and kept.day_number <= day_number)
+    .map(kept => kept.sent)
+}
+
+fn filed_as(known: [Sent]) -> (TypeName, Int) {
+  last = known.last_where(sent => sent.building_type is not none)
+  (last?.building_type else :house, last?.year else 2024)
+}
+
+// Returns the receipt that a batch should get, or the code of its refusal.
+fn Model.send(edit self, batch: [Sent]) -> Text {
+  var after = copy self
+  for sent in batch {
+    known = after.known(sent.claim_name, @day_number)
+    if known.has(sent) { continue }
+    if known.any(other => other.id == sent.id) { return "id_taken" }
+
+    all = known + [sent]
+    (_, loss_year) = filed_as(all)
+    if all.any(other => other.building_type is none and other.year < loss_year) {
+      return "dated_before_loss"
+    }
+
+    after.kept.push(Kept { sent, day_number: @day_number })
+  }
+
+  added = after.kept.size - @kept.size
+  @kept = after.kept
+  "\{\"recorded\":{added},\"repeated\":{batch.size - added}}"
+}
+
+fn Model.expect_view_of(self, day_number: Int) {
+  for claim_name in ClaimName.all {
+    known = @known(claim_name, day_number)
+    (building_type, year) = filed_as(known)
+    reply = analyst().get("/claims/{claim_name.name}?as_of=2027-03-{day_number.zero_pad(2)}")
+    expect reply.text_at("building_type") == building_type.name
+    expect reply.text_at("loss_date") == "{year}-06-01"
+    expect reply.json_at("paid") == "{known.count(sent => sent.building_type is none)}.00"
+  }
+}
+
+test "receipts and each day's claims agree with a plain list of postings" (actions: Actions) {
+  with_server(() => {
+    load(ClaimName.all.map(claim_name => report(claim_name.name, "house", "2024-06-01")))
+    var model = Model {}
+    for action in actions {
+      match action {
+        :send(batch) => {
+          reply = post(batch.map(sent => sent.text()))
+          answer = if reply.status() == 200 { copy reply.body } else { reply.text_at("error") }
+          expect answer == model.send(batch)
+        }
+        :next_day => {
+          move_clock(day)
+          model.day_number += 1
+        }
+        :cut_power => {
+          power_loss()
+          start([])
+        }
+      }
+    }
+
+    for day_number in 1..=model.day_number { model.expect_view_of(day_number) }
   })
 }
