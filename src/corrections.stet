@@ -31,6 +31,7 @@ pub fn with_id(corrections: Corrections, claim_id: Str, id: Str) -> Correction? 
     none => is_unused(corrections, claim_id, id)
   }
 
+  if corrections.size() == 0 { return none }  // Even an empty table takes time to search.
   corrections.find(it => it.id, (claim_id, id))?.1
 }
 
@@ -88,6 +89,7 @@ pub spec fn latest_loss_date(corrections: Corrections, claim_id: Str, reported: 
 fn last_by(corrections: Corrections, claim_id: Str, day: Date) -> Correction? {
   claim result == last_known(corrections, claim_id, day)
 
+  if corrections.size() == 0 { return none }  // Even an empty table takes time to walk.
   for row in corrections.all().under(claim_id).reversed() {
     correction = row.value()
     if correction.recorded_on <= day { return correction }
