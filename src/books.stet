@@ -3,7 +3,7 @@
 import error
 import json { Json }
 import time { Date }
-import ./corrections { Correction }
+import ./corrections { Correction, last_known }
 import ./losses { Amount, BuildingType, Entry, Kind, LossDate, Reference, Report }
 import ./premiums { Premium, StartDate, is_cover }
 import ./state { State }
@@ -84,6 +84,17 @@ pub fn record(edit state: State, posting: Posting, day: Date, source: Source) ->
   } else {
     identical(state, old state)
   }
+
+  // A new correction outranks all those that came before it, from its own day on.
+  claim if succeeds and result == :recorded and posting is :correction(sent) {
+    every later: Date {
+      if later >= day {
+        last_known(state.corrections, sent.claim_id, later)?.id == sent.id
+      }
+    }
+  }
+
+  claim keeps_entries_after_losses(old state, state)
 
   match posting {
     :report(new) => record_report(edit state, new, day, source)
@@ -278,6 +289,20 @@ spec fn is_valid(state: State, posting: Posting, day: Date, source: Source) -> B
     :premium(new) | :refund(new) => state.premiums.row(new.id) is none
       and 0 <= time.days_between(new.starts, new.ends) < 3_660
       and has_room_for(state, new.building_type)
+  }
+}
+
+// No entry comes to be dated before its loss: if one is, then it was before, by as much or more.
+pub spec fn keeps_entries_after_losses(before: State, after: State) -> Bool {
+  every key: (Text, Text) {
+    if after.entries.row(key) is some(entry) {
+      to = after.stored_loss_date(key.0)
+      was_there = before.entries.row(key) == entry
+      match before.stored_loss_date(key.0) {
+        some(from) => to is some(date) and (date <= entry.date or (was_there and date <= from))
+        none => was_there or (to is some(date) and date <= entry.date)
+      }
+    }
   }
 }
 

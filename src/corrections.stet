@@ -1,5 +1,7 @@
 // Corrections of a claim's building type and loss date. A report is never altered, so each is kept
 // beside it.
+part proofs/corrections
+
 import time { Date }
 import server/store
 import ./losses { BuildingType, LossDate, Reference, Report }
@@ -87,12 +89,32 @@ pub spec fn latest_loss_date(corrections: Corrections, claim_id: Str, reported: 
 }
 
 fn last_by(corrections: Corrections, claim_id: Str, day: Date) -> Correction? {
-  claim result == last_known(corrections, claim_id, day)
+  claim result == last_known(corrections, claim_id, day) by {
+    only_one_is_last(corrections, claim_id, day, result)
+  }
 
   if corrections.size() == 0 { return none }  // Even an empty table takes time to walk.
   for row in corrections.all().under(claim_id).reversed() {
+    invariant every key: CorrectionKey {
+      if key.0 == claim_id and is_known(corrections, key, day) {
+        _rest.rows_left().get(key) is not none
+      }
+    }
+
     correction = row.value()
-    if correction.recorded_on <= day { return correction }
+    if correction.recorded_on <= day {
+      prove row.key().0 == claim_id
+      prove every key: CorrectionKey {
+        if key.0 == claim_id and is_known(corrections, key, day) { key <= row.key() }
+      }
+
+      prove corrections.row((claim_id, row.key().1)) == correction
+      prove every later: Int {
+        later <= row.key().1 or not is_known(corrections, (claim_id, later), day)
+      }
+
+      return correction
+    }
   }
 
   none
@@ -100,5 +122,7 @@ fn last_by(corrections: Corrections, claim_id: Str, day: Date) -> Correction? {
 
 // Of the claim's corrections that were recorded by `day`, the one that arrived last.
 pub spec fn last_known(corrections: Corrections, claim_id: Str, day: Date) -> Correction? {
+  claim is_last_known(corrections, claim_id, day, result)
+
   corrections.entries().last_where(row => row.0.0 == claim_id and row.1.recorded_on <= day)?.1
 }

@@ -135,6 +135,7 @@ fn record_all(edit state: State, postings: [Posting], day: Date, source: Source)
   var receipt = Receipt {}
   for index, posting in postings {
     invariant only_added_on(old state, state, day, source)
+    invariant books.keeps_entries_after_losses(old state, state)
 
     outcome = books.record(edit state, posting, day, source) catch refusal {
       failure = error.new(refusal.status, "{refusal.reason}", code: refusal.code())

@@ -57,8 +57,8 @@ pub fn State.passes_entry(self, claim_id: Str, from: Date, to: Date) -> Bool {
 }
 
 pub spec fn State.has_no_entry_before(self, claim_id: Str, date: Date) -> Bool {
-  every id: Text {
-    @entries.row((claim_id, id)) is not some(entry) or date <= entry.date
+  every key: (Text, Text) {
+    if key.0 == claim_id and @entries.row(key) is some(entry) { date <= entry.date }
   }
 }
 
@@ -77,7 +77,16 @@ pub spec fn State.is_valid(self) -> Bool {
   reports_are_past and entries_follow
 }
 
-pub proof fn new_state_is_valid() { claim State {}.is_valid() }
+// No entry is dated before its loss, as last corrected.
+spec fn State.has_no_early_entry(self) -> Bool {
+  every key: (Text, Text) {
+    if @entries.row(key) is some(entry) {
+      @stored_loss_date(key.0) is some(loss_date) and loss_date <= entry.date
+    }
+  }
+}
+
+pub proof fn new_state_is_valid() { claim State {}.is_valid() and State {}.has_no_early_entry() }
 
 pub State is saved_state.Stored {
   fn rules(before: State, after: State, edit tx: Tx) {
@@ -164,6 +173,7 @@ pub State is saved_state.Stored {
 
     if not tx.skips_proof {
       proved require if before.is_valid() { after.is_valid() }
+      proved require if before.has_no_early_entry() { after.has_no_early_entry() }
     }
   }
 }

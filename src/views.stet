@@ -111,7 +111,10 @@ pub fn View.of(state: State, day: Date) -> View {
   // No claim or entry is altered, doubled or made up.
   claim is_whole_book(result.losses, state, day)
 
-  // So its money is that of the stored entries, to the cent.
+  // A claim isn't there under both its old type or year and its new.
+  claim result.losses.all_distinct(loss => loss.claim_id)
+
+  // Its money is that of the stored entries, to the cent.
   claim every kind: Kind {
     if state.is_valid() {
       result.losses.sum(loss => cents(loss, kind)) == stored_cents(state, kind, day)

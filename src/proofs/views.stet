@@ -47,6 +47,7 @@ proof fn same_book(first: [Loss], second: [Loss], a: State, b: State, day: Date)
   prove every i in 0..first.size { first[i] == second[i] } by {
     prove first.map(loss => loss.claim_id)[i] == second.map(loss => loss.claim_id)[i]
     prove reported_by(a.reports.entries(), day).has(first[i].claim_id)
+    same_correction(a, b, day, first[i].claim_id)
     prove first[i].report == second[i].report
     same_entries(a, b, day, first[i].claim_id)
   }
@@ -65,6 +66,18 @@ proof fn same_reports(a: State, b: State, day: Date) {
   }
 
   same_rows(known, b.reports.entries(), (x, y) => x.0 < y.0, row => row.1.recorded_on <= day)
+}
+
+proof fn same_correction(a: State, b: State, day: Date, claim_id: Str) {
+  require agree_up_to(a, b, day)
+  claim last_known(a.corrections, claim_id, day) == last_known(b.corrections, claim_id, day)
+
+  corrections.only_one_is_last(
+    b.corrections,
+    claim_id,
+    day,
+    last_known(a.corrections, claim_id, day),
+  )
 }
 
 proof fn same_entries(a: State, b: State, day: Date, claim_id: Str) {
