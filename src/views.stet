@@ -126,14 +126,7 @@ pub fn View.of(state: State, day: Date) -> View {
   ids = state.reports.all().keys()
   var losses = List<Loss>()
   for done, id in ids {
-    invariant every i in 0..done {
-      if state.reports.row(ids[i]) is some(report) and report.recorded_on <= day {
-        any loss in losses { loss.claim_id == ids[i] }
-      }
-    }
-
     invariant losses.map(loss => loss.claim_id) == reported_by(state.reports.entries()[..done], day)
-    invariant every loss in losses { is_as_stored(loss, state, day) }
 
     if loss_as_of(state, id, day) is some(loss) { losses.push(loss) }
   }

@@ -22,12 +22,7 @@ spec fn is_last_known(
   }
 }
 
-pub proof fn only_one_is_last(
-  corrections: Corrections,
-  claim_id: Str,
-  day: Date,
-  last: Correction?,
-) {
+proof fn only_one_is_last(corrections: Corrections, claim_id: Str, day: Date, last: Correction?) {
   require is_last_known(corrections, claim_id, day, last)
   claim last == last_known(corrections, claim_id, day)
 }

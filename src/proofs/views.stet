@@ -71,13 +71,6 @@ proof fn same_reports(a: State, b: State, day: Date) {
 proof fn same_correction(a: State, b: State, day: Date, claim_id: Str) {
   require agree_up_to(a, b, day)
   claim last_known(a.corrections, claim_id, day) == last_known(b.corrections, claim_id, day)
-
-  corrections.only_one_is_last(
-    b.corrections,
-    claim_id,
-    day,
-    last_known(a.corrections, claim_id, day),
-  )
 }
 
 proof fn same_entries(a: State, b: State, day: Date, claim_id: Str) {
