@@ -1,7 +1,7 @@
 #!/usr/bin/env python3
 """Checks that books which were accepted can also be viewed, at sizes that are too slow for the
 gate, up to the most entries and premiums that the books hold. Run `stet build` first. It takes about
-six minutes, and needs a machine with 24 GB of memory.
+ten minutes, and needs a machine with 24 GB of memory.
 """
 import os
 import socket
@@ -70,11 +70,26 @@ def load_premiums(service, count, types, amount):
         list(pool.map(post_batch, range(0, count, 1000)))
 
 
-def view(service, path):
+def correct_all(service, claims):
+    """Each claim moves to one type, and to the last day that its entries allow."""
+
+    def post_batch(first):
+        postings = []
+        for number in range(first, first + 1000):
+            year = YEARS[number % len(YEARS)]
+            correction = dict(type="correction", claim_id=f"CLM-{year}-{number:08}", id="k")
+            postings.append(correction | dict(building_type="shop", loss_date=f"{year}-06-01"))
+        assert service.post("/postings", postings=postings) == (200, dict(recorded=1000, repeated=0))
+
+    with ThreadPoolExecutor(4) as pool:
+        list(pool.map(post_batch, range(0, claims, 1000)))
+
+
+def view(service, path, query=AS_OF):
     """The claims system goes on posting meanwhile, and is never turned away."""
     start = time.monotonic()
     with ThreadPoolExecutor(1) as pool:
-        reply = pool.submit(service.get, f"{path}?{AS_OF}")
+        reply = pool.submit(service.get, f"{path}?{query}")
         while not reply.done():
             report = dict(type="report", claim_id=f"live-{time.monotonic_ns()}", estimate=1)
             report |= dict(building_type="type-0", loss_date="2025-01-01")
@@ -96,6 +111,11 @@ def check_books(claims, payments):
         assert view(service, "/projection")["costs"]["final_cost"] == final_cost
         figures = view(service, "/loss-ratios")["figures"]
         assert figures["ordinary_paid"] == final_cost - still_to_pay < figures["cost"]
+
+        print("  with every claim corrected", flush=True)
+        correct_all(service, claims)
+        assert view(service, "/triangle", "building_type=shop")["latest_total"] == final_cost - still_to_pay
+        assert len(view(service, "/projection")["building_types"]) == 7
 
 
 def check_most_premiums():

@@ -2,6 +2,7 @@
 """Runs each route on large books: every building type, every loss year since 1950, full batches,
 the longest names and the largest amounts. CLAIMS sets the number of claims, of 5 postings each,
 ENTRIES the length of one more claim, and PREMIUMS the number of premiums, of the longest cover.
+Every claim is then corrected, and the long one as often as it has entries.
 """
 import os
 import sys
@@ -111,6 +112,41 @@ def check_long_claim(service):
     assert listed["paid"] == 0 and listed["peak_paid"] == ENTRIES // 2 * MOST, listed
 
 
+def post_corrections(service, corrections):
+    """Each is a claim's id, its own, a type's number and a loss date."""
+    postings = [
+        dict(type="correction", claim_id=claim, id=f"k{id:063}", building_type=f"{number:040}", loss_date=str(day))
+        for claim, id, number, day in corrections
+    ]
+    for first in range(0, len(postings), 1000):
+        batch = postings[first : first + 1000]
+        assert service.post("/postings", postings=batch) == (200, dict(recorded=len(batch), repeated=0))
+
+
+def check_corrections(service):
+    """Every claim goes to 1950 and back, so that its entries are read, and ends in one type."""
+    triangle = service.get("/triangle")
+    away = [(claim_id(n), 1, 499 - n % 500, date(1950, 1, 1)) for n in range(CLAIMS)]
+    timed("corrections", lambda: post_corrections(service, away))
+    rows = timed("corrected triangle", lambda: service.get("/triangle"))["rows"]
+    assert rows[0]["paid"][-1] == triangle["latest_total"]
+
+    back = [(claim_id(n), 0, 7, date(1950 + n % 73, 1, 1)) for n in range(CLAIMS)]
+    timed("to later dates", lambda: post_corrections(service, back))
+    again = [("long", n, 7 if n == ENTRIES - 1 else n % 500, date(1950, 1, 1)) for n in range(ENTRIES)]
+    timed("of one claim", lambda: post_corrections(service, again))
+
+    assert service.get(f"/triangle?building_type={7:040}")["rows"] == triangle["rows"]
+    [group] = timed("corrected projection", lambda: service.get("/projection"))["building_types"]
+    assert group["costs"]["large_claims"] == CLAIMS + 1
+    worst = timed("corrected loss ratios", lambda: service.get("/loss-ratios"))["building_types"][0]
+    assert worst["figures"]["cost"] == triangle["latest_total"]
+
+    # A full batch of entries doesn't read all of their claim's corrections.
+    payment = dict(type="payment", claim_id="long", date="1950-01-01", amount=0)
+    assert service.post("/postings", postings=[payment | dict(id=f"p{n}") for n in range(1000)])[0] == 200
+
+
 with Service() as service:
     timed("load", lambda: load(service))
     assert service.post("/postings", postings=list(postings_for(0))[:1] * 1001)[0] == 400
@@ -119,3 +155,4 @@ with Service() as service:
     check_views(service)
     check_loss_ratios(service)
     check_long_claim(service)
+    check_corrections(service)
