@@ -48,4 +48,4 @@ The spec leaves these open. Each says what the program does until the owner deci
 - A query name that's sent twice gets 400, as does an empty `losses`, `large_from` or `from_year`. A triangle of `all` losses takes `large_from`, and is the same for any.
 - A claim id that's `.` or `..`, or has either between slashes or backslashes, is accepted and counted, but `GET /claims/ID` refuses it with 400 `odd_path`.
 - If the clock is set back, "today" stays at the last day on which anything was recorded until the clock catches up. So keep the clock right: a posting made while it's far ahead moves the books to that day.
-- The books hold up to 500 building types, 50 million claims, 50 million entries, and 50 million premiums and refunds together, if memory allows. A triangle, a projection or a view of loss ratios may use all the memory that the service can spare, and is given up after 30 minutes.
+- The books hold up to 500 building types, 50 million claims, 50 million entries, and 50 million premiums and refunds together, if memory allows. Only memory limits corrections. A triangle, a projection or a view of loss ratios may use all the memory that the service can spare, and is given up after 30 minutes.

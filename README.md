@@ -2,7 +2,7 @@
 
 An HTTP service that arranges property insurance payments by when the loss happened and how long they took, and projects what recent years will finally cost.
 
-The claims system posts reports, payments, recoveries, revised estimates, premiums and refunds. Analysts get a triangle of totals, chain ladder projections by building type, with very large losses shown apart, and each type's loss ratio. Each can be asked for as of any past day.
+The claims system posts reports, payments, recoveries, revised estimates, corrections, premiums and refunds. Analysts get a triangle of totals, chain ladder projections by building type, with very large losses shown apart, and each type's loss ratio. Each can be asked for as of any past day.
 
 ## Running it
 
@@ -41,6 +41,17 @@ The loss ratios put the office first, since it cost 1500.00 on 1200.00 of premiu
     [{"loss_year": 2025, "figures": {"earned_premium": 500.00, "ordinary_paid": 200.00, "ordinary_cost": 300.00,
       "large_expected": 0.00, "cost": 300.00, "loss_ratio": 0.6000, "ordinary_loss_ratio": 0.6000}}]
 
+To correct a claim's building type or loss date, send both, with an id that none of its entries or corrections has:
+
+    curl 127.0.0.1:8080/postings -H 'authorization: Bearer [REDACTED]' --json '{"postings": [
+      {"type": "correction", "claim_id": "A1", "id": "4", "building_type": "shop", "loss_date": "2024-03-01"}]}'
+
+A1 is now a shop's claim in every view, with all its payments, recoveries and estimates, and its new entries are checked against that loss date. Of a claim's corrections, the one that arrived last counts.
+- **A view as of a day before the correction was recorded doesn't change.** So as of 2025-12-31, A1 is still an office's.
+- **A loss can't be moved past one of its claim's entries.** That gets 422 `dated_before_loss`.
+- A move to a later date reads all of the claim's entries. A batch that would read more than about 25 million gets 422 `over_cpu` and saves nothing, so send such corrections a few at a time.
+- Premiums aren't corrected. Send a refund and a new premium.
+
 **A day that was recorded by mistake can't be undone.** A `recorded_on` that's mistyped as a later day shuts out all earlier history. One posting while the clock is far ahead dates every later one, and today's view, that far ahead. Only a backup or fresh books mend either.
 
 ## Routes
@@ -55,7 +66,7 @@ The loss ratios put the office first, since it cost 1500.00 on 1200.00 of premiu
 | `GET /claims/ID` | either | One claim's totals and estimate. Takes `as_of`. Send a slash in the id as %2F |
 | `GET /healthz` | anyone | Says whether the service is up |
 
-`as_of` is a day in UTC, today by default, and `large_from` is 500000 by default. Amounts run from 0 to 1,000,000,000, in whole cents. Ids are up to 64 ASCII characters with no spaces, and an entry's `id` only has to be unique within its claim. Premiums and refunds share one set of ids, apart from claims'. Their cover includes both days, starts in 1950 or later, may lie in the future, and gets 422 `bad_cover` unless it's 1 to 3,660 days long. A building type is up to 40 of a-z, 0-9, _ and -. A refusal has an `error` code and a `message`, and a `field` if one is at fault, such as `postings[3]`.
+`as_of` is a day in UTC, today by default, and `large_from` is 500000 by default. Amounts run from 0 to 1,000,000,000, in whole cents. Ids are up to 64 ASCII characters with no spaces, and an entry's or a correction's `id` only has to be unique within its claim. Premiums and refunds share one set of ids, apart from claims'. Their cover includes both days, starts in 1950 or later, may lie in the future, and gets 422 `bad_cover` unless it's 1 to 3,660 days long. A building type is up to 40 of a-z, 0-9, _ and -. A refusal has an `error` code and a `message`, and a `field` if one is at fault, such as `postings[3]`.
 
 `GET /triangle`, `/projection`, `/loss-ratios` and `/claims/ID` refuse a query name that they don't take, even with an empty value: 400, with `error` `unknown_name` and `field` the first such name. Names are case-sensitive. A caller with no valid token still gets 401. An empty `as_of` or `building_type` means the default, on a route that takes it. The other routes don't look at the query.
 
@@ -90,16 +101,16 @@ The loss ratios put the office first, since it cost 1500.00 on 1200.00 of premiu
 
 The numbers are those of the rules in NOTES.md. The proofs trust Stet's own libraries, such as the store. They cover the calls that return: sums and indexes are checked as the program runs, and a request that failed such a check would get an error and no figure.
 
-**Postings (rule 3)**
-- Every posting of an accepted batch is stored with its fields as they were sent, and no other report, entry, premium or refund is added. The receipt counts each posting once, and calls it recorded just if it added a row.
-- A posting that's already there changes nothing, on any day. A new one is accepted just if its id is free, its dates fit, an entry's claim has been reported, its day is still open, and it doesn't name a 501st building type.
-- No route alters or removes a report, an entry, a premium or a refund, or records an entry without its claim. None records anything before the last day recorded, or after today. These are also checked at every write.
+**Postings (rules 3 and 13)**
+- Every posting of an accepted batch is stored with its fields as they were sent, and no other report, entry, correction, premium or refund is added. The receipt counts each posting once, and calls it recorded just if it added a row.
+- A posting that's already there changes nothing, on any day. A new one is accepted just if its id is free, its dates fit, an entry's or a correction's claim has been reported, its day is still open, and it doesn't name a 501st building type.
+- No route alters or removes a report, an entry, a correction, a premium or a refund, or records an entry or a correction without its claim. None leaves an entry dated before its loss, as last corrected. None records anything before the last day recorded, or after today. These are also checked at every write.
 - `POST /postings` records its batch today, and `POST /history` on the day that it names.
 
-**Views and triangles (rules 1 and 2)**
-- A view has exactly the stored claims and entries that were recorded by its date, each once and unaltered. Nothing recorded on a later day makes any difference to it. While history is loading, the last day loaded and those after it can still be added to.
+**Views and triangles (rules 1, 2 and 12)**
+- A view has exactly the stored claims and entries that were recorded by its date, each once. They're unaltered, except that a claim has the building type and loss date of the last of its corrections to arrive by then. Nothing recorded on a later day makes any difference to it. While history is loading, the last day loaded and those after it can still be added to.
 - A triangle has a row for each year from the first loss of the claims that were asked for, and each cell has just its own year's money up to its own anniversary. Its latest totals equal those claims' payments minus recoveries, to the cent. With no filter, those are all the stored payments and recoveries that were recorded by its date.
-- A claim's reply has that claim's totals and latest estimate, as they stood on the day.
+- A claim's reply has that claim's type, loss date, totals and latest estimate, as they stood on the day.
 
 **Projections (rules 4, 5, 6 and 8).** src/method.stet and src/projection_rules.stet state the method apart from the code, and the projection that the route works out is proved to follow it:
 - Each claim is in one building type and one loss year, and is large just if its expected cost or its peak reaches `large_from`. The claims and the money paid add up to the view's, and each large loss is listed once, under its own type, with its own peak.
@@ -122,7 +133,7 @@ The numbers are those of the rules in NOTES.md. The proofs trust Stet's own libr
 - No route reads the books for an analyst until the query has passed the check for unknown names, and none passes with a name that isn't in the list it's checked against. Finding the names in the request, each route's list, and that a good query passes and counts in the answer, are only tested.
 
 **Only tested**
-- What lies between HTTP and the proved functions: reading a request, what each analyst's handler passes on, a refusal's status and code, and the JSON that's sent. src/books.tests compares generated postings, repeats and power cuts with a plain list. src/analyst_routes.tests sends generated queries, with right and wrong names. test/model.py compares every figure of the triangle, the projection and the loss ratios with a separate model in exact fractions.
+- What lies between HTTP and the proved functions: reading a request, what each analyst's handler passes on, a refusal's status and code, and the JSON that's sent. src/books.tests and src/corrections.tests compare generated postings, repeats and power cuts with a plain list. src/analyst_routes.tests sends generated queries, with right and wrong names. test/model.py compares every figure of the triangle, the projection and the loss ratios with a separate model in exact fractions.
 - That a refused batch saves none of its postings, and that an accepted one survives races, crashes and full disks.
 - Reading the lists of tokens, that a listed token is let in, and that the server is set to turn an analyst away from the claims system's routes.
 - That a claim's loss year is the year of its loss date, that a projection's half a cent goes to the even cent, and that its building types are in the order of their names.
