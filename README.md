@@ -99,16 +99,21 @@ A1 is now a shop's claim in every view, with all its payments, recoveries and es
 
 ## What's proved, and what's tested
 
-The numbers are those of the rules in NOTES.md. The proofs trust Stet's own libraries, such as the store. They cover the calls that return: sums and indexes are checked as the program runs, and a request that failed such a check would get an error and no figure.
+The numbers are those of the rules in NOTES.md. The proofs trust Stet's own libraries, such as the store. They don't promise that a request gets an answer: one that runs out of room, memory or time, or whose sums overflow, gets an error and no figure. A *view* is the books as of one day, which is what every analyst's route starts from.
 
 **Postings (rules 3 and 13)**
 - Every posting of an accepted batch is stored with its fields as they were sent, and no other report, entry, correction, premium or refund is added. The receipt counts each posting once, and calls it recorded just if it added a row.
-- A posting that's already there changes nothing, on any day. A new one is accepted just if its id is free, its dates fit, an entry's or a correction's claim has been reported, its day is still open, and it doesn't name a 501st building type.
+- A posting that's sent again changes nothing, on any day, even a correction that a later one has replaced.
+- A new posting is accepted just if its id is free, its dates fit, its day is still open, and it doesn't name a 501st building type. An entry or a correction also needs its claim to have been reported.
 - No route alters or removes a report, an entry, a correction, a premium or a refund, or records an entry or a correction without its claim. None leaves an entry dated before its loss, as last corrected. None records anything before the last day recorded, or after today. These are also checked at every write.
-- `POST /postings` records its batch today, and `POST /history` on the day that it names.
+- Whatever `POST /postings` records is recorded today, and whatever `POST /history` records is recorded on the day that it names.
+
+Two things here are only tested: that the routes hand every batch to the proved code, and that its postings are recorded in the order that they were sent. That order decides which counts, if one batch has two corrections of a claim, or two of its estimates with one date.
 
 **Views and triangles (rules 1, 2 and 12)**
-- A view has exactly the stored claims and entries that were recorded by its date, each once. They're unaltered, except that a claim has the building type and loss date of the last of its corrections to arrive by then. Nothing recorded on a later day makes any difference to it. While history is loading, the last day loaded and those after it can still be added to.
+- A view has exactly the claims and entries that were recorded by its date, each once.
+- A corrected claim has the building type and loss date of the last correction that was recorded by then, and is never counted under its old ones too. Nothing else is altered.
+- Nothing recorded on a later day makes any difference to a view. But today's can still change, and while history is loading, so can those from the last day loaded onward.
 - A triangle has a row for each year from the first loss of the claims that were asked for, and each cell has just its own year's money up to its own anniversary. Its latest totals equal those claims' payments minus recoveries, to the cent. With no filter, those are all the stored payments and recoveries that were recorded by its date.
 - A claim's reply has that claim's type, loss date, totals and latest estimate, as they stood on the day.
 
@@ -130,7 +135,7 @@ The numbers are those of the rules in NOTES.md. The proofs trust Stet's own libr
 - Every route but the health check needs a token, and every route that writes is marked as the claims system's. Only a token that's found in the claims system's list gets its role.
 
 **Queries (rule 9)**
-- No route reads the books for an analyst until the query has passed the check for unknown names, and none passes with a name that isn't in the list it's checked against. Finding the names in the request, each route's list, and that a good query passes and counts in the answer, are only tested.
+- A query's names are checked against a list before the books are read, and a name that isn't on it is refused. Finding the names in the request is only tested. So is that each route has the right list, and that it accepts a good query and uses all of it.
 
 **Only tested**
 - What lies between HTTP and the proved functions: reading a request, what each analyst's handler passes on, a refusal's status and code, and the JSON that's sent. src/books.tests and src/corrections.tests compare generated postings, repeats and power cuts with a plain list. src/analyst_routes.tests sends generated queries, with right and wrong names. test/model.py compares every figure of the triangle, the projection and the loss ratios with a separate model in exact fractions.
