@@ -28,3 +28,31 @@ Older, and still so:
 8. **One mistyped `recorded_on` shuts out history.** After a batch on 2026-02-01, a slip for 2016, the next day of 2016 gets 409, and only a backup or fresh books mend that.
 
 Named nowhere, but beyond any real claim: `GET /claims/ID` answers for a claim of 1 million entries, and gets 507 for one of 2 million. NOTES.md also leaves out that an id such as `..;` gets 400 `odd_path` there.
+
+## 2027-01-09, a second look at the same code (d7b0b6f)
+
+**No bug found.** This went where the review above didn't.
+
+### Tried
+All on the built program, except for the clock and the last line, which ran as simulated tests that aren't committed.
+- **Upgrades.** Data from the release before corrections answers as it did, and data from the first release takes a correction. The release before refuses data that has one, and leaves it whole.
+- **Corrected books against books that were right from the start.** In 30 drawn books, 1,050 triangles, projections and loss ratios, on leap days and year ends too, matched the release before corrections byte for byte.
+- **Speed.** With 2 million postings and no corrections, loading and views are as fast as in that release. A projection takes 0.8 s, and 1.1 s once every claim is corrected. Forty readers who hung up left no work behind. A batch that gets `over_cpu` saves nothing.
+- **Requests and settings.** Fields of another posting type, `recorded_on` in a live batch, half-sent, doubled and compressed bodies, odd lists of tokens, and 2,800 claim ids made of slashes, dots and escapes.
+- **Files.** A journal that can't grow gives 507, loses nothing, and goes on once it has room. `DATA` may be a link. Fifteen copies that were taken during postings each opened with all that had been accepted.
+- **The clock,** set ten years ahead, five minutes back over midnight, and back to 1972 with a power cut. A correction's batch is saved whole or not at all under generated faults.
+
+### For the owner to decide
+README.md or NOTES.md names these gaps too. The books and the day are as above, and "corrected" means that S is a `shop`, at 0.6750.
+
+9. **One posting under a wrong clock keeps all later ones out of year-end views.** On 2027-03-01, post once with the clock ten years ahead, mend the clock, and pay 9,000. Today's view says 2037-03-01, and the view as of 2027-12-31 lacks the 9,000. Every posting gets 200, even one dated 2035. Should a long jump be refused?
+10. **A finished day can change if the clock goes back over midnight.** Just after midnight, yesterday's total was 1.00. The clock went back five minutes, 10 was paid, and that same view then gave 11.00. It takes a clock that goes back before the new day's first posting.
+11. **A recovery with no payment behind it can end every type's pattern.** Take 40 house claims a year from 2022 to 2025, each paid 1,000 a year for three years. Add a 2022 shop claim that recovers 240,000 in 2024, and whose payments were never loaded. `house` falls from 480,000 to 400,000, and is still `own`. README.md advises a lower `large_from`, but with an estimate of 0 that claim is ordinary even at 0.01.
+12. **Premiums that go back further than claims hide a losing type.** To the corrected books, add 80,000 of `shop` premium for 2015 to 2022. By default, `shop` falls from first to last, at 0.1688. Only `from_year` mends it, and nothing in the reply says so.
+13. **A slip that's offset on the day it's found shrinks young years.** In the ticket's books without S, a 2023 house claim is paid 150,000 for 1,500 on 2023-06-01. With the offset dated 2024-01-05, and not on the payment's day, 2025 projects to 26,888.89 in place of 59,753.09. Only NOTES.md says that the dates have to match.
+14. **A recovery doesn't lower a large loss until its estimate is revised.** To the corrected books, add a 2024 shop fire that's estimated at 800,000, paid in full, and has 790,000 recovered. It still costs 800,000, and `shop` has 27.3417.
+
+Named nowhere, but the server library's way, and the operator's mistake:
+- If `DATA` is missing or mistyped, the service starts with empty books, and only the log warns. `DATA_THERE=1` is the library's guard, and README.md doesn't give it.
+- If the folder is moved or removed while in use, postings soon get 503, but `/healthz` stays 200.
+- If a backup is copied over the files while the service runs, postings go on getting 200, and the next start refuses the journal as damaged. README.md names a backup as the cure for a wrong day, but doesn't say how to take or restore one.
