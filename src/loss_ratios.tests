@@ -1,15 +1,11 @@
 import tasks
 import server/scenarios { Reply, power_loss, start }
 import ./scenes {
-  analyst, load, load_houses, payment, post, premium, premium_for, recovery, refund, refund_for,
-  report, with_server,
+  analyst, load, load_house_premiums, load_houses, load_houses_and_shop, payment, post, premium,
+  premium_for, recovery, refund, refund_for, report, with_server,
 }
 
 with scenarios
-
-fn load_house_premiums() {
-  load(List.filled_by(4, n => premium_for(2022 + n, "house", "100000")))
-}
 
 fn load_insured_houses() {
   load_houses()
@@ -60,14 +56,7 @@ test "costs are set against premiums, with a large loss at its expected cost" {
 
 test "a small type borrows its pattern, and its costs go by the years that are covered" {
   with_server(() => {
-    load_insured_houses()
-    load(List.filled_by(3, n => premium_for(2023 + n, "shop", "10000")))
-    load([
-      report("S1", "shop", "2024-03-01", "18000"),
-      payment("S1", "e0", "2024-06-01", "12000"),
-      payment("S1", "e1", "2025-06-01", "6000"),
-    ])
-
+    load_houses_and_shop()
     reply = end_of_2025()
     expect each_of(reply, "building_types", "building_type") == `"shop" "house"`
     expect each_of(reply, "building_types", "growth_pattern") == `"borrowed" "own"`
@@ -86,6 +75,53 @@ test "a small type borrows its pattern, and its costs go by the years that are c
           + no_figures
           + `,"building_types":[]}`
     }
+  })
+}
+
+fn load_old_shop_premiums() {
+  load(List.filled_by(7, n => premium_for(2015 + n, "shop", "10000")))
+}
+
+test "premiums from before the first claim dilute no ratio, unless their years are asked for" {
+  with_server(() => {
+    load_houses_and_shop()
+    load_old_shop_premiums()
+
+    reply = end_of_2025()
+    expect summary(reply, "building_types.0.") == "20250.00 on 30000.00 is 0.6750"
+    expect each_of(reply, "building_types", "building_type") == `"shop" "house"`
+    expect reply.json_at("building_types.0.unrated_years") == "[]"
+    expect reply.int_at("from_year") == 2022
+
+    asked = end_of_2025("&from_year=2015")
+    expect each_of(asked, "building_types", "building_type") == `"house" "shop"`
+    expect summary(asked, "building_types.1.") == "18620.69 on 100000.00 is 0.1862"
+    expect asked.int_at("from_year") == 2015
+  })
+}
+
+test "one old claim brings the older years back, in views from the day that it was recorded" {
+  with_server(() => {
+    load_houses_and_shop()
+    load_old_shop_premiums()
+    at_first = end_of_2025().body
+    expect post([report("OLD", "house", "2020-03-01", "100")]).status() == 200
+    expect end_of_2025().body == at_first
+
+    today = analyst().get("/loss-ratios")
+    expect each_of(today, "building_types", "building_type") == `"house" "shop"`
+    expect summary(today, "building_types.1.") == "18000.00 on 50000.00 is 0.3600"
+    expect today.json_at("building_types.0.unrated_years") == "[2020]"
+    expect today.int_at("from_year") == 2020
+  })
+}
+
+test "books with premiums and no claims are covered from 1950" {
+  with_server(() => {
+    load_old_shop_premiums()
+    reply = end_of_2025()
+    expect summary(reply) == "0.00 on 70000.00 is 0.0000"
+    expect reply.int_at("from_year") == 1950
   })
 }
 

@@ -105,6 +105,23 @@ pub fn load_houses() {
   load(postings)
 }
 
+pub fn load_house_premiums() {
+  load(List.filled_by(4, n => premium_for(2022 + n, "house", "100000")))
+}
+
+// The houses and their premiums, three years of premium for shops, and the shop's claim S. Alone,
+// they project to 258,000, and the loss ratios are 0.6750 for shops and 0.6000 for houses.
+pub fn load_houses_and_shop() {
+  load_houses()
+  load_house_premiums()
+  load(List.filled_by(3, n => premium_for(2023 + n, "shop", "10000")))
+  load([
+    report("S", "shop", "2024-03-01", "18000"),
+    payment("S", "e0", "2024-06-01", "12000"),
+    payment("S", "e1", "2025-06-01", "6000"),
+  ])
+}
+
 // The houses, and one more house claim from 2023.
 pub fn load_houses_and_fire(first_estimate: Str, entries: [Text]) {
   load_houses()
