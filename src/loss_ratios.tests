@@ -1,8 +1,8 @@
 import tasks
 import server/scenarios { Reply, power_loss, start }
 import ./scenes {
-  analyst, load, load_house_premiums, load_houses, load_houses_and_shop, payment, post, premium,
-  premium_for, recovery, refund, refund_for, report, with_server,
+  analyst, correction, load, load_house_premiums, load_houses, load_houses_and_shop, payment, post,
+  premium, premium_for, recovery, refund, refund_for, report, with_server,
 }
 
 with scenarios
@@ -122,6 +122,59 @@ test "books with premiums and no claims are covered from 1950" {
     reply = end_of_2025()
     expect summary(reply) == "0.00 on 70000.00 is 0.0000"
     expect reply.int_at("from_year") == 1950
+  })
+}
+
+// What's live is recorded after 2025, and the rest is history.
+type PastYear = Int where 2015 <= it <= 2025
+type Corrected = not_at_all | in_history(PastYear) | live(PastYear)
+data Drawn { year: PastYear, is_shop: Bool, is_large: Bool, is_live: Bool, corrected: Corrected }
+type DrawnClaims = List<Drawn> where it.size <= 5
+
+// Shops have premium in every year that a claim may have, and houses have none.
+fn load_drawn(claims: [Drawn]) {
+  var history = List.filled_by(11, n => premium_for(2015 + n, "shop", "10000"))
+  var live = List<Text>()
+  for number, drawn in claims {
+    id = "c{number}"
+    building_type = if drawn.is_shop { "shop" } else { "house" }
+    edit postings = if drawn.is_live { live } else { history }
+    cost = if drawn.is_large { "800000" } else { "100" }
+    postings.push(report(id, building_type, "{drawn.year}-03-01", cost))
+    match drawn.corrected {
+      :not_at_all => {}
+      :in_history(year) => postings.push(correction(id, "k", building_type, "{year}-03-01"))
+      :live(year) => live.push(correction(id, "k", building_type, "{year}-03-01"))
+    }
+  }
+
+  load(history)
+  if not live.is_empty() { expect post(live).status() == 200 }
+}
+
+fn Drawn.year_known(self, knows_live: Bool) -> Int? {
+  if @is_live and not knows_live { return none }
+  match @corrected {
+    :in_history(year) => year
+    :live(year) if knows_live => year
+    else => @year
+  }
+}
+
+test "by default, premium counts from the year of the first claim that was known by then" (
+  claims: DrawnClaims,
+) {
+  with_server(() => {
+    load_drawn(claims)
+    for (as_of, knows_live) in [("2025-12-31", false), ("2027-03-01", true)] {
+      first_year = claims.filter_map(drawn => drawn.year_known(knows_live)).min()
+      reply = analyst().get("/loss-ratios?as_of={as_of}")
+      expect reply.json_at("figures.earned_premium") == "{2026 - (first_year else 2015)}0000.00"
+
+      from_year = reply.int_at("from_year")
+      expect from_year == (first_year else 1950)
+      expect reply.body == analyst().get("/loss-ratios?as_of={as_of}&from_year={from_year}").body
+    }
   })
 }
 

@@ -327,7 +327,13 @@ def rate_group(name, ordinary, large, earned, as_of, from_year, portfolio):
 
 
 def check_ratios(service, claims, earned, as_of, large_from, from_year):
-    """Returns the listed types, once everything has matched."""
+    """Returns the listed types, once everything has matched. `from_year` may be None."""
+    query = f"as_of={as_of}&large_from={large_from}"
+    if from_year is None:
+        from_year = min((c.year for c in claims), default=1950)
+    else:
+        query += f"&from_year={from_year}"
+
     ordinary = [c for c in claims if not c.is_large(large_from)]
     large = [c for c in claims if c.is_large(large_from)]
     portfolio = portfolio_steps(ordinary, as_of)
@@ -340,9 +346,9 @@ def check_ratios(service, claims, earned, as_of, large_from, from_year):
     ranked = [group for group in listed if group["figures"]["loss_ratio"] is not None]
     ranked.sort(key=lambda group: -group["figures"]["loss_ratio"])
     ranked += [group for group in listed if group not in ranked]
-    query = f"as_of={as_of}&large_from={large_from}&from_year={from_year}"
-    expected = dict(as_of=str(as_of), large_from=large_from, figures=total_figures(listed))
-    assert service.get(f"/loss-ratios?{query}") == expected | dict(building_types=ranked), query
+    expected = dict(as_of=str(as_of), large_from=large_from, from_year=from_year)
+    expected |= dict(figures=total_figures(listed), building_types=ranked)
+    assert service.get(f"/loss-ratios?{query}") == expected, query
     return listed
 
 
@@ -377,7 +383,7 @@ def main():
                         seen["large by cost alone"] += loss["peak_paid"] < large_from
 
             claims, earned = claims_known(history, as_of), earned_premiums(premiums, as_of)
-            for large_from, from_year in [(500_000, 1950), (2_000, 2021)]:
+            for large_from, from_year in [(500_000, 1950), (2_000, 2021), (2_000, None)]:
                 for group in check_ratios(service, claims, earned, as_of, large_from, from_year):
                     figures = group["figures"]
                     seen["no cost"] += figures["cost"] is None
