@@ -6,7 +6,7 @@ The spec leaves these open. Each says what the program does until the owner deci
 
 ## What must always hold
 1. The triangle's latest totals equal payments minus recoveries, to the cent.
-2. A view as of a past date uses nothing recorded after it, whether a claim, an entry, a correction, a premium or a refund, also in deciding what's large.
+2. A view as of a past date uses nothing recorded after it, whether a claim, an entry, a correction, a premium or a refund, also in deciding what's large and in choosing `from_year`.
 3. Nothing that was accepted is lost, altered or counted twice, however often it's sent.
 4. A group with too little history borrows the portfolio's growth pattern, and always says so.
 5. Every claim is counted once, as an ordinary loss or as a large one. One that's large by its expected cost or its peak never bends a growth pattern.
@@ -40,6 +40,7 @@ The spec leaves these open. Each says what the program does until the owner deci
 - A step's `paid_claims` counts the claims that had a payment above zero by the column that it starts from. For a borrowed step, they're the portfolio's.
 - Projections round half a cent to the even cent. One that's too large to hold (over 9 × 10^16) is `null`.
 - In loss ratios too, an amount over 9 × 10^16 is `null`, and so is a ratio over 9 × 10^14. A total that fits is shown, however large its parts.
+- A claim from a year that hasn't ended counts toward the default `from_year` too. So books with only such claims cover no year, whatever premiums they have.
 - A covered year with no claim, whose earned premium is exactly zero, is in neither `years` nor `unrated_years`.
 - A type's `growth_pattern` in loss ratios is the projection's, even if its rated years need none of the borrowed steps.
 - A projection lists only the loss years in which a type has claims. A triangle has a row for every year from its first loss, and none if no claim matches.

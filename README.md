@@ -62,7 +62,7 @@ A1 is now a shop's claim in every view, with all its payments, recoveries and es
 | `POST /history` | claims system | The same, on the day `recorded_on` |
 | `GET /triangle` | either | Running totals of payments less recoveries. Takes `as_of`, `building_type`, `losses` (`all`, `ordinary` or `large`) and `large_from` |
 | `GET /projection` | either | Costs for the portfolio, each building type and each of its loss years, with each type's growth pattern and large losses. Takes `as_of` and `large_from` |
-| `GET /loss-ratios` | either | Costs against earned premium, for the portfolio, each building type and each of its rated years, with the worst type first. Takes `as_of`, `large_from` and `from_year` (1950, the default, to 9999) |
+| `GET /loss-ratios` | either | Costs against earned premium, for the portfolio, each building type and each of its rated years, with the worst type first. Takes `as_of`, `large_from` and `from_year` (1950 to 9999) |
 | `GET /claims/ID` | either | One claim's totals and estimate. Takes `as_of`. Send a slash in the id as %2F |
 | `GET /healthz` | anyone | Says whether the service is up |
 
@@ -86,6 +86,8 @@ A1 is now a shop's claim in every view, with all its payments, recoveries and es
 ## Loss ratios
 
 **Ratios leave out expenses,** so a type can lose money with a ratio under 1. **Set `from_year` to the first year with all its premiums and claims loaded.** An earlier year with only some of its premiums looks worse than it was, and one with only some of its claims looks better. Either also shifts the cost of its type's young years.
+
+By default, `from_year` is the earliest loss year of any claim in the view, as corrected by then, of any type, large or ordinary. With no claims, it's 1950. The reply shows the `from_year` that it used, and **analysts should still check it**: one stray old claim brings the older years back, with all their premiums. It's also one year for every type, so a type whose claims were loaded from a later year than the others' still looks better than it was.
 
 - **Earned premium.** By the end of a year, a premium has earned its amount times the share of its days that have passed, rounded to the cent. A year's part is what that grew by. Refunds earn likewise, and are subtracted.
 - **Years.** A view covers the years from `from_year` that have ended by `as_of`, counting 31 December as ended. A type's covered year is *rated* if its earned premium is above zero, even with no claims. Other covered years with a claim, or with earned premium below zero, are named in `unrated_years`, and add to no figure. A type is listed if it has a year of either sort.
@@ -127,6 +129,7 @@ Two things here are only tested: that the routes hand every batch to the proved 
 **Premiums and loss ratios (rules 2, 4, 6, 10 and 11).** src/method.stet and src/loss_ratio_rules.stet state these apart from the code:
 - A premium's or a refund's parts are rounded as above, and add up to just its amount. No year's part takes back another's, and none falls outside its cover.
 - A type's earned premium for a year counts each of its stored premiums and refunds that was recorded by the view's date, once. Those recorded on a later day make no difference to it.
+- The reply's `from_year` is the one that its figures use. It's the one that was sent, or else the year of the view's earliest claim, or 1950 if the view has none.
 - Just the types and years above are listed, each once, with years oldest first and types in the order above. Every claim of a covered year is in a year that's either rated or named as unrated.
 - A rated year has the premium, the ordinary paid and the large losses of just its own type and year, and a total has just its own parts'. Each ratio is its own cost over its own premium, rounded as above.
 - Each `ordinary_cost` is the Cape Cod figure to the cent, on the steps that the projection is proved to use, and `growth_pattern` says whose they are. A figure is `null` just in the cases above.

@@ -254,11 +254,14 @@ fn projection_for(state: State, query: ProjectionQuery, now: Moment) -> Projecti
   Projection.of(view, query.large_from)
 }
 
-data LossRatiosQuery is http.Query {
-  as_of: Date?,
+data LossRatiosQuery {
+  as_of: Date??,
   large_from: Threshold = usual_large_from,
-  from_year: FromYear = 1950,
+  from_year: FromYear?,
 }
+
+// An empty `from_year` is refused. `as_of` is doubly optional so that it can still be empty.
+LossRatiosQuery is http.Query { null_is_none = false }
 
 fn show_loss_ratios(_: SignedIn<Text>, request: Request, sent: Later<LossRatiosQuery>) -> Response {
   query = read_query(request, sent)
@@ -267,7 +270,7 @@ fn show_loss_ratios(_: SignedIn<Text>, request: Request, sent: Later<LossRatiosQ
 }
 
 fn loss_ratios_for(state: State, query: LossRatiosQuery, now: Moment) -> LossRatios {
-  spec day = query.as_of else state.today(now)
+  spec day = (query.as_of else none) else state.today(now)
   claim succeeds == (day <= state.today(now))
 
   // Both the claims and the premiums are as they stood on the day that was asked for.
@@ -276,10 +279,20 @@ fn loss_ratios_for(state: State, query: LossRatiosQuery, now: Moment) -> LossRat
       View.of(state, day),
       Earnings.of(state, day),
       query.large_from,
-      query.from_year,
+      result.from_year,
     )
   }
 
-  as_of = day_to_show(query.as_of, state.today(now))
-  LossRatios.of(View.of(state, as_of), Earnings.of(state, as_of), query.large_from, query.from_year)
+  // Unless a year was asked for, they start with the first claim that was known on that day.
+  claim if succeeds {
+    if query.from_year is some(asked) {
+      result.from_year == asked
+    } else {
+      loss_ratios.is_first_loss_year(result.from_year, View.of(state, day).losses)
+    }
+  }
+
+  view = View.of(state, day_to_show(query.as_of else none, state.today(now)))
+  from_year = query.from_year else loss_ratios.default_from_year(view)
+  LossRatios.of(view, Earnings.of(state, view.as_of), query.large_from, from_year)
 }

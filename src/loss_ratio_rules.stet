@@ -2,6 +2,12 @@
 // these.
 part of loss_ratios
 
+// No claim is from before `year`, and one is from it. With no claims, it's 1950.
+pub spec fn is_first_loss_year(year: Int, losses: [Loss]) -> Bool {
+  if losses.is_empty() { return year == 1950 }
+  losses.all(loss => loss.year() >= year) and losses.any(loss => loss.year() == year)
+}
+
 spec fn is_covered(year: Int, from_year: Int, as_of: Date) -> Bool {
   has_ended = year < as_of.year or (year == as_of.year and as_of.month == 12 and as_of.day == 31)
   year >= from_year and has_ended

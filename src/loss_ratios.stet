@@ -39,6 +39,7 @@ pub data Group {
 pub data LossRatios {
   as_of: Date,
   large_from: Money,
+  from_year: FromYear,
   figures: Figures,
   building_types: List<Group>,
 }
@@ -48,6 +49,14 @@ pub Figures is Json { writes_null = true }
 
 pub type FromYear = Int where 1950 <= it <= 9999
 
+// Premiums may go back further than claims, and their earlier years would pass for years with no
+// losses.
+pub fn default_from_year(view: View) -> FromYear {
+  claim is_first_loss_year(result, view.losses)
+
+  view.losses.map(loss => loss.year()).min() else 1950
+}
+
 pub fn LossRatios.of(
   view: View,
   earnings: Earnings,
@@ -56,6 +65,7 @@ pub fn LossRatios.of(
 ) -> LossRatios {
   spec all_ordinary = ordinary_of(view.losses, large_from)
   claim result.as_of == view.as_of and result.large_from == large_from
+  claim result.from_year == from_year
 
   // A type is listed, just once, if it has a covered year with claims or earnings. No other is.
   claim result.building_types.all_distinct(group => group.building_type)
@@ -130,7 +140,7 @@ pub fn LossRatios.of(
 
   listed = worst_first(groups.filter(group => group.years.size + group.unrated_years.size > 0))
   figures = total_of(listed.map(group => group.figures))
-  LossRatios { as_of: view.as_of, large_from, figures, building_types: listed }
+  LossRatios { as_of: view.as_of, large_from, from_year, figures, building_types: listed }
 }
 
 // A type that has only premiums or refunds gets an empty view.

@@ -71,7 +71,8 @@ test "a small type borrows its pattern, and its costs go by the years that are c
 
     for year in [2026, 9999] {
       expect end_of_2025("&from_year={year}").body
-        == `{"as_of":"2025-12-31","large_from":500000.00,"figures":`
+        == `{"as_of":"2025-12-31","large_from":500000.00,`
+          + "\"from_year\":{year},\"figures\":"
           + no_figures
           + `,"building_types":[]}`
     }
@@ -280,7 +281,7 @@ test "with no older claims to learn from, no cost or ratio is made up" {
     load(List.filled_by(40, n => report("c{n}", "house", "2025-03-01", "1500")))
     load(List.filled_by(40, n => payment("c{n}", "e0", "2025-06-01", "1000")))
 
-    reply = end_of_2025()
+    reply = end_of_2025("&from_year=1950")
     expect reply.json_at("figures") == reply.json_at("building_types.0.figures")
     expect reply.json_at("figures")
       == `{"earned_premium":400000.00,"ordinary_paid":40000.00,"ordinary_cost":null,`
