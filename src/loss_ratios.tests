@@ -179,6 +179,23 @@ test "by default, premium counts from the year of the first claim that was known
   })
 }
 
+test "a type with nothing paid yet costs nothing, but shows what's estimated for its rated years" {
+  with_server(() => {
+    load_houses_and_shop()
+    load(List.filled_by(10, n => report("W{n}", "warehouse", "2025-03-01", "400000")))
+    load([premium_for(2025, "warehouse", "100000"), report("W", "warehouse", "2024-03-01", "7000")])
+
+    reply = end_of_2025()
+    expect each_of(reply, "building_types", "building_type") == `"shop" "house" "warehouse"`
+    expect summary(reply, "building_types.2.") == "0.00 on 100000.00 is 0.0000"
+    expect reply.json_at("building_types.2.unrated_years") == "[2024]"
+    expect each_of(reply, "building_types", "figures.ordinary_estimated")
+      == "18000.00 240000.00 4000000.00"
+    expect by_year(reply, 0, "ordinary_estimated") == "0.00 18000.00 0.00"
+    expect reply.json_at("figures.ordinary_estimated") == "4258000.00"
+  })
+}
+
 test "a bad year, threshold or date is refused" {
   with_server(() => {
     for query in [
