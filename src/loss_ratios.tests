@@ -1,8 +1,9 @@
 import tasks
 import server/scenarios { Reply, power_loss, start }
+import ./losses { Amount }
 import ./scenes {
-  analyst, correction, load, load_house_premiums, load_houses, load_houses_and_shop, payment, post,
-  premium, premium_for, recovery, refund, refund_for, report, with_server,
+  analyst, correction, estimate, load, load_house_premiums, load_houses, load_houses_and_shop,
+  payment, post, premium, premium_for, recovery, refund, refund_for, report, with_server,
 }
 
 with scenarios
@@ -193,6 +194,37 @@ test "a type with nothing paid yet costs nothing, but shows what's estimated for
       == "18000.00 240000.00 4000000.00"
     expect by_year(reply, 0, "ordinary_estimated") == "0.00 18000.00 0.00"
     expect reply.json_at("figures.ordinary_estimated") == "4258000.00"
+  })
+}
+
+type RecentYear = Int where 2022 <= it <= 2025
+data Open { year: RecentYear, is_shop: Bool, first: Amount, revised: Amount?, paid: Amount }
+type OpenClaims = List<Open> where it.size <= 6
+
+fn Open.postings(self, id: Str) -> List<Text> {
+  date = "{@year}-03-01"
+  var postings: List<Text> = [
+    report(id, if @is_shop { "shop" } else { "house" }, date, "{@first}"),
+    payment(id, "e0", date, "{@paid}"),
+  ]
+
+  if @revised is some(amount) { postings.push(estimate(id, "e1", date, "{amount}")) }
+  postings
+}
+
+test "every rated claim's expected cost is shown once, however little has been paid" (
+  claims: OpenClaims,
+) {
+  with_server(() => {
+    load_house_premiums()
+    load([premium_for(2024, "shop", "10000")])
+    for number, open in claims { load(open.postings("c{number}")) }
+
+    reply = end_of_2025()
+    shown = json.decode<Money>(reply.json_at("figures.ordinary_estimated"))
+      + json.decode<Money>(reply.json_at("figures.large_expected"))
+    rated = claims.filter(open => not open.is_shop or open.year == 2024)
+    expect shown == rated.sum(open => max(open.revised else open.first, open.paid))
   })
 }
 

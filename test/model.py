@@ -272,7 +272,7 @@ def earned_premiums(premiums, as_of):
     return earned
 
 
-AMOUNTS = ["earned_premium", "ordinary_paid", "ordinary_cost", "large_expected", "cost"]
+AMOUNTS = ["earned_premium", "ordinary_paid", "ordinary_estimated", "ordinary_cost", "large_expected", "cost"]
 
 
 def with_ratios(amounts):
@@ -310,7 +310,9 @@ def rate_group(name, ordinary, large, earned, as_of, from_year, portfolio):
     years = []
     for year, cost in cape_cod(rated, paid, ahead).items():
         expected = sum(c.cost() for c in large if c.year == year)
-        amounts = [rated[year], paid[year], cost, expected, None if cost is None else cost + expected]
+        estimated = sum(c.cost() for c in ordinary if c.year == year)
+        whole_cost = None if cost is None else cost + expected
+        amounts = [rated[year], paid[year], estimated, cost, expected, whole_cost]
         years.append(dict(loss_year=year, figures=with_ratios(amounts)))
     loss_years = {c.year for c in ordinary + large}
     return dict(
