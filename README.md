@@ -38,8 +38,8 @@ The triangle's latest total is 1624.50. The projection doesn't know of the recov
 
 The loss ratios put the office first, since it cost 1500.00 on 1200.00 of premium, or 1.2500. The shop has earned half of its two years' cover, less half of the refund, and its `years` are:
 
-    [{"loss_year": 2025, "figures": {"earned_premium": 500.00, "ordinary_paid": 200.00, "ordinary_cost": 300.00,
-      "large_expected": 0.00, "cost": 300.00, "loss_ratio": 0.6000, "ordinary_loss_ratio": 0.6000}}]
+    [{"loss_year": 2025, "figures": {"earned_premium": 500.00, "ordinary_paid": 200.00, "ordinary_estimated": 250.00,
+      "ordinary_cost": 300.00, "large_expected": 0.00, "cost": 300.00, "loss_ratio": 0.6000, "ordinary_loss_ratio": 0.6000}}]
 
 To correct a claim's building type or loss date, send both, with an id that none of its entries or corrections has:
 
@@ -95,7 +95,8 @@ By default, `from_year` is the earliest loss year of any claim in the view, as c
 - **Ordinary costs** follow the Cape Cod method, on the projection's own steps and large losses, which `from_year` doesn't change. A type with no claims borrows every step.
   - A year's *share paid* is 1 over the product of the steps ahead of it.
   - Across a type's rated years, its *expected ratio* is the sum of ordinary paid, over the sum of earned premium × share paid.
-  - A year's `ordinary_cost` is its ordinary paid, plus earned premium × expected ratio × (1 − share paid), rounded once. So it can differ from the projection's figure. A type with nothing paid yet costs zero, however much is estimated, and where the steps ahead shrink, a year with no claims can cost less than zero.
+  - A year's `ordinary_cost` is its ordinary paid, plus earned premium × expected ratio × (1 − share paid), rounded once. So it can differ from the projection's figure. Where the steps ahead shrink, a year with no claims can cost less than zero.
+- **Compare `ordinary_cost` with `ordinary_estimated`.** A type with nothing paid yet costs zero, however much is estimated, so it can pass for the best business. `ordinary_estimated` is the sum of the ordinary claims' expected costs, as in the projection, but for rated years alone. It's shown even where `ordinary_cost` is `null`, and counts toward no cost, ratio or order.
 - **Figures.** `cost` is `ordinary_cost` plus `large_expected`. Years add up exactly to their type, and types to the portfolio. At each level, `loss_ratio` and `ordinary_loss_ratio` are `cost` and `ordinary_cost` over `earned_premium`, to four decimals. All halves round to even. Types come highest shown `loss_ratio` first, `null` last, and ties by name.
 - **No figure.** If any of a type's rated years needs a step that can't be measured, all its ordinary costs are `null`. So is a ratio with no premium, a figure that's too large to hold, and any that depends on a `null`.
 
@@ -131,7 +132,7 @@ Two things here are only tested: that the routes hand every batch to the proved 
 - A type's earned premium for a year counts each of its stored premiums and refunds that was recorded by the view's date, once. Those recorded on a later day make no difference to it.
 - The reply's `from_year` is the one that its figures use. It's the one that was sent, or else the year of the view's earliest claim, or 1950 if the view has none.
 - Just the types and years above are listed, each once, with years oldest first and types in the order above. Every claim of a covered year is in a year that's either rated or named as unrated.
-- A rated year has the premium, the ordinary paid and the large losses of just its own type and year, and a total has just its own parts'. Each ratio is its own cost over its own premium, rounded as above.
+- A rated year has the premium, the ordinary paid, the `ordinary_estimated` and the large losses of just its own type and year, and a total has just its own parts'. Each ratio is its own cost over its own premium, rounded as above.
 - Each `ordinary_cost` is the Cape Cod figure to the cent, on the steps that the projection is proved to use, and `growth_pattern` says whose they are. A figure is `null` just in the cases above.
 
 **Callers (rule 7)**

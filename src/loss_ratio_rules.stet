@@ -44,12 +44,13 @@ spec fn lists_its_years(
 spec fn has_own_amounts(year: Year, earned: Int, ordinary: [Loss], large: [Loss]) -> Bool {
   year.figures.earned_premium.units == earned
     and year.figures.ordinary_paid.units == method.paid_for_year(ordinary, year.loss_year)
-    and is_amount(year.figures.large_expected, large.sum(loss => if loss.year() == year.loss_year {
-      expected_cents(loss)
-    } else {
-      0
-    }))
+    and is_amount(year.figures.ordinary_estimated, expected_for_year(ordinary, year.loss_year))
+    and is_amount(year.figures.large_expected, expected_for_year(large, year.loss_year))
     and has_own_ratios(year.figures)
+}
+
+spec fn expected_for_year(losses: [Loss], loss_year: Int) -> Int {
+  losses.sum(loss => if loss.year() == loss_year { expected_cents(loss) } else { 0 })
 }
 
 // `own` is the group's ordinary losses, `portfolio` is every group's, and patterns have `count`
@@ -118,6 +119,7 @@ spec fn is_sum(total: Money?, parts: [Money?]) -> Bool {
 spec fn adds_up(total: Figures, parts: [Figures]) -> Bool {
   total.earned_premium.units == parts.sum(part => part.earned_premium.units)
     and total.ordinary_paid.units == parts.sum(part => part.ordinary_paid.units)
+    and is_sum(total.ordinary_estimated, parts.map(part => part.ordinary_estimated))
     and is_sum(total.ordinary_cost, parts.map(part => part.ordinary_cost))
     and is_sum(total.large_expected, parts.map(part => part.large_expected))
     and has_own_ratios(total)

@@ -19,6 +19,7 @@ pub type LossRatio = Decimal(4)
 pub data Figures {
   earned_premium: Money,
   ordinary_paid: Money,
+  ordinary_estimated: Money?,  // what the claims system expects, to compare with `ordinary_cost`
   ordinary_cost: Money?,
   large_expected: Money?,
   cost: Money?,
@@ -288,10 +289,11 @@ fn rate_years(
 
   costs = cape_cod.ordinary_costs(bases, steps)
   List.filled_by(rated.size, at => {
-    large_expected = large_expected_in(sizes.large, rated[at])
+    estimated = expected_in(sizes.ordinary, rated[at])
+    large_expected = expected_in(sizes.large, rated[at])
     Year {
       loss_year: rated[at],
-      figures: Figures.of(bases[at].earned, bases[at].paid, costs[at], large_expected),
+      figures: Figures.of(bases[at].earned, bases[at].paid, estimated, costs[at], large_expected),
     }
   })
 }
@@ -302,25 +304,23 @@ fn paid_in(view: View, year: Int) -> Money {
   view.losses.sum(loss => if loss.year() == year { loss.paid() } else { Money(0) })
 }
 
-fn large_expected_in(large: View, year: Int) -> Money? {
-  claim is_amount(result, large.losses.sum(loss => if loss.year() == year {
-    expected_cents(loss)
-  } else {
-    0
-  }))
+fn expected_in(view: View, year: Int) -> Money? {
+  claim is_amount(result, expected_for_year(view.losses, year))
 
   money_of(
-    large.losses.sum(loss => i128(if loss.year() == year { loss.expected_cost().units } else { 0 }))
+    view.losses.sum(loss => i128(if loss.year() == year { loss.expected_cost().units } else { 0 }))
   )
 }
 
 fn Figures.of(
   earned_premium: Money,
   ordinary_paid: Money,
+  ordinary_estimated: Money?,
   ordinary_cost: Money?,
   large_expected: Money?,
 ) -> Figures {
   claim result.earned_premium == earned_premium and result.ordinary_paid == ordinary_paid
+  claim result.ordinary_estimated == ordinary_estimated
   claim result.ordinary_cost == ordinary_cost and result.large_expected == large_expected
   claim has_own_ratios(result)
 
@@ -328,6 +328,7 @@ fn Figures.of(
   Figures {
     earned_premium,
     ordinary_paid,
+    ordinary_estimated,
     ordinary_cost,
     large_expected,
     cost,
@@ -349,6 +350,7 @@ fn total_of(parts: [Figures]) -> Figures {
   Figures.of(
     parts.sum(part => part.earned_premium),
     parts.sum(part => part.ordinary_paid),
+    sum_of(parts.map(part => part.ordinary_estimated)),
     sum_of(parts.map(part => part.ordinary_cost)),
     sum_of(parts.map(part => part.large_expected)),
   )

@@ -30,8 +30,9 @@ fn summary(reply: Reply, owner: Str = "") -> Text {
   "{reply.json_at("{path}.cost")} on {reply.json_at("{path}.earned_premium")} is {reply.json_at("{path}.loss_ratio")}"
 }
 
-const no_figures = `{"earned_premium":0.00,"ordinary_paid":0.00,"ordinary_cost":0.00,`
-  + `"large_expected":0.00,"cost":0.00,"loss_ratio":null,"ordinary_loss_ratio":null}`
+const no_figures = `{"earned_premium":0.00,"ordinary_paid":0.00,"ordinary_estimated":0.00,`
+  + `"ordinary_cost":0.00,"large_expected":0.00,"cost":0.00,"loss_ratio":null,`
+  + `"ordinary_loss_ratio":null}`
 
 test "costs are set against premiums, with a large loss at its expected cost" {
   with_server(() => {
@@ -333,8 +334,9 @@ test "with no older claims to learn from, no cost or ratio is made up" {
     reply = end_of_2025("&from_year=1950")
     expect reply.json_at("figures") == reply.json_at("building_types.0.figures")
     expect reply.json_at("figures")
-      == `{"earned_premium":400000.00,"ordinary_paid":40000.00,"ordinary_cost":null,`
-        + `"large_expected":0.00,"cost":null,"loss_ratio":null,"ordinary_loss_ratio":null}`
+      == `{"earned_premium":400000.00,"ordinary_paid":40000.00,"ordinary_estimated":60000.00,`
+        + `"ordinary_cost":null,"large_expected":0.00,"cost":null,"loss_ratio":null,`
+        + `"ordinary_loss_ratio":null}`
 
     for figure in ["ordinary_cost", "cost", "loss_ratio", "ordinary_loss_ratio"] {
       expect by_year(reply, 0, figure) == "null null null null"
@@ -373,7 +375,7 @@ test "a figure that's too large is null, and a total that fits isn't" {
   expect sum_of([some(most), some(0.01)]) is none and sum_of([some(1), none]) is none
   expect sum_of([some(most), some(0.01), some(-0.01)]) == most
 
-  figures = Figures.of(0.01, 0, 1, most - 1)
+  figures = Figures.of(0.01, 0, 0, 1, most - 1)
   expect figures.cost == most and figures.loss_ratio is none and figures.ordinary_loss_ratio == 100
 }
 

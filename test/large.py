@@ -93,6 +93,8 @@ def check_loss_ratios(service):
         assert [len(group["years"]) for group in reply["building_types"]] == [77] * 500
         assert reply["figures"]["earned_premium"] == PREMIUMS * MOST
         assert reply["figures"]["cost"] * 100 == CLAIMS * (MOST * 100 + 5)
+        expected = reply["figures"]["ordinary_estimated"] + reply["figures"]["large_expected"]
+        assert expected * 100 == CLAIMS * (MOST * 100 + 5)
 
 
 def check_long_claim(service):
