@@ -1,8 +1,8 @@
 import server/scenarios { Reply, anonymous }
 import ./losses { Amount }
 import ./scenes {
-  analyst, estimate, load, load_houses, load_houses_and_fire, payment, post, post_history, recovery,
-  report, with_server,
+  analyst, estimate, load, load_houses, load_houses_and_fire, load_houses_and_shop, payment, post,
+  post_history, recovery, report, with_server,
 }
 
 with scenarios
@@ -349,5 +349,79 @@ test "an estimate that was revised down doesn't keep a claim large" {
     ])
 
     expect_nothing_large("245047.62")
+  })
+}
+
+// The house claim V, whose payments were never loaded.
+fn load_bare_recovery(amount: Str) {
+  load_houses_and_shop()
+  load([report("V", "house", "2022-03-01", "0"), recovery("V", "e0", "2023-06-01", amount)])
+}
+
+fn expect_v_large(reply: Reply, paid: Str, lowest_paid: Str) {
+  expect reply.json_at("costs.final_cost") == "258000.00"
+  expect large_losses(reply)
+    == `[{"claim_id":"V","loss_date":"2022-03-01",`
+      + "\"paid\":{paid},\"peak_paid\":0.00,\"lowest_paid\":{lowest_paid},\"expected_cost\":0.00}]"
+}
+
+fn both_ratios(reply: Reply) -> Text {
+  [0, 1].map(at => reply.json_at("building_types.{at}.figures.loss_ratio")).join(" ")
+}
+
+test "a huge recovery with no payment behind it is large, and spoils no type" {
+  with_server(() => {
+    load_bare_recovery("500000")
+    expect_v_large(end_of_2025(), "-500000.00", "-500000.00")
+    expect both_ratios(analyst().get("/loss-ratios?as_of=2025-12-31")) == "0.6750 0.6000"
+    for (losses, total) in [
+      ("ordinary", "238000.00"),
+      ("large", "-500000.00"),
+      ("all", "-262000.00"),
+    ] {
+      triangle = analyst().get("/triangle?as_of=2025-12-31&losses={losses}")
+      expect triangle.json_at("latest_total") == total
+    }
+
+    a_cent_higher = "as_of=2025-12-31&large_from=500000.01"
+    projection = analyst().get("/projection?{a_cent_higher}")
+    expect large_losses(projection) == "[]" and projection.json_at("costs.final_cost") == "null"
+    ratios = analyst().get("/loss-ratios?{a_cent_higher}")
+    expect both_ratios(ratios) == "null null"
+    expect ratios.json_at("figures.ordinary_estimated") == "258000.00"
+  })
+}
+
+test "a recovery that's paid for on its own date leaves no low" {
+  with_server(() => {
+    load_bare_recovery("500000")
+    load([payment("V", "e1", "2023-06-01", "500000")])
+    expect_nothing_large("258000.00")
+  })
+}
+
+test "a recovery that's paid for a day later leaves a low" {
+  with_server(() => {
+    load_bare_recovery("500000")
+    load([payment("V", "e1", "2023-06-02", "500000")])
+    expect_v_large(end_of_2025(), "0.00", "-500000.00")
+  })
+}
+
+test "a payment raises the low only in views from the day that it was recorded" {
+  with_server(() => {
+    load_bare_recovery("500000")
+    expect post([payment("V", "e1", "2023-06-01", "500000")]).status() == 200
+    expect_v_large(end_of_2025(), "-500000.00", "-500000.00")
+    expect large_losses(analyst().get("/projection")) == "[]"
+  })
+}
+
+test "a smaller recovery with no payment behind it is ordinary, until large_from is lowered" {
+  with_server(() => {
+    load_bare_recovery("50000")
+    expect_nothing_large("191333.33")
+    lowered = analyst().get("/projection?as_of=2025-12-31&large_from=50000")
+    expect_v_large(lowered, "-50000.00", "-50000.00")
   })
 }
