@@ -201,9 +201,10 @@ pub fn View.by_size(self, large_from: Money) -> BySize {
   // No claim that's now expected to cost a large sum is among the ordinary ones.
   claim every loss in result.ordinary.losses { loss.expected_cost() < large_from }
 
-  // Nor is one that ever stood at a large sum, so no one claim puts that much into a pattern.
+  // Nor is one that ever stood at a large sum, above or below zero. So no one claim puts that much
+  // into a pattern's totals, or takes that much out.
   claim every loss in result.ordinary.losses {
-    every day: Date { cents_at_end_of(loss, day) < large_from.units }
+    every day: Date { cents_at_end_of(loss, day).abs() < large_from.units }
   }
 
   // No claim is set apart without one of those reasons.

@@ -112,12 +112,18 @@ class Claim:
     def cost(self):
         return max(self.estimate, self.paid())
 
-    def peak(self):
+    def day_ends(self):
         days = {day for day, _ in self.moves}
-        return max([0] + [sum(amount for day, amount in self.moves if day <= end) for end in days])
+        return [sum(amount for day, amount in self.moves if day <= end) for end in days]
+
+    def peak(self):
+        return max([0] + self.day_ends())
+
+    def low(self):
+        return min([0] + self.day_ends())
 
     def is_large(self, large_from):
-        return self.cost() >= large_from or self.peak() >= large_from
+        return self.cost() >= large_from or self.peak() >= large_from or self.low() <= -large_from
 
 
 def claims_known(history, as_of):
@@ -221,7 +227,7 @@ def project_group(name, ordinary, large, as_of, portfolio):
         years=years,
         large_losses=[
             dict(claim_id=c.id, loss_date=c.loss_date, paid=c.paid())
-            | dict(peak_paid=c.peak(), expected_cost=c.cost())
+            | dict(peak_paid=c.peak(), lowest_paid=c.low(), expected_cost=c.cost())
             for c in sorted(large, key=lambda c: -c.cost())
         ],
         steps=[
@@ -381,8 +387,10 @@ def main():
                     seen["only corrected claims"] += group["building_type"] == "mill"
                     seen["no figure"] += group["costs"]["final_cost"] is None
                     for loss in group["large_losses"]:
-                        seen["large by peak alone"] += loss["expected_cost"] < large_from
-                        seen["large by cost alone"] += loss["peak_paid"] < large_from
+                        sizes = dict(cost=loss["expected_cost"], peak=loss["peak_paid"])
+                        sizes |= dict(low=-loss["lowest_paid"])
+                        reasons = [name for name, size in sizes.items() if size >= large_from]
+                        seen[f"large by {' and '.join(reasons)}"] += 1
 
             claims, earned = claims_known(history, as_of), earned_premiums(premiums, as_of)
             for large_from, from_year in [(500_000, 1950), (2_000, 2021), (2_000, None)]:
@@ -398,7 +406,8 @@ def main():
     kinds = ["own", "partly_borrowed", "borrowed", "no figure"]
     kinds += ["rated on own", "rated on partly_borrowed", "rated on borrowed"]
     kinds += ["no cost", "only unrated", "partly unrated", "only corrected claims"]
-    assert all(seen[kind] for kind in kinds + ["large by peak alone", "large by cost alone"]), seen
+    kinds += ["large by cost", "large by peak", "large by low"]
+    assert all(seen[kind] for kind in kinds), seen
 
 
 main()
