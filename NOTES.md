@@ -9,7 +9,7 @@ The spec leaves these open. Each says what the program does until the owner deci
 2. A view as of a past date uses nothing recorded after it, whether a claim, an entry, a correction, a premium or a refund, also in deciding what's large and in choosing `from_year`.
 3. Nothing that was accepted is lost, altered or counted twice, however often it's sent.
 4. A group with too little history borrows the portfolio's growth pattern, and always says so.
-5. Every claim is counted once, as an ordinary loss or as a large one. One that's large by its expected cost or its peak never bends a growth pattern.
+5. Every claim is counted once, as an ordinary loss or as a large one. One that's large by its expected cost, its peak or its low never bends a growth pattern.
 6. A projection is what has been paid, grown as older years grew. Where history can't say, no figure is made up.
 7. Only the claims system can post, and only it and the analysts can read.
 8. Once a step of the portfolio's pattern has 30 paid claims behind it, no later step that rests on fewer grows or shrinks any year.
@@ -28,7 +28,7 @@ The spec leaves these open. Each says what the program does until the owner deci
 - A correction counts from the day on which it's recorded, so a view as of an earlier day still has the old type and date. Its loss date may be later than the day on which the report was recorded.
 - A report that's sent again is compared with the report as it was first sent, whatever has been corrected since.
 - A correction's refusals come in this order: `id_taken`, `unknown_claim`, `dated_in_future`, `dated_before_loss`, `too_many_types`, and a closed day. One that changes nothing is still `recorded`, and takes its id.
-- A wrong amount is offset by a recovery or a payment, which has to bear the same date, or the mistake counts as growth, and toward the claim's peak.
+- A wrong amount is offset by a recovery or a payment, which has to bear the same date, or the mistake counts as growth, and toward the claim's peak or low.
 - Cover that starts before 1950 gets 400, as such a loss date does. A premium or refund whose id is taken gets `id_taken` ahead of `bad_cover`, and `bad_cover` comes ahead of `too_many_types` and a closed day.
 - A refund names no premium, and needs none.
 - A building type counts toward the 500 once a report, a correction, a premium or a refund has named it, even if it's left with no claims.

@@ -76,10 +76,11 @@ A1 is now a shop's claim in every view, with all its payments, recoveries and es
 - **Steps.** A step's factor is one column's total over the previous one's, across the loss years that have both. A year's latest total is multiplied by the steps ahead of it, and rounded once. Nothing is added for growth beyond the portfolio's history, so the oldest year counts as finished as soon as it has ended. That holds even in books of one year, which give `null` on 31 December and just what's been paid on 1 January. A year with nothing paid yet projects to zero, however much is estimated, so compare it with `ordinary_estimated`, the sum of its claims' expected costs.
 - **The current year.** Within a year, that year's projection covers the whole year, including ordinary losses yet to happen.
 - **Growth that too few claims have shown is left out.** The portfolio's pattern ends at the first step with fewer than 30 paid claims behind it, where the step before has 30 or more. That step and all later ones are neither used nor listed for any building type, and don't count toward its label. So if claims really do grow that late, the projection misses it. The old claims still count in the triangle, in their own year's cost, and in the steps that remain. Thin steps at the start are used, as in a January view, or in books whose earlier years have fewer than 30 paid claims in all. There, one claim can still multiply a figure many times over, so look at each step's `paid_claims`.
-- **Large losses.** A claim is large if its expected cost or its peak is `large_from` or more, in the projection and in the triangle's `losses` filter. It's then left out of every pattern, listed by itself with its `paid`, `peak_paid` and `expected_cost`, costliest first, and added to `final_cost` at its expected cost, even if that's zero. Nothing is added for large losses that aren't yet known.
+- **Large losses.** A claim is large if its expected cost or its peak is `large_from` or more, or its low is minus `large_from` or lower. That holds in the projection, the loss ratios and the triangle's `losses` filter. It's then left out of every pattern, listed by itself with its `paid`, `peak_paid`, `lowest_paid` and `expected_cost`, costliest first, and added to `final_cost` at its expected cost, even if that's zero. Nothing is added for large losses that aren't yet known.
   - Its *expected cost* is its latest estimate, or what's been paid if that's more. So an estimate that has been revised down doesn't keep a claim large.
   - Its *peak* is the highest that its payments less recoveries stood at the end of any day, going by the entries' own dates, and never less than zero. It uses just the entries recorded by `as_of`. So a wrong amount that's offset on its own date leaves no peak, once the offset is recorded.
-  - A claim that stays under `large_from` on both counts is ordinary, however much is recovered, and can still bend small books. Beside four years that cost 60,000 each, one that's paid just under 500,000 and wholly recovered can take the total from 240,000 to about 144,000. For such books, ask with a lower `large_from`.
+  - Its *low* is the lowest that they stood at the end of any day, and never more than zero. Dates and recorded days count as for its peak. So a huge recovery whose payments were never loaded makes a claim large.
+  - A claim that stays inside all three bounds is ordinary, and can still bend small books. Beside four years that cost 60,000 each, one that's paid just under 500,000 and wholly recovered can take the total from 240,000 to about 144,000. For such books, ask with a lower `large_from`.
 - **Borrowing.** A building type uses its own step if 3 earlier loss years have a positive total, and 30 paid claims are behind that step. Otherwise it takes the whole portfolio's, and the step says `is_borrowed`. The type's `growth_pattern` is `own`, `partly_borrowed` or `borrowed`.
 - **No figure.** If a year needs a step that even the portfolio can't measure, its projection is `null`, as is every total that includes it. But if such a step follows one that can be measured, the pattern ends there, and years count as finished at that age. Early in a year, that year's figure rests on a few days' payments, so prefer a view as of the last 31 December.
 
@@ -121,8 +122,8 @@ Two things here are only tested: that the routes hand every batch to the proved 
 - A claim's reply has that claim's type, loss date, totals and latest estimate, as they stood on the day.
 
 **Projections (rules 4, 5, 6 and 8).** src/method.stet and src/projection_rules.stet state the method apart from the code, and the projection that the route works out is proved to follow it:
-- Each claim is in one building type and one loss year, and is large just if its expected cost or its peak reaches `large_from`. The claims and the money paid add up to the view's, and each large loss is listed once, under its own type, with its own peak.
-- Steps, paid claims and paid years are measured on ordinary losses alone, and none of those stood at `large_from` or more at the end of any day.
+- Each claim is in one building type and one loss year, and is large just if its expected cost or its peak reaches `large_from`, or its low reaches minus that. The claims and the money paid add up to the view's, and each large loss is listed once, under its own type, with its own peak and low.
+- Steps, paid claims and paid years are measured on ordinary losses alone, and none of those stood `large_from` or more above or below zero at the end of any day.
 - A type uses its own step just when it has the years and claims for it and can measure it, and otherwise the portfolio's. Each step's `is_borrowed` and the type's `growth_pattern` say which.
 - Every pattern ends just where the method says. Once a step of the portfolio's has 30 paid claims behind it, no later step of any type's has fewer.
 - A year's projection is what it has paid, grown by just the steps ahead of it, to half a cent. Totals are the exact sums of their parts. A figure is `null` only if it needs a step that can't be measured, or its amounts are too large to hold. A total is `null` whenever one of its parts is.

@@ -85,35 +85,41 @@ pub fn Loss.expected_cost(self) -> Money {
   max(@estimate(), @paid())
 }
 
-// The highest that payments less recoveries stood at the end of any day, and at least zero.
-pub fn Loss.peak_paid(self) -> Money {
-  claim result.units == peak_cents(self)
+pub data PaidRange { low: Money, peak: Money }
+
+// The lowest and the highest that payments less recoveries stood at the end of any day. They stood
+// at zero before the first entry.
+pub fn Loss.paid_range(self) -> PaidRange {
+  claim result.low.units == low_cents(self) and result.peak.units == peak_cents(self)
 
   by_date = @entries.sorted_by(entry => entry.date)
-  var paid = Money(0), peak = Money(0)
+  var paid = Money(0), low = Money(0), peak = Money(0)
   for at, entry in by_date {
     invariant paid.units == by_date[..at].sum(done => done.net().units)
-    invariant 0 <= peak.units <= peak_cents(self)
+    invariant low_cents(self) <= low.units <= 0 <= peak.units <= peak_cents(self)
     invariant every i in 0..at {
       (at < by_date.size and by_date[i].date == by_date[at].date)
-        or cents_at_end_of(self, by_date[i].date) <= peak.units
+        or low.units <= cents_at_end_of(self, by_date[i].date) <= peak.units
     }
 
     paid += entry.net()
     ends_day = at + 1 == by_date.size or by_date[at + 1].date > entry.date
     if ends_day {
       proof day_ends_at(self, by_date, at)
+      low = min(low, paid)
       peak = max(peak, paid)
     }
   }
 
-  peak
+  PaidRange { low, peak }
 }
 
 pub fn Loss.is_large(self, large_from: Money) -> Bool {
   claim result == counts_as_large(self, large_from)
 
-  @expected_cost() >= large_from or @peak_paid() >= large_from
+  if @expected_cost() >= large_from { return true }
+  range = @paid_range()
+  range.peak >= large_from or range.low <= -large_from
 }
 
 pub spec fn cents(loss: Loss, kind: Kind) -> Int {
@@ -160,6 +166,29 @@ spec fn highest_on_dates_of(loss: Loss, entries: [Entry]) -> Int {
   max(highest_on_dates_of(loss, entries[..entries.size - 1]), cents_at_end_of(loss, last.date))
 }
 
+// The lowest that they stood on any day, or zero.
+pub spec fn low_cents(loss: Loss) -> Int {
+  claim result <= 0
+  claim every day: Date { cents_at_end_of(loss, day) >= result } by {
+    moves_only_with_entries(loss, day)
+  }
+
+  claim result == 0 or any entry in loss.entries { cents_at_end_of(loss, entry.date) == result }
+
+  lowest_on_dates_of(loss, loss.entries)
+}
+
+spec fn lowest_on_dates_of(loss: Loss, entries: [Entry]) -> Int {
+  claim result <= 0
+  claim every entry in entries { cents_at_end_of(loss, entry.date) >= result }
+  claim result == 0 or any entry in entries { cents_at_end_of(loss, entry.date) == result }
+
+  last = entries.last() else return 0
+  min(lowest_on_dates_of(loss, entries[..entries.size - 1]), cents_at_end_of(loss, last.date))
+}
+
 pub spec fn counts_as_large(loss: Loss, large_from: Money) -> Bool {
-  expected_cents(loss) >= large_from.units or peak_cents(loss) >= large_from.units
+  expected_cents(loss) >= large_from.units
+    or peak_cents(loss) >= large_from.units
+    or low_cents(loss) <= -large_from.units
 }

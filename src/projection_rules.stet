@@ -114,6 +114,7 @@ spec fn lists_large_losses(listed: [LargeLoss], large: [Loss]) -> Bool {
         shown.loss_date,
         shown.paid.units,
         shown.peak_paid.units,
+        shown.lowest_paid.units,
         shown.expected_cost.units,
       )
     ),
@@ -123,6 +124,7 @@ spec fn lists_large_losses(listed: [LargeLoss], large: [Loss]) -> Bool {
         loss.report.loss_date,
         paid_cents(loss),
         peak_cents(loss),
+        low_cents(loss),
         expected_cents(loss),
       )
     ),

@@ -5,7 +5,7 @@ part projection_rules, proofs/projections
 import json { Json }
 import time { Date }
 import ./growth
-import ./losses { Loss, Money, expected_cents, paid_cents, peak_cents }
+import ./losses { Loss, Money, expected_cents, low_cents, paid_cents, peak_cents }
 import ./method
 import ./patterns { History, Label, Pattern, Portfolio }
 import ./proofs/sums { just_one, sum_by_keys }
@@ -31,6 +31,7 @@ pub data LargeLoss {
   loss_date: Date,
   paid: Money,
   peak_paid: Money,
+  lowest_paid: Money,
   expected_cost: Money,
 }
 
@@ -282,12 +283,16 @@ fn total_of(parts: [Costs]) -> Costs {
 fn largest_first(large: [Loss]) -> List<LargeLoss> {
   claim lists_large_losses(result, large)
 
-  shown = large.map(loss => LargeLoss {
-    claim_id: loss.claim_id,
-    loss_date: loss.report.loss_date,
-    paid: loss.paid(),
-    peak_paid: loss.peak_paid(),
-    expected_cost: loss.expected_cost(),
+  shown = large.map(loss => {
+    range = loss.paid_range()
+    LargeLoss {
+      claim_id: loss.claim_id,
+      loss_date: loss.report.loss_date,
+      paid: loss.paid(),
+      peak_paid: range.peak,
+      lowest_paid: range.low,
+      expected_cost: loss.expected_cost(),
+    }
   })
 
   shown.sorted_by(loss => -loss.expected_cost)

@@ -71,7 +71,7 @@ test "a large loss is shown apart, and bends no pattern" {
 
     expect reply.json_at("building_types.0.large_losses")
       == `[{"claim_id":"fire","loss_date":"2024-03-01","paid":1500000.00,`
-        + `"peak_paid":1500000.00,"expected_cost":2000000.00}]`
+        + `"peak_paid":1500000.00,"lowest_paid":0.00,"expected_cost":2000000.00}]`
 
     expect reply.json_at("costs.final_cost") == "2020130.00"
   })
@@ -253,8 +253,9 @@ test "late money on a few old claims changes the final cost by just that much" (
 fn large_losses(reply: Reply) -> Text { reply.json_at("building_types.0.large_losses") }
 
 fn fire_listed_with(paid: Str, peak_paid: Str, expected_cost: Str) -> Text {
-  figures = "\"paid\":{paid},\"peak_paid\":{peak_paid},\"expected_cost\":{expected_cost}"
-  `[{"claim_id":"FIRE","loss_date":"2023-03-01",` + figures + `}]`
+  `[{"claim_id":"FIRE","loss_date":"2023-03-01",`
+    + "\"paid\":{paid},\"peak_paid\":{peak_paid},\"lowest_paid\":0.00,"
+    + "\"expected_cost\":{expected_cost}}]"
 }
 
 test "a large loss that's mostly recovered stays large, and shrinks no other year" {

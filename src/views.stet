@@ -210,7 +210,7 @@ pub fn View.by_size(self, large_from: Money) -> BySize {
   // No claim is set apart without one of those reasons.
   claim every loss in result.large.losses {
     loss.expected_cost() >= large_from
-      or any day: Date { cents_at_end_of(loss, day) >= large_from.units }
+      or any day: Date { cents_at_end_of(loss, day).abs() >= large_from.units }
   }
 
   // Each side has just the claims of its size.

@@ -111,7 +111,7 @@ def check_long_claim(service):
 
     reply = timed("one long claim", lambda: service.get(f"/projection?large_from={2 * MOST}"))
     [listed] = reply["building_types"][0]["large_losses"]
-    assert listed["paid"] == 0 and listed["peak_paid"] == ENTRIES // 2 * MOST, listed
+    assert listed["paid"] == listed["lowest_paid"] == 0 and listed["peak_paid"] == ENTRIES // 2 * MOST, listed
 
 
 def post_corrections(service, corrections):
