@@ -1,7 +1,7 @@
 import server/scenarios { anonymous, day, move_clock }
 import ./scenes {
-  analyst, batch, claims_system, estimate, load_houses_and_fire, payment, post, post_history,
-  recovery, report, with_server,
+  analyst, batch, claims_system, estimate, load, load_houses_and_fire, load_houses_and_shop,
+  payment, post, post_history, recovery, report, with_server,
 }
 
 with scenarios
@@ -52,6 +52,48 @@ test "a past view of a claim leaves out what was recorded later, however it's da
     expect analyst().get("/claims/c1?as_of=2027-03-02").json_at("paid") == "30.00"
     expect analyst().get("/claims/c1?as_of=2027-02-28").status() == 404
     expect analyst().get("/claims/c1?as_of=2027-03-03").status() == 400
+  })
+}
+
+fn load_small_claim(id: Str) {
+  load([report(id, "house", "2025-03-01", "700"), payment(id, "e0", "2025-06-01", "300")])
+}
+
+fn expect_small_claim(id: Str) {
+  reply = analyst().get("/claims?claim_id={id.percent_encode()}")
+  expect reply.status() == 200 and reply.text_at("claim_id") == id
+  expect reply.json_at("paid") == "300.00" and reply.json_at("estimate") == "700.00"
+}
+
+test "a claim whose id can't be in a path is looked up by a query" {
+  with_server(() => {
+    load_houses_and_shop()
+    ids = [".", "..", "a/../b", "..;", "a+b&c=d"]
+    for id in ids { load_small_claim(id) }
+    for id in ids { expect_small_claim(id) }
+
+    expect analyst().get("/claims?claim_id=S").body == analyst().get("/claims/S").body
+    expect analyst().get("/claims?claim_id=S&as_of=2025-12-31").body
+      == analyst().get("/claims/S?as_of=2025-12-31").body
+  })
+}
+
+test "a lookup by query needs a token, and just one id, of a claim that was known by then" {
+  with_server(() => {
+    load_houses_and_shop()
+    for query in ["claim_id=NONE", "claim_id=S&as_of=2025-12-30", "claim_id=no+such+id"] {
+      reply = analyst().get("/claims?{query}")
+      expect reply.status() == 404 and reply.text_at("error") == "not_found"
+    }
+
+    for query in ["", "?claim_id=", "?claim_id=S&claim_id=S", "?claim_id=S&as_of=2027-03-02"] {
+      expect analyst().get("/claims{query}").status() == 400
+    }
+
+    expect_unknown_name("/claims?claim_id=S&asof=1", "asof")
+    expect_unknown_name("/claims/S?claim_id=S", "claim_id")
+    expect anonymous().get("/claims?claim_id=S").status() == 401
+    expect claims_system().get("/claims?claim_id=S").status() == 200
   })
 }
 
