@@ -1,4 +1,5 @@
 import server/scenarios { anonymous, day, move_clock }
+import ./losses { Reference }
 import ./scenes {
   analyst, batch, claims_system, estimate, load, load_houses_and_fire, load_houses_and_shop,
   payment, post, post_history, recovery, report, with_server,
@@ -56,7 +57,8 @@ test "a past view of a claim leaves out what was recorded later, however it's da
 }
 
 fn load_small_claim(id: Str) {
-  load([report(id, "house", "2025-03-01", "700"), payment(id, "e0", "2025-06-01", "300")])
+  escaped = id.replace(`\`, `\\`).replace(`"`, `\"`)
+  load([report(escaped, "house", "2025-03-01", "700"), payment(escaped, "e0", "2025-06-01", "300")])
 }
 
 fn expect_small_claim(id: Str) {
@@ -75,6 +77,13 @@ test "a claim whose id can't be in a path is looked up by a query" {
     expect analyst().get("/claims?claim_id=S").body == analyst().get("/claims/S").body
     expect analyst().get("/claims?claim_id=S&as_of=2025-12-31").body
       == analyst().get("/claims/S?as_of=2025-12-31").body
+  })
+}
+
+test "a claim can be looked up, whatever id it was accepted with" (id: Reference) {
+  with_server(() => {
+    load_small_claim(id)
+    expect_small_claim(id)
   })
 }
 
