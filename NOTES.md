@@ -18,6 +18,7 @@ The spec leaves these open. Each says what the program does until the owner deci
 11. Every cent of a premium or refund is earned in exactly one year, however often it's sent.
 12. A claim is counted under one building type and one loss year, never under both its old and its new.
 13. A correction that's sent again changes nothing.
+14. Every accepted claim can be looked up.
 
 ## Other rules
 - A posting is "recorded" on the day, in UTC, on which this service saved it, whatever date it bears. Only history keeps the claims system's own days.
@@ -47,6 +48,6 @@ The spec leaves these open. Each says what the program does until the owner deci
 - `as_of` can't be in the future. Today's view changes as postings arrive, and a posting that's being saved at midnight belongs to the day that's ending.
 - An unknown query name is refused ahead of a bad value or an unknown claim. Names are compared, and given in `field`, after percent-decoding. The empty name in `?=5` is unknown too, but a spare `&` names nothing.
 - A query name that's sent twice gets 400, as does an empty `losses`, `large_from` or `from_year`. A triangle of `all` losses takes `large_from`, and is the same for any.
-- A claim id that's `.` or `..`, or has either between slashes or backslashes, is accepted and counted, but `GET /claims/ID` refuses it with 400 `odd_path`.
+- A `claim_id` in a query that no report may have, such as one with a space, gets 404, unless it's empty.
 - If the clock is set back, "today" stays at the last day on which anything was recorded until the clock catches up. So keep the clock right: a posting made while it's far ahead moves the books to that day.
-- The books hold up to 500 building types, 50 million claims, 50 million entries, and 50 million premiums and refunds together, if memory allows. Only memory limits corrections. A triangle, a projection or a view of loss ratios may use all the memory that the service can spare, and is given up after 30 minutes.
+- The books hold up to 500 building types, 50 million claims, 50 million entries, and 50 million premiums and refunds together, if memory allows. Only memory limits corrections. A triangle, a projection, a view of loss ratios or a lookup by `claim_id` may use all the memory that the service can spare, and is given up after 30 minutes.

@@ -63,12 +63,13 @@ A1 is now a shop's claim in every view, with all its payments, recoveries and es
 | `GET /triangle` | either | Running totals of payments less recoveries. Takes `as_of`, `building_type`, `losses` (`all`, `ordinary` or `large`) and `large_from` |
 | `GET /projection` | either | Costs for the portfolio, each building type and each of its loss years, with each type's growth pattern and large losses. Takes `as_of` and `large_from` |
 | `GET /loss-ratios` | either | Costs against earned premium, for the portfolio, each building type and each of its rated years, with the worst type first. Takes `as_of`, `large_from` and `from_year` (1950 to 9999) |
-| `GET /claims/ID` | either | One claim's totals and estimate. Takes `as_of`. Send a slash in the id as %2F |
+| `GET /claims?claim_id=ID` | either | One claim's totals and estimate, for any claim that was accepted. Takes `as_of`. Percent-encode the id, since a bare `+` means a space. A missing or empty id gets 400 |
+| `GET /claims/ID` | either | The same, with a slash in the id sent as %2F. But an id such as `..`, `a/../b` or `..;` gets 400 `odd_path`, and a claim of well over a million entries gets 507 |
 | `GET /healthz` | anyone | Says whether the service is up |
 
 `as_of` is a day in UTC, today by default, and `large_from` is 500000 by default. Amounts run from 0 to 1,000,000,000, in whole cents. Ids are up to 64 ASCII characters with no spaces, and an entry's or a correction's `id` only has to be unique within its claim. Premiums and refunds share one set of ids, apart from claims'. Their cover includes both days, starts in 1950 or later, may lie in the future, and gets 422 `bad_cover` unless it's 1 to 3,660 days long. A building type is up to 40 of a-z, 0-9, _ and -. A refusal has an `error` code and a `message`, and a `field` if one is at fault, such as `postings[3]`.
 
-`GET /triangle`, `/projection`, `/loss-ratios` and `/claims/ID` refuse a query name that they don't take, even with an empty value: 400, with `error` `unknown_name` and `field` the first such name. Names are case-sensitive. A caller with no valid token still gets 401. An empty `as_of` or `building_type` means the default, on a route that takes it. The other routes don't look at the query.
+`GET /triangle`, `/projection`, `/loss-ratios`, `/claims` and `/claims/ID` refuse a query name that they don't take, even with an empty value: 400, with `error` `unknown_name` and `field` the first such name. Names are case-sensitive. A caller with no valid token still gets 401. An empty `as_of` or `building_type` means the default, on a route that takes it. The other routes don't look at the query.
 
 ## The method
 
@@ -144,6 +145,7 @@ Two things here are only tested: that the routes hand every batch to the proved 
 
 **Only tested**
 - What lies between HTTP and the proved functions: reading a request, what each analyst's handler passes on, a refusal's status and code, and the JSON that's sent. src/books.tests and src/corrections.tests compare generated postings, repeats and power cuts with a plain list. src/analyst_routes.tests sends generated queries, with right and wrong names. test/model.py compares every figure of the triangle, the projection and the loss ratios with a separate model in exact fractions.
+- That every accepted claim can be looked up (rule 14). src/analyst_routes.tests draws ids, and test/lookups.py tries odd ones, and a claim of 2 million entries, on the built program.
 - That a refused batch saves none of its postings, and that an accepted one survives races, crashes and full disks.
 - Reading the lists of tokens, that a listed token is let in, and that the server is set to turn an analyst away from the claims system's routes.
 - That a claim's loss year is the year of its loss date, that a projection's half a cent goes to the even cent, and that its building types are in the order of their names.

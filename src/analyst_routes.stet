@@ -18,9 +18,11 @@ import ./views { View, large_of, of_type, ordinary_of }
 pub fn add_routes(edit router: http.Router<Text>) {
   router.read("GET /claims/:id*", show_claim)
 
-  // These go through the whole of the books, which only grow, so they may use all the memory that
-  // the process can spare. With a `time_limit`, `cpu` only limits each stretch between pauses.
+  // These go through the whole of the books, or of a claim of any length, so they may use all the
+  // memory that the process can spare. With a `time_limit`, `cpu` only limits each stretch between
+  // pauses.
   router.with(http.Options { cpu: 10s, time_limit: 30m, memory: system.no_limit }, group => {
+    group.read("GET /claims", look_up_claim)
     group.read("GET /triangle", show_triangle)
     group.read("GET /projection", show_projection)
     group.read("GET /loss-ratios", show_loss_ratios)
@@ -89,11 +91,23 @@ fn show_claim(
 ) -> ClaimReply {
   query = read_query(request, sent)
   now = Clock.now()
-  database.read(request, state => ClaimReply.of(state, id.text, query, now))
+  database.read(request, state => ClaimReply.of(state, id.text, query.as_of, now))
 }
 
-fn ClaimReply.of(state: State, id: Str, query: ClaimQuery, now: Moment) -> ClaimReply {
-  spec day = query.as_of else state.today(now)
+// An id that no report may have isn't found, as in a path.
+type WantedId = Text where not it.is_empty(), "can't be empty"
+
+data LookupQuery is http.Query { claim_id: WantedId, as_of: Date? }
+
+// A query can carry any id, but the library refuses a path with one such as `..`.
+fn look_up_claim(_: SignedIn<Text>, request: Request, sent: Later<LookupQuery>) -> ClaimReply {
+  query = read_query(request, sent)
+  now = Clock.now()
+  database.read(request, state => ClaimReply.of(state, query.claim_id, query.as_of, now))
+}
+
+fn ClaimReply.of(state: State, id: Str, asked_day: Date?, now: Moment) -> ClaimReply {
+  spec day = asked_day else state.today(now)
   claim succeeds
     == (day <= state.today(now)
       and state.reports.row(id) is some(report)
@@ -112,7 +126,7 @@ fn ClaimReply.of(state: State, id: Str, query: ClaimQuery, now: Moment) -> Claim
       and result.estimate.units == estimate_cents(loss)
   }
 
-  as_of = day_to_show(query.as_of, state.today(now))
+  as_of = day_to_show(asked_day, state.today(now))
   loss = error.found(views.loss_as_of(state, id, as_of))
   ClaimReply {
     as_of,

@@ -215,6 +215,7 @@ table Route   | path: Str      | takes: [Str] {
   projection  | "/projection"  | ["as_of", "large_from"]
   loss_ratios | "/loss-ratios" | ["as_of", "large_from", "from_year"]
   one_claim   | "/claims/c1"   | ["as_of"]
+  lookup      | "/claims"      | ["claim_id", "as_of"]
 }
 
 table Name      | good_value: Str {
@@ -223,6 +224,7 @@ table Name      | good_value: Str {
   losses        | "large"
   large_from    | "5"
   from_year     | "2024"
+  claim_id      | "c1"
 }
 
 type ShortText = Text where it.size <= 20
@@ -261,7 +263,8 @@ test "a query is refused for its first unknown name, whatever else it has" (
     if names.first_where(name => not route.takes.has(name)) is some(unknown) {
       expect_unknown_name(target, unknown)
     } else if Set.of(names).size == names.size and sent.all(part => part is (:right(_), :good)) {
-      expect analyst().get(target).status() == 200
+      lacks_id = route == :lookup and not names.has("claim_id")
+      expect analyst().get(target).status() == if lacks_id { 400 } else { 200 }
     } else {
       expect not analyst().get(target).contains("unknown_name")
     }

@@ -80,13 +80,18 @@ test "every route but the health check needs a token that was issued" {
         expect stranger.post(path, batch(postings)).status() == 401
       }
 
-      for path in ["/triangle", "/projection", "/loss-ratios", "/claims/c1", "/claims/other"] {
+      for path in [
+        "/triangle", "/projection", "/loss-ratios", "/claims/c1", "/claims/other",
+        "/claims?claim_id=c1",
+      ] {
         expect stranger.get(path).status() == 401
       }
     }
 
     for caller in [analyst(), claims_system()] {
-      for path in ["/triangle", "/projection", "/loss-ratios", "/claims/c1"] {
+      for path in [
+        "/triangle", "/projection", "/loss-ratios", "/claims/c1", "/claims?claim_id=c1",
+      ] {
         expect caller.get(path).status() == 200
       }
     }
