@@ -1,8 +1,7 @@
 # Notes
 
 ## Open questions
-The spec leaves these open. Each says what the program does until the owner decides.
-- **May a correction move a loss date past an entry that its claim already has?** No, since no entry may be dated before its loss: it gets 422 `dated_before_loss`. Entries can't be corrected, so one whose own date was typed too early limits its claim's loss date for good, even if it's an estimate or has been offset.
+None.
 
 ## What must always hold
 1. The triangle's latest totals equal payments minus recoveries, to the cent.

@@ -48,7 +48,7 @@ To correct a claim's building type or loss date, send both, with an id that none
 
 A1 is now a shop's claim in every view, with all its payments, recoveries and estimates, and its new entries are checked against that loss date. Of a claim's corrections, the one that arrived last counts.
 - **A view as of a day before the correction was recorded doesn't change.** So as of 2025-12-31, A1 is still an office's.
-- **A loss can't be moved past one of its claim's entries.** That gets 422 `dated_before_loss`.
+- **A loss can't be moved past one of its claim's entries.** That gets 422 `dated_before_loss`. Entries can't be corrected, so a claim whose loss and entry were both typed as 2015 can't be moved to 2025, even if the entry is an estimate or has been offset.
 - A move to a later date reads all of the claim's entries. A batch that would read more than about 25 million gets 422 `over_cpu` and saves nothing, so send such corrections a few at a time.
 - Premiums aren't corrected. Send a refund and a new premium.
 
