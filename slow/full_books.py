@@ -1,7 +1,7 @@
 #!/usr/bin/env python3
 """Checks that books which were accepted can also be viewed, at sizes that are too slow for the
 gate, up to the most entries and premiums that the books hold. Run `stet build` first. It takes about
-ten minutes, and needs a machine with 24 GB of memory.
+fifteen minutes, and needs a machine with 24 GB of memory.
 """
 import os
 import socket
@@ -118,6 +118,31 @@ def check_books(claims, payments):
         assert len(view(service, "/projection")["building_types"]) == 7
 
 
+def check_longest_claim():
+    entries = 50_000_000
+    print(f"one claim, with {entries:,} entries", flush=True)
+
+    def post_batch(first):
+        postings = [
+            f'{{"type":"recovery","claim_id":"..","id":"{number}","date":"2025-06-01","amount":{MOST}}}'
+            for number in range(first, first + 1000)
+        ]
+        body = f'{{"recorded_on":"2025-12-31","postings":[{",".join(postings)}]}}'
+        reply = service.call("/history", CLAIMS_TOKEN, body.encode())
+        assert reply == (200, dict(recorded=1000, repeated=0)), reply
+
+    with tempfile.TemporaryDirectory() as folder, chdir(folder), Service() as service:
+        report = dict(type="report", claim_id="..", building_type="shop", estimate=0)
+        report |= dict(loss_date="2025-03-01")
+        assert service.post("/history", recorded_on="2025-12-31", postings=[report])[0] == 200
+        with ThreadPoolExecutor(4) as pool:
+            list(pool.map(post_batch, range(0, entries, 1000)))
+
+        assert view(service, "/claims", "claim_id=..")["paid"] == -entries * MOST
+        [group] = view(service, "/projection")["building_types"]
+        assert group["large_losses"][0]["lowest_paid"] == -entries * MOST
+
+
 def check_most_premiums():
     premiums = 50_000_000
     print(f"{premiums:,} premiums", flush=True)
@@ -135,6 +160,7 @@ def main():
 
     check_books(claims=3_000_000, payments=4)
     check_books(claims=5_000_000, payments=10)
+    check_longest_claim()
     check_most_premiums()
 
 
