@@ -6,18 +6,16 @@ None.
 ## What must always hold
 1. The triangle's latest totals equal payments minus recoveries, to the cent.
 2. A view as of a past date uses nothing recorded after it, whether a claim, an entry, a correction, a premium or a refund, also in deciding what's large and in choosing `from_year`.
-3. Nothing that was accepted is lost, altered or counted twice, however often it's sent.
+3. Nothing that was accepted is lost, altered or counted twice. A posting that's sent again changes nothing, even a correction that a later one has replaced.
 4. A group with too little history borrows the portfolio's growth pattern, and always says so.
-5. Every claim is counted once, as an ordinary loss or as a large one. One that's large by its expected cost, its peak or its low never bends a growth pattern.
+5. Every claim is counted once: under one building type and one loss year, however it has been corrected, and as either an ordinary loss or a large one. One that's large by its expected cost, its peak or its low never bends a growth pattern.
 6. A projection is what has been paid, grown as older years grew. Where history can't say, no figure is made up.
 7. Only the claims system can post, and only it and the analysts can read.
 8. Once a step of the portfolio's pattern has 30 paid claims behind it, no later step that rests on fewer grows or shrinks any year.
 9. No analyst gets figures for a query that was partly ignored.
 10. A ratio sets costs against the premium of exactly the same types and years. A covered year whose claims are left out is always named.
-11. Every cent of a premium or refund is earned in exactly one year, however often it's sent.
-12. A claim is counted under one building type and one loss year, never under both its old and its new.
-13. A correction that's sent again changes nothing.
-14. Every accepted claim can be looked up.
+11. Every cent of a premium or refund is earned in exactly one year.
+12. Every accepted claim can be looked up.
 
 ## Other rules
 - A posting is "recorded" on the day, in UTC, on which this service saved it, whatever date it bears. Only history keeps the claims system's own days.
@@ -46,7 +44,7 @@ None.
 - A projection lists only the loss years in which a type has claims. A triangle has a row for every year from its first loss, and none if no claim matches.
 - `as_of` can't be in the future. Today's view changes as postings arrive, and a posting that's being saved at midnight belongs to the day that's ending.
 - An unknown query name is refused ahead of a bad value or an unknown claim. Names are compared, and given in `field`, after percent-decoding. The empty name in `?=5` is unknown too, but a spare `&` names nothing.
-- A query name that's sent twice gets 400, as does an empty `losses`, `large_from` or `from_year`. A triangle of `all` losses takes `large_from`, and is the same for any.
+- A query name that's sent twice gets 400, except that an `as_of` or a `building_type` that's empty both times gets the default. An empty `losses`, `large_from` or `from_year` gets 400. A triangle of `all` losses takes `large_from`, and is the same for any.
 - A `claim_id` in a query that no report may have, such as one with a space, gets 404, unless it's empty.
 - If the clock is set back, "today" stays at the last day on which anything was recorded until the clock catches up. So keep the clock right: a posting made while it's far ahead moves the books to that day.
 - The books hold up to 500 building types, 50 million claims, 50 million entries, and 50 million premiums and refunds together, if memory allows. Only memory limits corrections. A triangle, a projection, a view of loss ratios or a lookup by `claim_id` may use all the memory that the service can spare, and is given up after 30 minutes.

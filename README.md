@@ -106,7 +106,7 @@ By default, `from_year` is the earliest loss year of any claim in the view, as c
 
 The numbers are those of the rules in NOTES.md. The proofs trust Stet's own libraries, such as the store. They don't promise that a request gets an answer: one that runs out of room, memory or time, or whose sums overflow, gets an error and no figure. A *view* is the books as of one day, which is what every analyst's route starts from.
 
-**Postings (rules 3 and 13)**
+**Postings (rule 3)**
 - Every posting of an accepted batch is stored with its fields as they were sent, and no other report, entry, correction, premium or refund is added. The receipt counts each posting once, and calls it recorded just if it added a row.
 - A posting that's sent again changes nothing, on any day, even a correction that a later one has replaced.
 - A new posting is accepted just if its id is free, its dates fit, its day is still open, and it doesn't name a 501st building type. An entry or a correction also needs its claim to have been reported.
@@ -115,7 +115,7 @@ The numbers are those of the rules in NOTES.md. The proofs trust Stet's own libr
 
 Two things here are only tested: that the routes hand every batch to the proved code, and that its postings are recorded in the order that they were sent. That order decides which counts, if one batch has two corrections of a claim, or two of its estimates with one date.
 
-**Views and triangles (rules 1, 2 and 12)**
+**Views and triangles (rules 1, 2 and 5)**
 - A view has exactly the claims and entries that were recorded by its date, each once.
 - A corrected claim has the building type and loss date of the last correction that was recorded by then, and is never counted under its old ones too. Nothing else is altered.
 - Nothing recorded on a later day makes any difference to a view. But today's can still change, and while history is loading, so can those from the last day loaded onward.
@@ -145,7 +145,7 @@ Two things here are only tested: that the routes hand every batch to the proved 
 
 **Only tested**
 - What lies between HTTP and the proved functions: reading a request, what each analyst's handler passes on, a refusal's status and code, and the JSON that's sent. src/books.tests and src/corrections.tests compare generated postings, repeats and power cuts with a plain list. src/analyst_routes.tests sends generated queries, with right and wrong names. test/model.py compares every figure of the triangle, the projection and the loss ratios with a separate model in exact fractions.
-- That every accepted claim can be looked up (rule 14). src/analyst_routes.tests draws ids, and test/lookups.py tries odd ones, and a claim of 2 million entries, on the built program.
+- That every accepted claim can be looked up (rule 12). src/analyst_routes.tests draws ids, and test/lookups.py tries odd ones, and a claim of 2 million entries, on the built program.
 - That a refused batch saves none of its postings, and that an accepted one survives races, crashes and full disks.
 - Reading the lists of tokens, that a listed token is let in, and that the server is set to turn an analyst away from the claims system's routes.
 - That a claim's loss year is the year of its loss date, that a projection's half a cent goes to the even cent, and that its building types are in the order of their names.
