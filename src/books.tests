@@ -1,7 +1,9 @@
 // The proofs stop at the handlers, so these go through the real routes.
 import tasks
 import server/scenarios { day, move_clock, power_loss, start }
-import ./scenes { analyst, estimate, payment, post, post_history, recovery, report, with_server }
+import ./scenes {
+  analyst, estimate, payment, post, post_history, receipt_or_code, recovery, report, with_server,
+}
 
 with scenarios
 
@@ -56,8 +58,7 @@ fn march(day_number: Int) -> Text { "2027-03-{day_number.zero_pad(2)}" }
 fn send_to_both(edit model: Model, batch: [Sent], is_history: Bool) {
   postings = batch.map(sent => sent.text())
   reply = if is_history { post_history(march(model.day_number), postings) } else { post(postings) }
-  answer = if reply.status() == 200 { copy reply.body } else { reply.text_at("error") }
-  expect answer == model.send(batch, is_history)
+  expect receipt_or_code(reply) == model.send(batch, is_history)
 }
 
 test "receipts and each day's totals agree with a plain list of postings" (actions: Actions) {

@@ -1,4 +1,4 @@
-fn step(from: Money, to: Money) -> Step { Step { from, to } }
+import ./samples { step }
 
 fn year(earned: Money, paid: Money, elapsed: Size) -> RatedYear {
   RatedYear { earned, paid, elapsed }

@@ -1,34 +1,21 @@
 import tasks
 import server/scenarios { Reply, day, kill, move_clock, power_loss, start }
 import ./scenes {
-  analyst, correction, estimate, load, load_houses, payment, post, post_history, premium_for,
-  recovery, report, with_server,
+  analyst, correction, each_of, end_of_2025, estimate, expect_refusal, load, load_houses_and_shop,
+  payment, post, post_history, receipt_or_code, recovery, report, with_server,
 }
 
 with scenarios
 
-// The houses and their premiums, three years of premium for shops, and a shop's claim that was
-// reported as a house's.
+// The shop's claim S was reported as a house's.
 fn with_misfiled_shop(scene: fn()) {
   with_server(() => {
-    load_houses()
-    load(List.filled_by(4, n => premium_for(2022 + n, "house", "100000")))
-    load(List.filled_by(3, n => premium_for(2023 + n, "shop", "10000")))
-    load([
-      report("S", "house", "2024-03-01", "18000"),
-      payment("S", "1", "2024-06-01", "12000"),
-      payment("S", "2", "2025-06-01", "6000"),
-    ])
-
+    load_houses_and_shop(reported_as: "house")
     scene()
   })
 }
 
 fn send(postings: [Text]) -> Reply { post_history("2025-12-31", postings) }
-
-fn expect_refusal(reply: Reply, status: Int, code: Str) {
-  expect reply.status() == status and reply.text_at("error") == code
-}
 
 test "a correction survives a crash, and isn't recorded twice" {
   with_misfiled_shop(() => {
@@ -64,7 +51,7 @@ test "a correction that doesn't fit is refused, and nothing else in its batch is
     good = [report("N", "house", "2025-03-01"), correction("N", "1", "shop", "2025-12-31")]
     refused = [
       (correction("never", "3", "shop", "2024-03-01"), 422, "unknown_claim"),
-      (correction("S", "1", "shop", "2024-03-01"), 409, "id_taken"),
+      (correction("S", "e0", "shop", "2024-03-01"), 409, "id_taken"),
       (correction("N", "2", "shop", "2026-01-01"), 422, "dated_in_future"),
       (correction("S", "3", "shop", "2026-01-01"), 422, "dated_in_future"),
       (correction("S", "3", "shop", "2024-06-02"), 422, "dated_before_loss"),
@@ -111,34 +98,27 @@ test "corrections are loaded in order of their days" {
   })
 }
 
-fn view(path: Str) -> Reply {
-  analyst().get("{path}{if path.contains("?") { "&" } else { "?" }}as_of=2025-12-31")
+fn expect_ranking(building_types: Str, loss_ratios: Str) {
+  reply = end_of_2025("/loss-ratios")
+  expect each_of(reply, "building_types", "building_type") == building_types
+  expect each_of(reply, "building_types", "figures.loss_ratio") == loss_ratios
 }
-
-// One field of each building type in a reply, after the type's name.
-fn by_type(reply: Reply, field: Str) -> Text {
-  List
-    .filled_by(reply.int_at("building_types.size"), at => {
-      group = "building_types.{at}"
-      "{reply.text_at("{group}.building_type")} {reply.json_at("{group}.{field}")}"
-    })
-    .join(", ")
-}
-
-fn ratios() -> Text { by_type(view("/loss-ratios"), "figures.loss_ratio") }
 
 fn expect_s_is_shop() {
-  expect ratios() == "shop 0.6750, house 0.6000"
-  expect by_type(view("/projection"), "costs.final_cost") == "house 240000.00, shop 18000.00"
+  expect_ranking(`"shop" "house"`, "0.6750 0.6000")
 
-  reply = view("/claims/S")
+  projection = end_of_2025("/projection")
+  expect each_of(projection, "building_types", "building_type") == `"house" "shop"`
+  expect each_of(projection, "building_types", "costs.final_cost") == "240000.00 18000.00"
+
+  reply = end_of_2025("/claims/S")
   expect reply.text_at("building_type") == "shop" and reply.text_at("loss_date") == "2024-03-01"
   expect reply.json_at("paid") == "18000.00" and reply.json_at("estimate") == "18000.00"
 }
 
 test "a corrected claim takes its money to its new type" {
   with_misfiled_shop(() => {
-    expect ratios() == "house 0.6491, shop 0.0000"
+    expect_ranking(`"house" "shop"`, "0.6491 0.0000")
     load([correction("S", "3", "shop", "2024-03-01")])
     expect_s_is_shop()
   })
@@ -147,13 +127,13 @@ test "a corrected claim takes its money to its new type" {
 test "a corrected claim takes its money to its new loss year" {
   with_misfiled_shop(() => {
     load([correction("S", "3", "shop", "2023-11-15")])
-    expect view("/triangle?building_type=shop").json_at("rows")
+    expect end_of_2025("/triangle?building_type=shop").json_at("rows")
       == `[{"loss_year":2023,"paid":[0.00,12000.00,18000.00]},`
         + `{"loss_year":2024,"paid":[0.00,0.00]},{"loss_year":2025,"paid":[0.00]}]`
 
-    expect ratios() == "shop 0.7047, house 0.6000"
-    expect view("/claims/S").text_at("loss_date") == "2023-11-15"
-    expect view("/triangle?building_type=house").json_at("latest_total") == "220000.00"
+    expect_ranking(`"shop" "house"`, "0.7047 0.6000")
+    expect end_of_2025("/claims/S").text_at("loss_date") == "2023-11-15"
+    expect end_of_2025("/triangle?building_type=house").json_at("latest_total") == "220000.00"
   })
 }
 
@@ -164,12 +144,13 @@ test "a corrected large loss is listed once, and the type that it left isn't lis
       correction("FIRE", "1", "shop", "2024-03-01"),
     ])
 
-    projection = view("/projection")
-    expect by_type(projection, "costs.large_claims") == "house 0, shop 1"
+    projection = end_of_2025("/projection")
+    expect each_of(projection, "building_types", "building_type") == `"house" "shop"`
+    expect each_of(projection, "building_types", "costs.large_claims") == "0 1"
     expect projection.body.count("FIRE") == 1
     expect projection.text_at("building_types.1.large_losses.0.claim_id") == "FIRE"
     expect projection.text_at("building_types.1.large_losses.0.loss_date") == "2024-03-01"
-    expect ratios() == "shop 26.6667, house 0.6491"
+    expect_ranking(`"shop" "house"`, "26.6667 0.6491")
   })
 }
 
@@ -237,7 +218,7 @@ test "a loss may be moved to a day after its report was recorded" {
     expect analyst().get("/triangle?building_type=shop").json_at("rows")
       == `[{"loss_year":2027,"paid":[0.00]}]`
 
-    expect view("/claims/N").text_at("loss_date") == "2025-03-01"
+    expect end_of_2025("/claims/N").text_at("loss_date") == "2025-03-01"
   })
 }
 
@@ -246,7 +227,7 @@ test "an earlier loss date lets in the payments that were shut out" {
     early = payment("S", "3", "2024-01-10", "100")
     expect_refusal(send([early]), 422, "dated_before_loss")
     expect send([correction("S", "4", "house", "2024-01-05"), early]).int_at("recorded") == 2
-    expect view("/claims/S").json_at("paid") == "18100.00"
+    expect end_of_2025("/claims/S").json_at("paid") == "18100.00"
 
     // That payment now keeps the loss from being moved back.
     expect_refusal(send([correction("S", "5", "house", "2024-03-01")]), 422, "dated_before_loss")
@@ -313,8 +294,9 @@ test "a projection that's read during corrections has the claim once, as one of 
       _ = post([correction("c1", "k{n}", "type-{2020 + n}", "{2020 + n}-05-01")])
       reply = analyst().get("/projection")
       year = reply.json_at("building_types.0.years.0.loss_year")
-      expect by_type(reply, "costs.ordinary_paid") == "type-{year} 10.00"
-      expect by_type(reply, "years.size") == "type-{year} 1"
+      expect each_of(reply, "building_types", "building_type") == "\"type-{year}\""
+      expect each_of(reply, "building_types", "costs.ordinary_paid") == "10.00"
+      expect each_of(reply, "building_types", "years.size") == "1"
     }))
   })
 }
@@ -394,8 +376,7 @@ test "receipts and each day's claims agree with a plain list of postings" (actio
       match action {
         :send(batch) => {
           reply = post(batch.map(sent => sent.text()))
-          answer = if reply.status() == 200 { copy reply.body } else { reply.text_at("error") }
-          expect answer == model.send(batch)
+          expect receipt_or_code(reply) == model.send(batch)
         }
         :next_day => {
           move_clock(day)

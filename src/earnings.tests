@@ -1,4 +1,4 @@
-fn june(day: Int) -> Date { Date { year: 2026, month: 6, day } }
+import ./samples { june }
 
 // It has 184 days in 2023, and 182 in 2024.
 fn premium(building_type: Str, amount: Money, recorded_on: Date) -> Premium {

@@ -1,3 +1,4 @@
+import ./samples { step }
 import ./triangles { Row }
 
 fn triangle_of(rows: [List<Int>]) -> Triangle {
@@ -7,8 +8,6 @@ fn triangle_of(rows: [List<Int>]) -> Triangle {
     }),
   }
 }
-
-fn step(from: Money, to: Money) -> Step { Step { from, to } }
 
 // The Reinsurance Association of America's triangle, and its reserves as Mack (1994) gives them.
 test "the RAA triangle gives its published reserves" {

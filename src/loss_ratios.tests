@@ -2,8 +2,9 @@ import tasks
 import server/scenarios { Reply, power_loss, start }
 import ./losses { Amount }
 import ./scenes {
-  analyst, correction, estimate, load, load_house_premiums, load_houses, load_houses_and_shop,
-  payment, post, premium, premium_for, recovery, refund, refund_for, report, with_server,
+  analyst, correction, each_of, end_of_2025, estimate, load, load_house_premiums, load_houses,
+  load_houses_and_shop, payment, post, premium, premium_for, recovery, refund, refund_for, report,
+  with_server,
 }
 
 with scenarios
@@ -11,13 +12,6 @@ with scenarios
 fn load_insured_houses() {
   load_houses()
   load_house_premiums()
-}
-
-fn end_of_2025(more: Str = "") -> Reply { analyst().get("/loss-ratios?as_of=2025-12-31{more}") }
-
-// One field of each item of a list, with spaces between them.
-fn each_of(reply: Reply, list: Str, field: Str) -> Text {
-  List.filled_by(reply.int_at("{list}.size"), at => reply.json_at("{list}.{at}.{field}")).join(" ")
 }
 
 fn by_year(reply: Reply, group: Size, figure: Str) -> Text {
@@ -37,7 +31,7 @@ const no_figures = `{"earned_premium":0.00,"ordinary_paid":0.00,"ordinary_estima
 test "costs are set against premiums, with a large loss at its expected cost" {
   with_server(() => {
     load_insured_houses()
-    reply = end_of_2025()
+    reply = end_of_2025("/loss-ratios")
     expect each_of(reply, "building_types.0.years", "loss_year") == "2022 2023 2024 2025"
     for year in 0..4 {
       expect summary(reply, "building_types.0.years.{year}.") == "60000.00 on 100000.00 is 0.6000"
@@ -47,32 +41,32 @@ test "costs are set against premiums, with a large loss at its expected cost" {
     expect reply.json_at("figures.ordinary_paid") == "220000.00"
 
     load([report("FIRE", "house", "2023-03-01", "800000")])
-    with_fire = end_of_2025()
+    with_fire = end_of_2025("/loss-ratios")
     expect by_year(with_fire, 0, "large_expected") == "0.00 800000.00 0.00 0.00"
     expect summary(with_fire, "building_types.0.years.1.") == "860000.00 on 100000.00 is 8.6000"
     expect with_fire.json_at("building_types.0.figures.loss_ratio") == "2.6000"
     expect with_fire.json_at("building_types.0.figures.ordinary_loss_ratio") == "0.6000"
-    expect summary(end_of_2025("&large_from=800000.01")) == summary(reply)
+    expect summary(end_of_2025("/loss-ratios?large_from=800000.01")) == summary(reply)
   })
 }
 
 test "a small type borrows its pattern, and its costs go by the years that are covered" {
   with_server(() => {
     load_houses_and_shop()
-    reply = end_of_2025()
+    reply = end_of_2025("/loss-ratios")
     expect each_of(reply, "building_types", "building_type") == `"shop" "house"`
     expect each_of(reply, "building_types", "growth_pattern") == `"borrowed" "own"`
     expect by_year(reply, 0, "cost") == "0.00 18000.00 2250.00"
     expect reply.json_at("building_types.0.figures.loss_ratio") == "0.6750"
     expect summary(reply) == "260250.00 on 430000.00 is 0.6052"
 
-    recent = end_of_2025("&from_year=2024")
+    recent = end_of_2025("/loss-ratios?from_year=2024")
     expect by_year(recent, 0, "cost") == "18000.00 3600.00"
     expect recent.json_at("building_types.0.figures.loss_ratio") == "1.0800"
     expect recent.json_at("figures.loss_ratio") == "0.6436"
 
     for year in [2026, 9999] {
-      expect end_of_2025("&from_year={year}").body
+      expect end_of_2025("/loss-ratios?from_year={year}").body
         == `{"as_of":"2025-12-31","large_from":500000.00,`
           + "\"from_year\":{year},\"figures\":"
           + no_figures
@@ -90,13 +84,13 @@ test "premiums from before the first claim dilute no ratio, unless their years a
     load_houses_and_shop()
     load_old_shop_premiums()
 
-    reply = end_of_2025()
+    reply = end_of_2025("/loss-ratios")
     expect summary(reply, "building_types.0.") == "20250.00 on 30000.00 is 0.6750"
     expect each_of(reply, "building_types", "building_type") == `"shop" "house"`
     expect reply.json_at("building_types.0.unrated_years") == "[]"
     expect reply.int_at("from_year") == 2022
 
-    asked = end_of_2025("&from_year=2015")
+    asked = end_of_2025("/loss-ratios?from_year=2015")
     expect each_of(asked, "building_types", "building_type") == `"house" "shop"`
     expect summary(asked, "building_types.1.") == "18620.69 on 100000.00 is 0.1862"
     expect asked.int_at("from_year") == 2015
@@ -107,9 +101,9 @@ test "one old claim brings the older years back, in views from the day that it w
   with_server(() => {
     load_houses_and_shop()
     load_old_shop_premiums()
-    at_first = end_of_2025().body
+    at_first = end_of_2025("/loss-ratios").body
     expect post([report("OLD", "house", "2020-03-01", "100")]).status() == 200
-    expect end_of_2025().body == at_first
+    expect end_of_2025("/loss-ratios").body == at_first
 
     today = analyst().get("/loss-ratios")
     expect each_of(today, "building_types", "building_type") == `"house" "shop"`
@@ -122,7 +116,7 @@ test "one old claim brings the older years back, in views from the day that it w
 test "books with premiums and no claims are covered from 1950" {
   with_server(() => {
     load_old_shop_premiums()
-    reply = end_of_2025()
+    reply = end_of_2025("/loss-ratios")
     expect summary(reply) == "0.00 on 70000.00 is 0.0000"
     expect reply.int_at("from_year") == 1950
   })
@@ -187,7 +181,7 @@ test "a type with nothing paid yet costs nothing, but shows what's estimated for
     load(List.filled_by(10, n => report("W{n}", "warehouse", "2025-03-01", "400000")))
     load([premium_for(2025, "warehouse", "100000"), report("W", "warehouse", "2024-03-01", "7000")])
 
-    reply = end_of_2025()
+    reply = end_of_2025("/loss-ratios")
     expect each_of(reply, "building_types", "building_type") == `"shop" "house" "warehouse"`
     expect summary(reply, "building_types.2.") == "0.00 on 100000.00 is 0.0000"
     expect reply.json_at("building_types.2.unrated_years") == "[2024]"
@@ -221,7 +215,7 @@ test "every rated claim's expected cost is shown once, however little has been p
     load([premium_for(2024, "shop", "10000")])
     for number, open in claims { load(open.postings("c{number}")) }
 
-    reply = end_of_2025()
+    reply = end_of_2025("/loss-ratios")
     shown = json.decode<Money>(reply.json_at("figures.ordinary_estimated"))
       + json.decode<Money>(reply.json_at("figures.large_expected"))
     rated = claims.filter(open => not open.is_shop or open.year == 2024)
@@ -243,7 +237,7 @@ test "a bad year, threshold or date is refused" {
 }
 
 fn other_views() -> List<Text> {
-  ["/projection", "/triangle"].map(path => copy analyst().get("{path}?as_of=2025-12-31").body)
+  ["/projection", "/triangle"].map(path => copy end_of_2025(path).body)
 }
 
 test "a type with premiums and no claims is rated, and premiums change no other view" {
@@ -257,7 +251,7 @@ test "a type with premiums and no claims is rated, and premiums change no other 
       refund("R1", "barn", "2024-04-01", "2024-06-30", "250"),
     ])
 
-    reply = end_of_2025()
+    reply = end_of_2025("/loss-ratios")
     expect each_of(reply, "building_types", "building_type") == `"house" "barn" "hut"`
     expect each_of(reply, "building_types", "growth_pattern") == `"own" "borrowed" "borrowed"`
     expect each_of(reply, "building_types.1.years", "loss_year") == "2023 2024"
@@ -288,7 +282,7 @@ test "a year with claims and no premium, or with less than none, is named and ad
       refund_for(2024, "canceled", "70"),
     ])
 
-    reply = end_of_2025()
+    reply = end_of_2025("/loss-ratios")
     expect reply.int_at("building_types.size") == 3
     expect reply.json_at("building_types.0.unrated_years") == "[2022]"
     expect by_year(reply, 0, "ordinary_cost") == "60000.00 60000.00 56842.11"
@@ -303,10 +297,10 @@ test "a year with claims and no premium, or with less than none, is named and ad
 test "a view covers the years that have ended, and uses no refund that was recorded later" {
   with_server(() => {
     load_insured_houses()
-    at_first = end_of_2025().body
+    at_first = end_of_2025("/loss-ratios").body
     load([premium_for(2026, "house", "100000")])
     expect post([refund_for(2023, "house", "40000")]).status() == 200
-    expect end_of_2025().body == at_first
+    expect end_of_2025("/loss-ratios").body == at_first
 
     for as_of in ["2026-06-30", "2026-12-30"] {
       reply = analyst().get("/loss-ratios?as_of={as_of}")
@@ -321,7 +315,8 @@ test "a view covers the years that have ended, and uses no refund that was recor
 
     power_loss()
     start([])
-    expect end_of_2025().body == at_first and analyst().get("/loss-ratios").body == today.body
+    expect end_of_2025("/loss-ratios").body == at_first
+      and analyst().get("/loss-ratios").body == today.body
   })
 }
 
@@ -331,7 +326,7 @@ test "with no older claims to learn from, no cost or ratio is made up" {
     load(List.filled_by(40, n => report("c{n}", "house", "2025-03-01", "1500")))
     load(List.filled_by(40, n => payment("c{n}", "e0", "2025-06-01", "1000")))
 
-    reply = end_of_2025("&from_year=1950")
+    reply = end_of_2025("/loss-ratios?from_year=1950")
     expect reply.json_at("figures") == reply.json_at("building_types.0.figures")
     expect reply.json_at("figures")
       == `{"earned_premium":400000.00,"ordinary_paid":40000.00,"ordinary_estimated":60000.00,`
@@ -362,7 +357,7 @@ test "types are ranked by the ratio that's shown, with null last and ties by nam
     }
 
     load([recovery("gain", "e1", "2022-06-01", "1.50"), refund_for(2022, "back", "1")])
-    reply = end_of_2025()
+    reply = end_of_2025("/loss-ratios")
     expect each_of(reply, "building_types", "building_type")
       == `"d" "b" "c" "a" "gain" "back" "house"`
     expect each_of(reply, "building_types", "figures.loss_ratio")

@@ -1,13 +1,9 @@
-import server/scenarios { Reply, kill, start }
+import server/scenarios { kill, start }
 import ./scenes {
-  post, post_history, premium, premium_for, refund, refund_for, report, with_server,
+  expect_refusal, post, post_history, premium, premium_for, refund, refund_for, report, with_server,
 }
 
 with scenarios
-
-fn expect_refusal(reply: Reply, status: Int, code: Str) {
-  expect reply.status() == status and reply.text_at("error") == code
-}
 
 test "a premium or a refund survives a crash, and isn't recorded twice" {
   with_server(() => {

@@ -1,8 +1,8 @@
 import server/scenarios { Reply, anonymous }
 import ./losses { Amount }
 import ./scenes {
-  analyst, estimate, load, load_houses, load_houses_and_fire, load_houses_and_shop, payment, post,
-  post_history, recovery, report, with_server,
+  analyst, each_of, end_of_2025, estimate, load, load_houses, load_houses_and_fire,
+  load_houses_and_shop, payment, post, post_history, recovery, report, with_server,
 }
 
 with scenarios
@@ -112,28 +112,20 @@ fn load_old_claims(count: Size, first: Str, late: Str) {
   }
 }
 
-fn end_of_2025() -> Reply { analyst().get("/projection?as_of=2025-12-31") }
-
-// One field of each of a building type's steps or years, as in "1.500000 1.000000".
-fn listed(reply: Reply, list: Str, field: Str, group: Size = 0) -> Text {
-  path = "building_types.{group}.{list}"
-  List.filled_by(reply.int_at("{path}.size"), at => reply.json_at("{path}.{at}.{field}")).join(" ")
-}
-
 test "one old claim's late payment counts in its own year, and multiplies no other" {
   with_server(() => {
     load_houses()
-    expect end_of_2025().json_at("costs.final_cost") == "240000.00"
+    expect end_of_2025("/projection").json_at("costs.final_cost") == "240000.00"
 
     load_old_claims(1, "500", "45000")
-    reply = end_of_2025()
+    reply = end_of_2025("/projection")
     expect reply.json_at("costs.final_cost") == "285417.01"
-    expect listed(reply, "years", "costs.final_cost")
+    expect each_of(reply, "building_types.0.years", "costs.final_cost")
       == "45500.00 60000.00 60000.00 60000.00 59917.01"
-    expect listed(reply, "steps", "factor") == "1.497925 1.000000 1.000000"
-    expect listed(reply, "steps", "paid_claims") == "121 81 41"
+    expect each_of(reply, "building_types.0.steps", "factor") == "1.497925 1.000000 1.000000"
+    expect each_of(reply, "building_types.0.steps", "paid_claims") == "121 81 41"
     expect reply.text_at("building_types.0.growth_pattern") == "own"
-    expect analyst().get("/triangle?as_of=2025-12-31").json_at("latest_total") == "265500.00"
+    expect end_of_2025("/triangle").json_at("latest_total") == "265500.00"
   })
 }
 
@@ -146,11 +138,11 @@ test "one old claim's late recovery shrinks no other year" {
       recovery("old", "e1", "2025-10-01", "9000"),
     ])
 
-    reply = end_of_2025()
+    reply = end_of_2025("/projection")
     expect reply.json_at("costs.final_cost") == "239461.54"
-    expect listed(reply, "years", "costs.final_cost")
+    expect each_of(reply, "building_types.0.years", "costs.final_cost")
       == "1000.00 60000.00 60000.00 60000.00 58461.54"
-    expect listed(reply, "steps", "paid_claims") == "121 81 41"
+    expect each_of(reply, "building_types.0.steps", "paid_claims") == "121 81 41"
   })
 }
 
@@ -158,9 +150,10 @@ test "thirty old claims are enough for a step" {
   with_server(() => {
     load_houses()
     load_old_claims(30, "1000", "100")
-    reply = end_of_2025()
+    reply = end_of_2025("/projection")
     expect reply.json_at("costs.final_cost") == "292600.00"
-    expect listed(reply, "steps", "factor") == "1.400000 1.000000 1.000000 1.100000"
+    expect each_of(reply, "building_types.0.steps", "factor")
+      == "1.400000 1.000000 1.000000 1.100000"
   })
 }
 
@@ -168,11 +161,11 @@ test "twenty-nine old claims are too few for a step" {
   with_server(() => {
     load_houses()
     load_old_claims(29, "1000", "100")
-    reply = end_of_2025()
+    reply = end_of_2025("/projection")
     expect reply.json_at("costs.final_cost") == "268007.38"
-    expect listed(reply, "years", "costs.final_cost")
+    expect each_of(reply, "building_types.0.years", "costs.final_cost")
       == "31900.00 60000.00 60000.00 60000.00 56107.38"
-    expect listed(reply, "steps", "paid_claims") == "149 109 69"
+    expect each_of(reply, "building_types.0.steps", "paid_claims") == "149 109 69"
   })
 }
 
@@ -182,8 +175,8 @@ test "a January view's thin first step doesn't end the pattern" {
     load_old_claims(1, "500", "45000")
     reply = analyst().get("/projection?as_of=2026-01-09")
     expect reply.json_at("costs.final_cost") == "285417.01"
-    expect listed(reply, "steps", "factor") == "null 1.497925 1.000000 1.000000"
-    expect listed(reply, "steps", "paid_claims") == "0 121 81 41"
+    expect each_of(reply, "building_types.0.steps", "factor") == "null 1.497925 1.000000 1.000000"
+    expect each_of(reply, "building_types.0.steps", "paid_claims") == "0 121 81 41"
   })
 }
 
@@ -192,11 +185,11 @@ test "a group doesn't borrow a step that one old claim has shown" {
     load_houses()
     load_old_claims(1, "500", "45000")
     load([report("shop", "shop", "2025-04-01", "250"), payment("shop", "e0", "2025-05-01", "200")])
-    reply = end_of_2025()
+    reply = end_of_2025("/projection")
     expect reply.json_at("building_types.1.costs.final_cost") == "299.59"
     expect reply.text_at("building_types.1.growth_pattern") == "borrowed"
-    expect listed(reply, "steps", "factor", group: 1) == "1.497925 1.000000 1.000000"
-    expect listed(reply, "steps", "paid_claims", group: 1) == "121 81 41"
+    expect each_of(reply, "building_types.1.steps", "factor") == "1.497925 1.000000 1.000000"
+    expect each_of(reply, "building_types.1.steps", "paid_claims") == "121 81 41"
   })
 }
 
@@ -211,7 +204,7 @@ test "books that never reach thirty paid claims use the steps that they have" {
       payment("B1", "1", "2025-05-01", "200"),
     ])
 
-    expect end_of_2025().json_at("building_types.1.costs.final_cost") == "300.00"
+    expect end_of_2025("/projection").json_at("building_types.1.costs.final_cost") == "300.00"
   })
 }
 
@@ -221,7 +214,7 @@ type TooFew = List<OldClaim> where 1 <= it.size < 30
 
 // No claim is large here, so any amount can reach the pattern.
 fn ordinary_cost() -> Money {
-  reply = analyst().get("/projection?as_of=2025-12-31&large_from=3000000000")
+  reply = end_of_2025("/projection?large_from=3000000000")
   json.decode<Money>(reply.json_at("costs.final_cost"))
 }
 
@@ -265,11 +258,12 @@ test "a large loss that's mostly recovered stays large, and shrinks no other yea
       recovery("FIRE", "e1", "2025-06-01", "1900000"),
     ])
 
-    reply = end_of_2025()
-    expect listed(reply, "years", "costs.final_cost") == "60000.00 160000.00 60000.00 60000.00"
+    reply = end_of_2025("/projection")
+    expect each_of(reply, "building_types.0.years", "costs.final_cost")
+      == "60000.00 160000.00 60000.00 60000.00"
     expect reply.json_at("costs.final_cost") == "340000.00"
-    expect listed(reply, "steps", "factor") == "1.500000 1.000000 1.000000"
-    expect listed(reply, "steps", "paid_claims") == "120 80 40"
+    expect each_of(reply, "building_types.0.steps", "factor") == "1.500000 1.000000 1.000000"
+    expect each_of(reply, "building_types.0.steps", "paid_claims") == "120 80 40"
     expect large_losses(reply) == fire_listed_with("100000.00", "2000000.00", "100000.00")
 
     for (losses, total) in [
@@ -277,7 +271,7 @@ test "a large loss that's mostly recovered stays large, and shrinks no other yea
       ("ordinary", "220000.00"),
       ("large", "100000.00"),
     ] {
-      triangle = analyst().get("/triangle?as_of=2025-12-31&losses={losses}")
+      triangle = end_of_2025("/triangle?losses={losses}")
       expect triangle.json_at("latest_total") == total
     }
   })
@@ -291,18 +285,18 @@ test "a large loss that's wholly recovered is listed at no cost, if its peak was
       recovery("FIRE", "e2", "2025-06-01", "500000"),
     ])
 
-    reply = end_of_2025()
+    reply = end_of_2025("/projection")
     expect large_losses(reply) == fire_listed_with("0.00", "500000.00", "0.00")
     expect reply.json_at("costs.final_cost") == "240000.00"
 
-    a_cent_higher = analyst().get("/projection?as_of=2025-12-31&large_from=500000.01")
+    a_cent_higher = end_of_2025("/projection?large_from=500000.01")
     expect large_losses(a_cent_higher) == "[]"
     expect a_cent_higher.json_at("costs.final_cost") == "144147.46"
   })
 }
 
 fn expect_nothing_large(final_cost: Str) {
-  reply = end_of_2025()
+  reply = end_of_2025("/projection")
   expect large_losses(reply) == "[]"
   expect reply.json_at("costs.final_cost") == final_cost
 }
@@ -323,7 +317,7 @@ test "an offset lowers the peak only in views from the day that it was recorded"
     load_houses_and_fire("6000", [payment("FIRE", "e0", "2023-06-01", "600000")])
     expect post([recovery("FIRE", "e1", "2023-06-01", "594000")]).status() == 200
 
-    reply = end_of_2025()
+    reply = end_of_2025("/projection")
     expect large_losses(reply) == fire_listed_with("600000.00", "600000.00", "600000.00")
     expect reply.json_at("costs.final_cost") == "840000.00"
     expect large_losses(analyst().get("/projection")) == "[]"
@@ -366,29 +360,26 @@ fn expect_v_large(reply: Reply, paid: Str, lowest_paid: Str) {
       + "\"paid\":{paid},\"peak_paid\":0.00,\"lowest_paid\":{lowest_paid},\"expected_cost\":0.00}]"
 }
 
-fn both_ratios(reply: Reply) -> Text {
-  [0, 1].map(at => reply.json_at("building_types.{at}.figures.loss_ratio")).join(" ")
-}
-
 test "a huge recovery with no payment behind it is large, and spoils no type" {
   with_server(() => {
     load_bare_recovery("500000")
-    expect_v_large(end_of_2025(), "-500000.00", "-500000.00")
-    expect both_ratios(analyst().get("/loss-ratios?as_of=2025-12-31")) == "0.6750 0.6000"
+    expect_v_large(end_of_2025("/projection"), "-500000.00", "-500000.00")
+    expect each_of(end_of_2025("/loss-ratios"), "building_types", "figures.loss_ratio")
+      == "0.6750 0.6000"
     for (losses, total) in [
       ("ordinary", "238000.00"),
       ("large", "-500000.00"),
       ("all", "-262000.00"),
     ] {
-      triangle = analyst().get("/triangle?as_of=2025-12-31&losses={losses}")
+      triangle = end_of_2025("/triangle?losses={losses}")
       expect triangle.json_at("latest_total") == total
     }
 
-    a_cent_higher = "as_of=2025-12-31&large_from=500000.01"
-    projection = analyst().get("/projection?{a_cent_higher}")
+    a_cent_higher = "large_from=500000.01"
+    projection = end_of_2025("/projection?{a_cent_higher}")
     expect large_losses(projection) == "[]" and projection.json_at("costs.final_cost") == "null"
-    ratios = analyst().get("/loss-ratios?{a_cent_higher}")
-    expect both_ratios(ratios) == "null null"
+    ratios = end_of_2025("/loss-ratios?{a_cent_higher}")
+    expect each_of(ratios, "building_types", "figures.loss_ratio") == "null null"
     expect ratios.json_at("figures.ordinary_estimated") == "258000.00"
   })
 }
@@ -405,7 +396,7 @@ test "a recovery that's paid for a day later leaves a low" {
   with_server(() => {
     load_bare_recovery("500000")
     load([payment("V", "e1", "2023-06-02", "500000")])
-    expect_v_large(end_of_2025(), "0.00", "-500000.00")
+    expect_v_large(end_of_2025("/projection"), "0.00", "-500000.00")
   })
 }
 
@@ -413,7 +404,7 @@ test "a payment raises the low only in views from the day that it was recorded" 
   with_server(() => {
     load_bare_recovery("500000")
     expect post([payment("V", "e1", "2023-06-01", "500000")]).status() == 200
-    expect_v_large(end_of_2025(), "-500000.00", "-500000.00")
+    expect_v_large(end_of_2025("/projection"), "-500000.00", "-500000.00")
     expect large_losses(analyst().get("/projection")) == "[]"
   })
 }
@@ -422,7 +413,7 @@ test "a smaller recovery with no payment behind it is ordinary, until large_from
   with_server(() => {
     load_bare_recovery("50000")
     expect_nothing_large("191333.33")
-    lowered = analyst().get("/projection?as_of=2025-12-31&large_from=50000")
+    lowered = end_of_2025("/projection?large_from=50000")
     expect_v_large(lowered, "-50000.00", "-50000.00")
   })
 }

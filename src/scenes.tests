@@ -87,6 +87,25 @@ pub fn post_history(recorded_on: Str, postings: [Text]) -> Reply {
   claims_system().post("/history", body)
 }
 
+pub fn expect_refusal(reply: Reply, status: Int, code: Str) {
+  expect reply.status() == status and reply.text_at("error") == code
+}
+
+// A batch's receipt, or the code of its refusal.
+pub fn receipt_or_code(reply: Reply) -> Text {
+  if reply.status() == 200 { copy reply.body } else { reply.text_at("error") }
+}
+
+// An analyst's reply as of the day on which `load` records. `target` may have a query of its own.
+pub fn end_of_2025(target: Str) -> Reply {
+  analyst().get("{target}{if target.contains("?") { "&" } else { "?" }}as_of=2025-12-31")
+}
+
+// One field of each item of a list, with spaces between them, as in "1.500000 1.000000".
+pub fn each_of(reply: Reply, list: Str, field: Str) -> Text {
+  List.filled_by(reply.int_at("{list}.size"), at => reply.json_at("{list}.{at}.{field}")).join(" ")
+}
+
 pub fn load(postings: [Text]) { expect post_history("2025-12-31", postings).status() == 200 }
 
 // Each year from 2022 to 2025 has 40 house claims, which pay 1,000 in their own year and 500 in the
@@ -111,12 +130,12 @@ pub fn load_house_premiums() {
 
 // The houses and their premiums, three years of premium for shops, and the shop's claim S. Alone,
 // they project to 258,000, and the loss ratios are 0.6750 for shops and 0.6000 for houses.
-pub fn load_houses_and_shop() {
+pub fn load_houses_and_shop(reported_as: Str = "shop") {
   load_houses()
   load_house_premiums()
   load(List.filled_by(3, n => premium_for(2023 + n, "shop", "10000")))
   load([
-    report("S", "shop", "2024-03-01", "18000"),
+    report("S", reported_as, "2024-03-01", "18000"),
     payment("S", "e0", "2024-06-01", "12000"),
     payment("S", "e1", "2025-06-01", "6000"),
   ])

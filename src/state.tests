@@ -2,8 +2,7 @@
 import time { Date }
 import ./corrections { Correction }
 import ./losses { Reference }
-
-fn june(day: Int) -> Date { Date.of(2026, 6, day) else panic("June has that day") }
+import ./samples { june }
 
 fn payment(date: Date) -> Entry {
   Entry { kind: :payment, date, amount: 5, recorded_on: june(20), position: 0 }
