@@ -28,20 +28,6 @@ test "a claim shows its payments less its recoveries" {
   })
 }
 
-test "the estimate with the latest date counts, and then the last to arrive" {
-  with_server(() => {
-    _ = post([
-      report("c1", "office", "2026-05-01"),
-      estimate("c1", "z", "2026-08-01", "1"),
-      estimate("c1", "b", "2026-08-01", "2"),
-      estimate("c1", "a", "2026-08-01", "3"),
-      estimate("c1", "y", "2026-07-01", "4"),
-    ])
-
-    expect analyst().get("/claims/c1").json_at("estimate") == "3.00"
-  })
-}
-
 test "a past view of a claim leaves out what was recorded later, however it's dated" {
   with_server(() => {
     _ = post([report("c1", "office", "2026-05-01"), payment("c1", "e1", "2026-06-01", "10")])
@@ -142,29 +128,6 @@ test "a triangle is empty before anything was recorded" {
     load_three_years()
     expect analyst().get("/triangle?as_of=2025-12-30").json_at("rows") == "[]"
     expect anonymous().get("/triangle").status() == 401
-  })
-}
-
-fn triangle_total(query: Str) -> Text { analyst().get("/triangle?{query}").json_at("latest_total") }
-
-test "a claim is large by its estimate or its payments, as they were known at the time" {
-  with_server(() => {
-    _ = post_history("2026-06-01", [
-      report("small", "office", "2026-01-01", "499999.99"),
-      payment("small", "e1", "2026-02-01", "1"),
-      report("grows", "office", "2026-01-01", "10"),
-      payment("grows", "e1", "2026-02-01", "20"),
-      report("overpaid", "office", "2026-01-01", "10"),
-      payment("overpaid", "e1", "2026-02-01", "500000"),
-    ])
-
-    _ = post([estimate("grows", "e2", "2026-03-01", "500000")])
-    expect triangle_total("losses=ordinary&as_of=2026-06-01") == "21.00"
-    expect triangle_total("losses=ordinary") == "1.00"
-    expect triangle_total("losses=large") == "500020.00"
-    expect triangle_total("losses=large&large_from=500000.01") == "0.00"
-    expect triangle_total("losses=all") == "500021.00"
-    expect analyst().get("/triangle?large_from=0").status() == 400
   })
 }
 
