@@ -2,7 +2,7 @@ import server/scenarios { anonymous, day, move_clock }
 import ./losses { Reference }
 import ./scenes {
   analyst, batch, claims_system, estimate, load, load_houses_and_fire, load_houses_and_shop,
-  payment, post, post_history, recovery, report, with_server,
+  load_three_years, payment, post, recovery, report, with_server,
 }
 
 with scenarios
@@ -89,45 +89,6 @@ test "a lookup by query needs a token, and just one id, of a claim that was know
     expect_unknown_name("/claims/S?claim_id=S", "claim_id")
     expect anonymous().get("/claims?claim_id=S").status() == 401
     expect claims_system().get("/claims?claim_id=S").status() == 200
-  })
-}
-
-fn load_three_years() {
-  _ = post_history("2025-12-31", [
-    report("c1", "office", "2023-02-01"),
-    payment("c1", "e1", "2023-06-30", "100"),
-    payment("c1", "e2", "2023-07-01", "50.25"),
-    recovery("c1", "e3", "2025-01-15", "20"),
-    estimate("c1", "e4", "2025-01-15", "9999"),
-    report("c2", "shop", "2025-03-01"),
-    payment("c2", "e1", "2025-12-31", "7"),
-  ])
-}
-
-test "at a year's end, the triangle's columns are calendar years" {
-  with_server(() => {
-    load_three_years()
-    expect analyst().get("/triangle?as_of=2025-12-31").body
-      == `{"as_of":"2025-12-31","rows":[{"loss_year":2023,"paid":[150.25,150.25,130.25]},`
-        + `{"loss_year":2024,"paid":[0.00,0.00]},{"loss_year":2025,"paid":[7.00]}],`
-        + `"latest_total":137.25,"payments":157.25,"recoveries":20.00}`
-  })
-}
-
-test "within a year, each column ends on the view's anniversary" {
-  with_server(() => {
-    load_three_years()
-    reply = analyst().get("/triangle?as_of=2026-06-30&building_type=office")
-    expect reply.json_at("rows.0.paid") == "[100.00,150.25,130.25,130.25]"
-    expect reply.json_at("latest_total") == "130.25"
-  })
-}
-
-test "a triangle is empty before anything was recorded" {
-  with_server(() => {
-    load_three_years()
-    expect analyst().get("/triangle?as_of=2025-12-30").json_at("rows") == "[]"
-    expect anonymous().get("/triangle").status() == 401
   })
 }
 

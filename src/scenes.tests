@@ -147,3 +147,16 @@ pub fn load_houses_and_fire(first_estimate: Str, entries: [Text]) {
   load([report("FIRE", "house", "2023-03-01", first_estimate)])
   load(entries)
 }
+
+// An office's claim from 2023, and a shop's from 2025.
+pub fn load_three_years() {
+  _ = post_history("2025-12-31", [
+    report("c1", "office", "2023-02-01"),
+    payment("c1", "e1", "2023-06-30", "100"),
+    payment("c1", "e2", "2023-07-01", "50.25"),
+    recovery("c1", "e3", "2025-01-15", "20"),
+    estimate("c1", "e4", "2025-01-15", "9999"),
+    report("c2", "shop", "2025-03-01"),
+    payment("c2", "e1", "2025-12-31", "7"),
+  ])
+}
