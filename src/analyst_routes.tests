@@ -123,6 +123,23 @@ test "an empty date or building type still means the default" {
   })
 }
 
+test "a date or a building type may be sent twice only if it's empty both times" {
+  with_server(() => {
+    load_houses_and_shop()
+    for start in [
+      "/triangle?", "/projection?", "/loss-ratios?", "/claims/S?", "/claims?claim_id=S&",
+    ] {
+      reply = analyst().get("{start}as_of=&as_of=")
+      expect reply.status() == 200 and reply.body == analyst().get(start).body
+      expect analyst().get("{start}as_of=&as_of=2025-12-31").status() == 400
+    }
+
+    expect analyst().get("/triangle?building_type=&building_type=").body
+      == analyst().get("/triangle").body
+    expect analyst().get("/triangle?building_type=&building_type=shop").status() == 400
+  })
+}
+
 test "a stranger is refused before any name is, and the other routes take any query" {
   with_server(() => {
     expect anonymous().get("/triangle?asof=1").status() == 401

@@ -3,8 +3,8 @@ import server/scenarios { Reply, power_loss, start }
 import ./losses { Amount }
 import ./scenes {
   analyst, correction, each_of, end_of_2025, estimate, load, load_house_premiums, load_houses,
-  load_houses_and_shop, payment, post, premium, premium_for, recovery, refund, refund_for, report,
-  with_server,
+  load_houses_and_shop, payment, post, post_history, premium, premium_for, recovery, refund,
+  refund_for, report, with_server,
 }
 
 with scenarios
@@ -119,6 +119,21 @@ test "books with premiums and no claims are covered from 1950" {
     reply = end_of_2025("/loss-ratios")
     expect summary(reply) == "0.00 on 70000.00 is 0.0000"
     expect reply.int_at("from_year") == 1950
+  })
+}
+
+test "books whose only claim is from a year that hasn't ended cover no year by default" {
+  with_server(() => {
+    postings = [premium_for(2025, "shop", "10000"), report("c1", "shop", "2026-03-01", "100")]
+    expect post_history("2026-06-30", postings).status() == 200
+
+    reply = analyst().get("/loss-ratios?as_of=2026-06-30")
+    expect reply.int_at("from_year") == 2026 and reply.json_at("building_types") == "[]"
+    expect reply.json_at("figures.loss_ratio") == "null"
+
+    asked = analyst().get("/loss-ratios?as_of=2026-06-30&from_year=2025")
+    expect each_of(asked, "building_types", "building_type") == `"shop"`
+    expect asked.json_at("building_types.0.figures.earned_premium") == "10000.00"
   })
 }
 

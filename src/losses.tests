@@ -148,6 +148,31 @@ test "an estimate that was revised down doesn't keep a claim large" {
   })
 }
 
+fn expect_shop_fire_costs(expected_cost: Str, loss_ratio: Str) {
+  expect end_of_2025("/projection").json_at("building_types.1.large_losses")
+    == `[{"claim_id":"FIRE","loss_date":"2024-03-01","paid":10000.00,"peak_paid":800000.00,`
+      + "\"lowest_paid\":0.00,\"expected_cost\":{expected_cost}}]"
+
+  ratios = end_of_2025("/loss-ratios")
+  expect ratios.text_at("building_types.0.building_type") == "shop"
+  expect ratios.json_at("building_types.0.figures.loss_ratio") == loss_ratio
+}
+
+test "a recovery doesn't lower a large loss's cost until its estimate is revised" {
+  with_server(() => {
+    load_houses_and_shop()
+    load([
+      report("FIRE", "shop", "2024-03-01", "800000"),
+      payment("FIRE", "e0", "2024-06-01", "800000"),
+      recovery("FIRE", "e1", "2025-06-01", "790000"),
+    ])
+
+    expect_shop_fire_costs("800000.00", "27.3417")
+    load([estimate("FIRE", "e2", "2025-06-01", "10000")])
+    expect_shop_fire_costs("10000.00", "1.0083")
+  })
+}
+
 // The house claim V, whose payments were never loaded.
 fn load_bare_recovery(amount: Str) {
   load_houses_and_shop()

@@ -1,5 +1,8 @@
 import server/scenarios { Reply, anonymous }
-import ./scenes { analyst, payment, post, post_history, report, with_server }
+import ./scenes {
+  analyst, each_of, end_of_2025, load, load_houses_and_shop, payment, post, post_history,
+  premium_for, recovery, report, with_server,
+}
 
 with scenarios
 
@@ -93,5 +96,63 @@ test "with no older year to learn from, no figure is made up" {
     expect reply.json_at("costs.final_cost") == "null"
     expect reply.json_at("building_types.0.steps.0.factor") == "null"
     expect anonymous().get("/projection").status() == 401
+  })
+}
+
+test "large losses are listed costliest first, and ties by id" {
+  with_server(() => {
+    load_houses_and_shop()
+    load([
+      report("B", "house", "2023-03-01", "600000"),
+      report("A", "house", "2024-03-01", "600000"),
+      report("C", "house", "2025-03-01", "700000"),
+    ])
+
+    reply = end_of_2025("/projection")
+    expect each_of(reply, "building_types.0.large_losses", "claim_id") == `"C" "A" "B"`
+    expect reply.json_at("costs.final_cost") == "2158000.00"
+  })
+}
+
+test "a wrong amount counts as growth, unless it's offset on its own date" {
+  (offset_on, final_cost) = each(("2023-06-01", "59753.09"), ("2024-01-05", "26888.89"))
+  with_server(() => {
+    load_houses_and_shop()
+    load([
+      report("SLIP", "house", "2023-03-01", "1500"),
+      payment("SLIP", "e0", "2023-06-01", "150000"),
+      recovery("SLIP", "e1", offset_on, "148500"),
+    ])
+
+    reply = end_of_2025("/projection")
+    expect reply.int_at("building_types.0.years.3.loss_year") == 2025
+    expect reply.json_at("building_types.0.years.3.costs.final_cost") == final_cost
+  })
+}
+
+test "a total whose running sum overflows is null in the projection, but not in the loss ratios" {
+  with_server(() => {
+    load([
+      report("z", "z", "2024-03-01", "0"),
+      payment("z", "e0", "2024-06-01", "0.01"),
+      payment("z", "e1", "2025-06-01", "999999999.99"),
+    ])
+
+    for name in ["a", "b", "c"] {
+      load([premium_for(2025, name, "1000000"), report(name, name, "2025-03-01", "0")])
+    }
+
+    load([
+      payment("a", "e0", "2025-06-01", "600000"),
+      payment("b", "e0", "2025-06-01", "600000"),
+      recovery("c", "e0", "2025-06-01", "600000"),
+    ])
+
+    huge = "60000000000000000.00"
+    projection = end_of_2025("/projection?large_from=2000000000")
+    expect each_of(projection, "building_types", "costs.final_cost")
+      == "{huge} {huge} -{huge} 1000000000.00"
+    expect projection.json_at("costs.final_cost") == "null"
+    expect end_of_2025("/loss-ratios?large_from=2000000000").json_at("figures.cost") == huge
   })
 }

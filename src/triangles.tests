@@ -1,5 +1,5 @@
 import server/scenarios { anonymous }
-import ./scenes { analyst, load_three_years, with_server }
+import ./scenes { analyst, load_three_years, payment, post_history, report, with_server }
 
 with scenarios
 
@@ -19,6 +19,22 @@ test "within a year, each column ends on the view's anniversary" {
     reply = analyst().get("/triangle?as_of=2026-06-30&building_type=office")
     expect reply.json_at("rows.0.paid") == "[100.00,150.25,130.25,130.25]"
     expect reply.json_at("latest_total") == "130.25"
+  })
+}
+
+test "as of 29 February, a column of another year ends with the 28th" {
+  with_server(() => {
+    _ = post_history("2024-02-29", [
+      report("c1", "office", "2023-01-10", "200"),
+      payment("c1", "e1", "2023-02-28", "100"),
+      payment("c1", "e2", "2023-03-01", "10"),
+      payment("c1", "e3", "2024-02-29", "1"),
+    ])
+
+    expect analyst().get("/triangle?as_of=2024-02-29").json_at("rows.0")
+      == `{"loss_year":2023,"paid":[100.00,111.00]}`
+    expect analyst().get("/triangle?as_of=2025-02-28").json_at("rows.0")
+      == `{"loss_year":2023,"paid":[100.00,110.00,111.00]}`
   })
 }
 
