@@ -150,5 +150,5 @@ Two things here are only tested: that the routes hand every batch to the proved 
 - Reading the lists of tokens, that a listed token is let in, and that the server is set to turn an analyst away from the claims system's routes.
 - That a claim's loss year is the year of its loss date, that a projection's half a cent goes to the even cent, and that its building types are in the order of their names.
 - That premiums change no figure of the other routes.
-- That the method is the usual chain ladder: src/growth.tests reproduces the published reserves for the RAA triangle.
+- That the method is the usual chain ladder: src/patterns.tests reproduces the published reserves for the RAA triangle.
 - That valid requests don't fail a check or run out of time: src/durability.tests sends generated requests, test/large.py runs the routes on large books, and slow/full_books.py, which is run by hand, asks for views of 50 million entries, and of 50 million premiums.

@@ -5,7 +5,7 @@ import big { Integer }
 import time { Date }
 import ./losses { Loss, Money }
 import ./method { Ratio, product }
-import ./proofs/sums { just_one, sum_by_keys }
+import ./proofs/sums { sum_by_keys }
 import ./triangles { Row, Triangle, are_rows_of }
 
 // The growth from one column of a triangle to the next. `from` and `to` are the two columns' totals
@@ -51,35 +51,6 @@ pub fn Step.measure(triangle: Triangle, elapsed: Size) -> Step {
       Money(0)
     }),
   }
-}
-
-// A triangle's steps, from column 0 on. They end where history does: at the first step that can't
-// be measured, after one that can. Otherwise one stray old claim could leave a gap that no year
-// could be projected across.
-pub fn steps_of(triangle: Triangle) -> List<Step> {
-  // With no steps, a first year would look finished.
-  claim result.size >= 1
-
-  // Each is the triangle's own, and none but the first goes beyond its oldest row.
-  claim every elapsed, step in result { step.ratio() == ratio_in(triangle.rows, elapsed) }
-  claim result.size == 1 or result.size < triangle.rows.size
-
-  // They have no gap, and they only end early where there would be one.
-  claim every elapsed in 1..result.size { not is_gap(triangle.rows, elapsed) }
-  claim if result.size < triangle.rows.size - 1 { is_gap(triangle.rows, result.size) }
-
-  var steps: List<Step> = [Step.measure(triangle, 0)]
-  for elapsed in 1..triangle.rows.size - 1 {
-    step = Step.measure(triangle, elapsed)
-    if steps[elapsed - 1].is_measurable() and not step.is_measurable() { break }
-    steps.push(step)
-  }
-
-  steps
-}
-
-spec fn is_gap(rows: [Row], elapsed: Int) -> Bool {
-  ratio_in(rows, elapsed - 1).is_measurable() and not ratio_in(rows, elapsed).is_measurable()
 }
 
 // Grows `paid` by each of `steps`, and rounds once, to the nearest cent. Returns none if a step

@@ -10,7 +10,6 @@ import ./growth
 import ./losses { Loss, Money, expected_cents }
 import ./method
 import ./patterns { Label, Pattern, Portfolio }
-import ./projections { is_portfolio_of, loss_years_of, pattern_of, portfolio_of }
 import ./views { BySize, View, large_of, of_type, ordinary_of }
 
 pub type LossRatio = Decimal(4)
@@ -133,11 +132,9 @@ pub fn LossRatios.of(
 
   claim is_ranked(result.building_types)
 
-  portfolio = portfolio_of(view.by_size(large_from).ordinary)
-  measured_on: ProofOnly<List<Loss>> = proof_only(all_ordinary)
-  groups = views_by_type(view, earnings).map(((name, group)) => {
-    rate_group(name, group, earnings, portfolio, measured_on, large_from, from_year)
-  })
+  portfolio = Portfolio.of(view, large_from)
+  groups = views_by_type(view, earnings)
+    .map(((name, group)) => { rate_group(name, group, earnings, portfolio, from_year) })
 
   listed = worst_first(groups.filter(group => group.years.size + group.unrated_years.size > 0))
   figures = total_of(listed.map(group => group.figures))
@@ -187,18 +184,17 @@ fn covered_years(from_year: FromYear, as_of: Date) -> List<Int> {
   List.filled_by(max(last_ended - from_year + 1, 0), n => from_year + n)
 }
 
-// `all_ordinary` tells the proof which claims the portfolio was measured on.
 fn rate_group(
   name: Str,
   view: View,
   earnings: Earnings,
   portfolio: Portfolio,
-  all_ordinary: ProofOnly<List<Loss>>,
-  large_from: Money,
   from_year: FromYear,
 ) -> Group {
+  spec all_ordinary = portfolio.ordinary
+  spec large_from = portfolio.large_from
   spec own = ordinary_of(view.losses, large_from)
-  proved require is_portfolio_of(portfolio, all_ordinary, view.as_of)
+  proved require portfolio.as_of == view.as_of
   claim result.building_type == name
   claim lists_its_years(result, view.losses, earnings, from_year, view.as_of)
   claim every year in result.years {
@@ -214,15 +210,15 @@ fn rate_group(
   claim adds_up(result.figures, result.years.map(year => year.figures))
 
   covered = covered_years(from_year, view.as_of)
-  loss_years = loss_years_of(view)
+  loss_years = view.loss_years()
   rated = covered.filter(year => earnings.earned(name, year) > 0)
   unrated_years = covered.filter(year => {
     earned = earnings.earned(name, year)
     earned < 0 or (earned == 0 and loss_years.has(year))
   })
 
-  sizes = view.by_size(large_from)
-  pattern = pattern_of(sizes.ordinary, portfolio)
+  sizes = view.by_size(portfolio.large_from)
+  pattern = Pattern.of(sizes.ordinary, portfolio)
   steps = pattern.steps_after(0)
   years = rate_years(name, rated, sizes, earnings, steps)
 

@@ -1,12 +1,12 @@
-// Decides, step by step, whether a group has the history for a growth pattern of its own.
+// Growth patterns: where the portfolio's ends, and which of its steps each group has to borrow.
 part proofs/patterns
 
 import time { Date }
 import ./growth { Step }
-import ./losses { Loss }
+import ./losses { Loss, Money }
 import ./method
 import ./triangles { Row, Triangle, are_rows_of }
-import ./views { View }
+import ./views { View, ordinary_of }
 
 // earlier loss years with a positive total, for a group to use any step of its own
 const min_years = 3
@@ -61,38 +61,64 @@ pub fn History.of(view: View, triangle: Triangle, step_count: Size) -> History {
   }
 }
 
-// The steps of the whole portfolio. Every group's pattern has this many, and may borrow any of
-// them.
-pub type Portfolio { pub readonly evidence: List<Evidence> }
-  claim @evidence.size >= 1
+// The steps of the whole portfolio's ordinary losses. Every group's pattern has this many, and may
+// borrow any of them.
+pub type Portfolio {
+  pub readonly as_of: Date,
+  pub readonly large_from: Money,
+  pub readonly ordinary: ProofOnly<List<Loss>>,
+  pub readonly evidence: List<Evidence>,
+}
+  // The steps are those claims' own, and they end just where the method says.
+  claim every elapsed, evidence in @evidence { evidence.is_from(@ordinary, @as_of, elapsed) }
+  claim method.is_step_count(@ordinary, @as_of, @evidence.size)
+  claim never_turns_thin(@evidence)
 
-  // Once a step has 30 paid claims behind it, no later one rests on fewer.
-  claim every later in 0..@evidence.size {
+// Once a step has 30 paid claims behind it, no later one rests on fewer.
+spec fn never_turns_thin(steps: [Evidence]) -> Bool {
+  every later in 0..steps.size {
     every earlier in 0..later {
-      if @evidence[earlier].paid_claims >= 30 { @evidence[later].paid_claims >= 30 }
+      if steps[earlier].paid_claims >= 30 { steps[later].paid_claims >= 30 }
     }
   }
+}
 
-// Ends the steps where the claims behind them become too few, or one old claim's late payment would
-// multiply every year. Thin steps at the start stay, or young years would look finished.
-pub fn Portfolio.of(measured: [Evidence]) -> Portfolio {
-  require measured.size >= 1
+pub fn Portfolio.of(whole: View, large_from: Money) -> Portfolio {
+  claim result.as_of == whole.as_of and result.large_from == large_from
+  claim identical(result.ordinary, ordinary_of(whole.losses, large_from))
 
-  // No step is altered, and the pattern only ends early where the claims fall below 30.
-  spec kept = result.evidence.size
-  claim kept <= measured.size and result.evidence == measured[..kept]
-  claim if kept < measured.size {
-    measured[kept - 1].paid_claims >= 30 and measured[kept].paid_claims < 30
+  ordinary = whole.by_size(large_from).ordinary
+  triangle = Triangle.of(ordinary)
+  Portfolio {
+    as_of: whole.as_of,
+    large_from,
+    ordinary: proof_only(ordinary.losses),
+    evidence: measure_to_end(
+      triangle.rows.size,
+      elapsed => Evidence.measure(ordinary, triangle, elapsed),
+    ),
+  }
+}
+
+// The steps of a triangle with this many rows, up to where the pattern ends. There's always a first
+// step, or the first year would look finished.
+fn measure_to_end(row_count: Size, measure: pure fn(Size) -> Evidence) -> List<Evidence> {
+  var steps: List<Evidence> = [measure(0)]
+  for elapsed in 1..row_count - 1 {
+    next = measure(elapsed)
+    if ends_between(steps[elapsed - 1], next) { break }
+    steps.push(next)
   }
 
-  for elapsed in 1..measured.size {
-    had_enough = measured[elapsed - 1].paid_claims >= min_claims
-    if had_enough and measured[elapsed].paid_claims < min_claims {
-      return Portfolio { evidence: measured[..elapsed] }
-    }
-  }
+  steps
+}
 
-  Portfolio { evidence: measured }
+// One stray old claim could leave a gap that no year could be projected across, or make a thin step
+// that multiplies every year. Such steps at the start stay, or young years would look finished.
+fn ends_between(last: Evidence, next: Evidence) -> Bool {
+  is_gap = last.step.is_measurable() and not next.step.is_measurable()
+  turns_thin = last.paid_claims >= min_claims and next.paid_claims < min_claims
+  is_gap or turns_thin
 }
 
 pub type Label = own | partly_borrowed | borrowed
@@ -106,9 +132,10 @@ pub type Pattern { pub readonly choices: List<Choice>, pub readonly label: Label
   claim if @label == :borrowed { @choices.all(choice => choice.is_borrowed) }
 
 // A young group may know its early steps well, and still have to borrow the later ones.
-pub fn Pattern.choose(group: History, portfolio: Portfolio) -> Pattern {
-  require group.evidence.size == portfolio.evidence.size
-  claim result.choices.size == portfolio.evidence.size
+pub fn Pattern.choose(group: History, portfolio: [Evidence]) -> Pattern {
+  require group.evidence.size == portfolio.size
+  proved require portfolio.size >= 1 and never_turns_thin(portfolio)
+  claim result.choices.size == portfolio.size
 
   // A step is the group's own just if it has enough history. Otherwise it's the portfolio's.
   claim every elapsed, choice in result.choices {
@@ -116,7 +143,7 @@ pub fn Pattern.choose(group: History, portfolio: Portfolio) -> Pattern {
     if group.paid_years >= 3 and own.paid_claims >= 30 and own.step.from > 0 and own.step.to > 0 {
       not choice.is_borrowed and choice.evidence == own
     } else {
-      choice.is_borrowed and choice.evidence == portfolio.evidence[elapsed]
+      choice.is_borrowed and choice.evidence == portfolio[elapsed]
     }
   }
 
@@ -124,28 +151,34 @@ pub fn Pattern.choose(group: History, portfolio: Portfolio) -> Pattern {
 
   // A group is never left without a step that the portfolio could have lent it.
   claim every elapsed, choice in result.choices {
-    if portfolio.evidence[elapsed].step.is_measurable() { choice.evidence.step.is_measurable() }
+    if portfolio[elapsed].step.is_measurable() { choice.evidence.step.is_measurable() }
   }
 
   // Once the portfolio has had 30 paid claims behind a step, no group uses a step with fewer.
   claim every elapsed, choice in result.choices {
     every earlier in 0..=elapsed {
-      if portfolio.evidence[earlier].paid_claims >= 30 { choice.evidence.paid_claims >= 30 }
+      if portfolio[earlier].paid_claims >= 30 { choice.evidence.paid_claims >= 30 }
     }
   }
 
-  choices = List.filled_by(portfolio.evidence.size, elapsed => {
+  choices = List.filled_by(portfolio.size, elapsed => {
     own = group.evidence[elapsed]
     if group.paid_years >= min_years
         and own.paid_claims >= min_claims
         and own.step.is_measurable() {
       Choice { evidence: own, is_borrowed: false }
     } else {
-      Choice { evidence: portfolio.evidence[elapsed], is_borrowed: true }
+      Choice { evidence: portfolio[elapsed], is_borrowed: true }
     }
   })
 
   Pattern { choices, label: label_of(choices) }
+}
+
+// The pattern of a group that has these ordinary losses.
+pub fn Pattern.of(ordinary: View, portfolio: Portfolio) -> Pattern {
+  history = History.of(ordinary, Triangle.of(ordinary), portfolio.evidence.size)
+  Pattern.choose(history, portfolio.evidence)
 }
 
 fn label_of(choices: [Choice]) -> Label {

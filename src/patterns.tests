@@ -1,6 +1,7 @@
 import json
 import server/scenarios
 import ./losses { Amount, Money }
+import ./samples { step }
 import ./scenes {
   analyst, each_of, end_of_2025, load, load_houses, payment, recovery, report, with_server,
 }
@@ -13,7 +14,7 @@ fn evidence(from: Money, to: Money, paid_claims: Int) -> Evidence {
 
 // The portfolio triples in its first step, and doubles in its second.
 fn choose(paid_years: Int, first: Evidence, second: Evidence) -> Pattern {
-  portfolio = Portfolio.of([evidence(100, 300, 500), evidence(100, 200, 500)])
+  portfolio = [evidence(100, 300, 500), evidence(100, 200, 500)]
   Pattern.choose(History { paid_years, evidence: [first, second] }, portfolio)
 }
 
@@ -41,9 +42,62 @@ test "a year takes only the steps that are ahead of it" {
   expect pattern.steps_after(each(2, 3)).is_empty()
 }
 
+fn triangle_of(rows: [List<Int>]) -> Triangle {
+  Triangle {
+    rows: List.filled_by(rows.size, index => {
+      Row { loss_year: 2000 + index, paid: rows[index].map(paid => Money(paid)) }
+    }),
+  }
+}
+
+// No step here is thinner than another, so only a gap can end them early.
+fn steps_of(triangle: Triangle) -> List<Step> {
+  measured = measure_to_end(triangle.rows.size, elapsed => Evidence {
+    step: Step.measure(triangle, elapsed),
+    paid_claims: 1,
+  })
+
+  measured.map(each_step => each_step.step)
+}
+
+// The Reinsurance Association of America's triangle, and its reserves as Mack (1994) gives them.
+test "the RAA triangle gives its published reserves" {
+  triangle = triangle_of([
+    [5012, 8269, 10907, 11805, 13539, 16181, 18009, 18608, 18662, 18834],
+    [106, 4285, 5396, 10666, 13782, 15599, 15496, 16169, 16704],
+    [3410, 8992, 13873, 16141, 18735, 22214, 22863, 23466],
+    [5655, 11555, 15766, 21266, 23425, 26083, 27067],
+    [1092, 9565, 15836, 22169, 25955, 26180],
+    [1513, 6445, 11702, 12935, 15852],
+    [557, 4020, 10946, 12314],
+    [1351, 6947, 13112],
+    [3133, 5395],
+    [2063],
+  ])
+
+  steps = steps_of(triangle)
+  reserves = triangle.rows.map(row => {
+    cost =
+      growth.grow(row.latest(), steps[row.paid.size - 1..]) else panic("every step is measurable")
+    (cost - row.latest()).to_int(:half_even)
+  })
+
+  expect reserves == [0, 154, 617, 1636, 2747, 3649, 5435, 10907, 10650, 16339]
+}
+
+test "a stray old claim doesn't leave a gap in the steps" {
+  triangle = triangle_of([[0, 0, 0, 9, 9], [0, 0, 0, 0], [0, 0, 0], [10, 20], [5]])
+  expect steps_of(triangle) == [step(10, 20)]
+}
+
+test "early steps that can't be measured are kept, so young years aren't taken as finished" {
+  expect steps_of(triangle_of([[0, 10, 15], [0, 20], [1]])) == [step(0, 30), step(10, 15)]
+  expect steps_of(triangle_of([[10]])) == [step(0, 0)]
+}
+
 fn kept(paid_claims: [Int]) -> List<Int> {
-  portfolio = Portfolio.of(paid_claims.map(count => evidence(10, 11, count)))
-  portfolio.evidence.map(each_step => each_step.paid_claims)
+  measured = measure_to_end(paid_claims.size + 1, elapsed => evidence(10, 11, paid_claims[elapsed]))
+  measured.map(each_step => each_step.paid_claims)
 }
 
 test "the portfolio's pattern ends at a thin step, even if a later one has enough claims" {

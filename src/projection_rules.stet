@@ -2,11 +2,6 @@
 // these.
 part of projections
 
-pub spec fn is_portfolio_of(portfolio: Portfolio, ordinary: [Loss], as_of: Date) -> Bool {
-  method.is_step_count(ordinary, as_of, portfolio.evidence.size)
-    and every elapsed, evidence in portfolio.evidence { evidence.is_from(ordinary, as_of, elapsed) }
-}
-
 // `own` is the group's ordinary losses, and `portfolio` is every group's.
 spec fn shows_pattern(group: Group, own: [Loss], portfolio: [Loss], as_of: Date) -> Bool {
   has_right_steps = every elapsed, step in group.steps {

@@ -7,9 +7,8 @@ import time { Date }
 import ./growth
 import ./losses { Loss, Money, expected_cents, low_cents, paid_cents, peak_cents }
 import ./method
-import ./patterns { History, Label, Pattern, Portfolio }
+import ./patterns { Label, Pattern, Portfolio }
 import ./proofs/sums { just_one, sum_by_keys }
-import ./triangles { Triangle }
 import ./views { BySize, View, large_of, of_type, ordinary_of }
 
 // A figure is none if it can't be projected, and so is every total that it's a part of.
@@ -117,44 +116,17 @@ pub fn Projection.of(view: View, large_from: Money) -> Projection {
     }
   }
 
-  portfolio = portfolio_of(view.by_size(large_from).ordinary)
-  measured_on: ProofOnly<List<Loss>> = proof_only(all_ordinary)
-  groups = view.by_building_type().map(((name, group)) => {
-    project_group(name, group, portfolio, measured_on, large_from)
-  })
+  portfolio = Portfolio.of(view, large_from)
+  groups = view.by_building_type().map(((name, group)) => { project_group(name, group, portfolio) })
 
   costs = total_of(groups.map(group => group.costs))
   Projection { as_of: view.as_of, large_from, costs, building_types: groups }
 }
 
-pub fn portfolio_of(ordinary: View) -> Portfolio {
-  claim is_portfolio_of(result, ordinary.losses, ordinary.as_of)
-
-  triangle = Triangle.of(ordinary)
-  prove every elapsed: Size {
-    growth.ratio_in(triangle.rows, elapsed)
-      == method.ratio(ordinary.losses, ordinary.as_of, elapsed)
-  } by {
-    growth.rows_agree_with_claims(triangle.rows, ordinary.losses, ordinary.as_of, elapsed)
-  }
-
-  Portfolio.of(History.of(ordinary, triangle, growth.steps_of(triangle).size).evidence)
-}
-
-// The pattern of a group that has these ordinary losses.
-pub fn pattern_of(ordinary: View, portfolio: Portfolio) -> Pattern {
-  Pattern.choose(History.of(ordinary, Triangle.of(ordinary), portfolio.evidence.size), portfolio)
-}
-
-// `all_ordinary` tells the proof which claims the portfolio was measured on.
-fn project_group(
-  name: Str,
-  view: View,
-  portfolio: Portfolio,
-  all_ordinary: ProofOnly<List<Loss>>,
-  large_from: Money,
-) -> Group {
-  proved require is_portfolio_of(portfolio, all_ordinary, view.as_of)
+fn project_group(name: Str, view: View, portfolio: Portfolio) -> Group {
+  spec all_ordinary = portfolio.ordinary
+  spec large_from = portfolio.large_from
+  proved require portfolio.as_of == view.as_of
   claim result.building_type == name
   claim shows_pattern(result, ordinary_of(view.losses, large_from), all_ordinary, view.as_of)
   claim shows_years(result, view.losses, all_ordinary, view.as_of, large_from)
@@ -164,8 +136,8 @@ fn project_group(
     years_add_up(result.costs, result.years, view.losses, large_from)
   }
 
-  sizes = view.by_size(large_from)
-  pattern = pattern_of(sizes.ordinary, portfolio)
+  sizes = view.by_size(portfolio.large_from)
+  pattern = Pattern.of(sizes.ordinary, portfolio)
 
   spec own = sizes.ordinary.losses
   prove every elapsed, choice in pattern.choices {
@@ -176,7 +148,7 @@ fn project_group(
     )
   }
 
-  loss_years = loss_years_of(view)
+  loss_years = view.loss_years()
   years = loss_years.map(loss_year => project_year(sizes, pattern, loss_year))
   prove every at, year in years { year.loss_year == loss_years[at] }
   prove lists_its_years(years, view.losses)
@@ -195,16 +167,6 @@ fn project_group(
     large_losses: largest_first(sizes.large.losses),
     steps: shown_steps(pattern),
   }
-}
-
-pub fn loss_years_of(view: View) -> List<Int> {
-  claim result.strictly_sorted((a, b) => a < b)
-  claim every loss in view.losses { result.has(loss.year()) }
-  claim every year in result {
-    any loss in view.losses { loss.year() == year }
-  }
-
-  Set.of(view.losses.map(loss => loss.year())).keys().sorted()
 }
 
 fn project_year(sizes: BySize, pattern: Pattern, loss_year: Int) -> Year {

@@ -177,6 +177,16 @@ pub fn View.total(self, kind: Kind) -> Money {
   @losses.sum(loss => loss.total(kind))
 }
 
+pub fn View.loss_years(self) -> List<Int> {
+  claim result.strictly_sorted((a, b) => a < b)
+  claim every loss in @losses { result.has(loss.year()) }
+  claim every year in result {
+    any loss in @losses { loss.year() == year }
+  }
+
+  Set.of(@losses.map(loss => loss.year())).keys().sorted()
+}
+
 pub spec fn ordinary_of(losses: [Loss], large_from: Money) -> [Loss] {
   losses.filter(loss => not counts_as_large(loss, large_from))
 }
