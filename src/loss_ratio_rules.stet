@@ -71,10 +71,6 @@ spec fn follows_method(
     and (group.growth_pattern == :borrowed) == borrows_all
 }
 
-spec fn ratios_after(steps: [growth.Step], elapsed: Int) -> [method.Ratio] {
-  growth.ratios(steps)[elapsed.clamp(0, steps.size)..]
-}
-
 spec fn are_cape_cod(years: [Year], steps_ahead: fn(Int) -> [method.Ratio]) -> Bool {
   rated = years.map(year => method.Rated {
     earned: year.figures.earned_premium.units,

@@ -6,11 +6,10 @@ import json { Json }
 import time { Date }
 import ./cape_cod { RatedYear }
 import ./earnings { Earnings }
-import ./growth
 import ./losses { Loss, Money, expected_cents }
 import ./method
-import ./patterns { Label, Pattern, Portfolio }
-import ./views { BySize, View, large_of, of_type, ordinary_of }
+import ./patterns { Label, Portfolio, Segment }
+import ./views { View, large_of, of_type, ordinary_of }
 
 pub type LossRatio = Decimal(4)
 
@@ -217,76 +216,57 @@ fn rate_group(
     earned < 0 or (earned == 0 and loss_years.has(year))
   })
 
-  sizes = view.by_size(portfolio.large_from)
-  pattern = Pattern.of(sizes.ordinary, portfolio)
-  steps = pattern.steps_after(0)
-  years = rate_years(name, rated, sizes, earnings, steps)
-
-  prove every elapsed, choice in pattern.choices {
-    choice.evidence.is_from(
-      method.behind(own, all_ordinary, view.as_of, elapsed),
-      view.as_of,
-      elapsed,
-    )
-  }
-
-  prove every elapsed in 0..steps.size {
-    pattern.choices[elapsed].is_borrowed != method.has_own_step(own, view.as_of, elapsed)
-  }
-
-  prove every year in years {
-    identical(
-      ratios_after(steps, view.as_of.year - year.loss_year),
-      method.steps_ahead(own, all_ordinary, view.as_of, steps.size, year.loss_year),
-    )
+  segment = Segment.of(view, portfolio)
+  years = rate_years(name, rated, segment, earnings)
+  prove every elapsed in 0..portfolio.evidence.size {
+    segment.pattern.choices[elapsed].is_borrowed != method.has_own_step(own, view.as_of, elapsed)
   }
 
   proof same_steps(
     years,
-    year => ratios_after(steps, view.as_of.year - year),
-    year => method.steps_ahead(own, all_ordinary, view.as_of, steps.size, year),
+    year => segment.ratios_ahead(year),
+    year => method.steps_ahead(own, all_ordinary, view.as_of, portfolio.evidence.size, year),
   )
 
   Group {
     building_type: name,
-    growth_pattern: pattern.label,
+    growth_pattern: segment.pattern.label,
     figures: total_of(years.map(year => year.figures)),
     years,
     unrated_years,
   }
 }
 
-fn rate_years(
-  name: Str,
-  rated: [Int],
-  sizes: BySize,
-  earnings: Earnings,
-  steps: [growth.Step],
-) -> List<Year> {
-  spec as_of = sizes.ordinary.as_of
+fn rate_years(name: Str, rated: [Int], segment: Segment, earnings: Earnings) -> List<Year> {
+  spec as_of = segment.ordinary.as_of
   claim identical(result.map(year => year.loss_year), rated)
   claim every year in result {
     year.loss_year <= as_of.year
       and has_own_amounts(
         year,
         earnings.cents(name, year.loss_year),
-        sizes.ordinary.losses,
-        sizes.large.losses,
+        segment.ordinary.losses,
+        segment.large.losses,
       )
   }
 
-  claim are_cape_cod(result, year => ratios_after(steps, as_of.year - year))
+  claim are_cape_cod(result, year => segment.ratios_ahead(year))
 
   bases = rated.map(year => RatedYear {
     earned: earnings.earned(name, year),
-    paid: paid_in(sizes.ordinary, year),
-    elapsed: sizes.ordinary.as_of.year - year,
+    paid: paid_in(segment.ordinary, year),
+    elapsed: segment.ordinary.as_of.year - year,
   })
+
+  steps = segment.steps_after(0)
+  prove every at, base in bases {
+    identical(base.on(steps).steps, segment.ratios_ahead(rated[at]))
+  }
 
   costs = cape_cod.ordinary_costs(bases, steps)
   List.filled_by(rated.size, at => {
-    estimated = expected_in(sizes.ordinary, rated[at])
-    large_expected = expected_in(sizes.large, rated[at])
+    estimated = expected_in(segment.ordinary, rated[at])
+    large_expected = expected_in(segment.large, rated[at])
     Year {
       loss_year: rated[at],
       figures: Figures.of(bases[at].earned, bases[at].paid, estimated, costs[at], large_expected),

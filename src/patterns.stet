@@ -2,11 +2,11 @@
 part proofs/patterns
 
 import time { Date }
-import ./growth { Step }
+import ./growth { Step, ratios }
 import ./losses { Loss, Money }
-import ./method
+import ./method { Ratio }
 import ./triangles { Row, Triangle, are_rows_of }
-import ./views { View, ordinary_of }
+import ./views { BySize, View, large_of, ordinary_of }
 
 // earlier loss years with a positive total, for a group to use any step of its own
 const min_years = 3
@@ -101,8 +101,8 @@ pub fn Portfolio.of(whole: View, large_from: Money) -> Portfolio {
 }
 
 // The steps of a triangle with this many rows, up to where the pattern ends. There's always a first
-// step, or the first year would look finished.
-fn measure_to_end(row_count: Size, measure: pure fn(Size) -> Evidence) -> List<Evidence> {
+// step, or the first year would look finished. It's inline so that the proof can see `measure`.
+inline fn measure_to_end(row_count: Size, measure: pure fn(Size) -> Evidence) -> List<Evidence> {
   var steps: List<Evidence> = [measure(0)]
   for elapsed in 1..row_count - 1 {
     next = measure(elapsed)
@@ -175,12 +175,6 @@ pub fn Pattern.choose(group: History, portfolio: [Evidence]) -> Pattern {
   Pattern { choices, label: label_of(choices) }
 }
 
-// The pattern of a group that has these ordinary losses.
-pub fn Pattern.of(ordinary: View, portfolio: Portfolio) -> Pattern {
-  history = History.of(ordinary, Triangle.of(ordinary), portfolio.evidence.size)
-  Pattern.choose(history, portfolio.evidence)
-}
-
 fn label_of(choices: [Choice]) -> Label {
   if choices.all(choice => not choice.is_borrowed) { return :own }
   if choices.all(choice => choice.is_borrowed) { :borrowed } else { :partly_borrowed }
@@ -193,4 +187,47 @@ pub fn Pattern.steps_after(self, elapsed: Size) -> List<Step> {
 
   if elapsed >= @choices.size { return [] }
   @choices[elapsed..].map(choice => choice.evidence.step)
+}
+
+// One building type's claims by size, and the pattern that its ordinary ones grow by. The
+// projection and the loss ratios both start from this.
+pub type Segment {
+  pub readonly ordinary: View,
+  pub readonly large: View,
+  pub readonly pattern: Pattern,
+  pub readonly portfolio: ProofOnly<List<Loss>>,  // every type's ordinary losses
+}
+  // The pattern is the method's: it's as long as the portfolio's, and each step is measured on the
+  // claims that it should be, and says whose they are.
+  claim method.is_step_count(@portfolio, @ordinary.as_of, @pattern.choices.size)
+  claim every elapsed, choice in @pattern.choices {
+    behind = method.behind(@ordinary.losses, @portfolio, @ordinary.as_of, elapsed)
+    choice.evidence.is_from(behind, @ordinary.as_of, elapsed)
+      and choice.is_borrowed != method.has_own_step(@ordinary.losses, @ordinary.as_of, elapsed)
+  }
+
+pub fn Segment.of(group: View, portfolio: Portfolio) -> Segment {
+  proved require group.as_of == portfolio.as_of
+  claim result.ordinary.as_of == group.as_of and identical(result.portfolio, portfolio.ordinary)
+  claim identical(result.ordinary.losses, ordinary_of(group.losses, portfolio.large_from))
+  claim identical(result.large.losses, large_of(group.losses, portfolio.large_from))
+  claim result.pattern.choices.size == portfolio.evidence.size
+
+  BySize { ordinary, large } = group.by_size(portfolio.large_from)
+  history = History.of(ordinary, Triangle.of(ordinary), portfolio.evidence.size)
+  pattern = Pattern.choose(history, portfolio.evidence)
+  Segment { ordinary, large, pattern, portfolio: portfolio.ordinary }
+}
+
+// The steps that the method has a loss year take.
+pub spec fn Segment.ratios_ahead(self, loss_year: Int) -> [Ratio] {
+  method.steps_ahead(
+    @ordinary.losses, @portfolio, @ordinary.as_of, @pattern.choices.size, loss_year,
+  )
+}
+
+pub fn Segment.steps_after(self, elapsed: Size) -> List<Step> {
+  claim identical(ratios(result), @ratios_ahead(@ordinary.as_of.year - elapsed))
+
+  @pattern.steps_after(elapsed)
 }

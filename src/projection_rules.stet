@@ -47,12 +47,6 @@ spec fn shows_years(
   }
 }
 
-spec fn ratios_after(pattern: Pattern, elapsed: Int) -> [method.Ratio] {
-  pattern.choices[elapsed.clamp(0, pattern.choices.size)..].map(
-    choice => choice.evidence.step.ratio()
-  )
-}
-
 spec fn of_year(losses: [Loss], loss_year: Int) -> [Loss] {
   losses.filter(loss => loss.year() == loss_year)
 }

@@ -7,9 +7,9 @@ import time { Date }
 import ./growth
 import ./losses { Loss, Money, expected_cents, low_cents, paid_cents, peak_cents }
 import ./method
-import ./patterns { Label, Pattern, Portfolio }
+import ./patterns { Label, Pattern, Portfolio, Segment }
 import ./proofs/sums { just_one, sum_by_keys }
-import ./views { BySize, View, large_of, of_type, ordinary_of }
+import ./views { View, large_of, of_type, ordinary_of }
 
 // A figure is none if it can't be projected, and so is every total that it's a part of.
 pub data Costs {
@@ -136,51 +136,34 @@ fn project_group(name: Str, view: View, portfolio: Portfolio) -> Group {
     years_add_up(result.costs, result.years, view.losses, large_from)
   }
 
-  sizes = view.by_size(portfolio.large_from)
-  pattern = Pattern.of(sizes.ordinary, portfolio)
-
-  spec own = sizes.ordinary.losses
-  prove every elapsed, choice in pattern.choices {
-    choice.evidence.is_from(
-      method.behind(own, all_ordinary, view.as_of, elapsed),
-      view.as_of,
-      elapsed,
-    )
-  }
-
+  segment = Segment.of(view, portfolio)
   loss_years = view.loss_years()
-  years = loss_years.map(loss_year => project_year(sizes, pattern, loss_year))
+  years = loss_years.map(loss_year => project_year(segment, loss_year))
   prove every at, year in years { year.loss_year == loss_years[at] }
   prove lists_its_years(years, view.losses)
-  prove every year in years {
-    identical(
-      ratios_after(pattern, view.as_of.year - year.loss_year),
-      method.steps_ahead(own, all_ordinary, view.as_of, pattern.choices.size, year.loss_year),
-    )
-  }
 
   Group {
     building_type: name,
-    growth_pattern: pattern.label,
+    growth_pattern: segment.pattern.label,
     costs: total_of(years.map(year => year.costs)),
     years,
-    large_losses: largest_first(sizes.large.losses),
-    steps: shown_steps(pattern),
+    large_losses: largest_first(segment.large.losses),
+    steps: shown_steps(segment.pattern),
   }
 }
 
-fn project_year(sizes: BySize, pattern: Pattern, loss_year: Int) -> Year {
-  claim result.loss_year == loss_year and loss_year <= sizes.ordinary.as_of.year
+fn project_year(segment: Segment, loss_year: Int) -> Year {
+  claim result.loss_year == loss_year and loss_year <= segment.ordinary.as_of.year
   claim are_costs_of(
     result.costs,
-    of_year(sizes.ordinary.losses, loss_year),
-    of_year(sizes.large.losses, loss_year),
-    ratios_after(pattern, sizes.ordinary.as_of.year - loss_year),
+    of_year(segment.ordinary.losses, loss_year),
+    of_year(segment.large.losses, loss_year),
+    segment.ratios_ahead(loss_year),
   )
 
-  ordinary = sizes.ordinary.losses.filter(loss => loss.year() == loss_year)
-  large = sizes.large.losses.filter(loss => loss.year() == loss_year)
-  steps = pattern.steps_after(sizes.ordinary.as_of.year - loss_year)
+  ordinary = segment.ordinary.losses.filter(loss => loss.year() == loss_year)
+  large = segment.large.losses.filter(loss => loss.year() == loss_year)
+  steps = segment.steps_after(segment.ordinary.as_of.year - loss_year)
   Year { loss_year, costs: year_costs(ordinary, large, steps) }
 }
 
