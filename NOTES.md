@@ -36,7 +36,7 @@ None.
 - A step can be measured only if both of its totals are above zero. A group borrows one that it can't measure.
 - The portfolio's pattern ends at the first step that can't be measured after one that can, or that has fewer than 30 paid claims after one with 30 or more, whichever comes first. Every group's ends with it. The portfolio includes the group that borrows from it.
 - A step's `paid_claims` counts the claims that had a payment above zero by the column that it starts from. For a borrowed step, they're the portfolio's.
-- Projections round half a cent to the even cent. One that's too large to hold (over 9 × 10^16) is `null`.
+- Projections round half a cent to the even cent. One that's too large to hold (over 9 × 10^16) is `null`. So is a total that passes that size while its parts are added in the order that they're listed, even if a later part would bring it back.
 - In loss ratios too, an amount over 9 × 10^16 is `null`, and so is a ratio over 9 × 10^14. A total that fits is shown, however large its parts.
 - A claim from a year that hasn't ended counts toward the default `from_year` too. So books with only such claims cover no year, whatever premiums they have.
 - A covered year with no claim, whose earned premium is exactly zero, is in neither `years` nor `unrated_years`.

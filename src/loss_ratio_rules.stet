@@ -84,7 +84,7 @@ spec fn are_cape_cod(years: [Year], steps_ahead: fn(Int) -> [method.Ratio]) -> B
 }
 
 spec fn has_own_ratios(figures: Figures) -> Bool {
-  is_sum(figures.cost, [figures.ordinary_cost, figures.large_expected])
+  is_wide_sum(figures.cost, [figures.ordinary_cost, figures.large_expected])
     and is_ratio(figures.loss_ratio, figures.cost, figures.earned_premium)
     and is_ratio(figures.ordinary_loss_ratio, figures.ordinary_cost, figures.earned_premium)
 }
@@ -104,7 +104,8 @@ spec fn is_amount(figure: Money?, cents: Int) -> Bool {
   if figure is some(shown) { shown.units == cents } else { cents.abs() > Int.max_value() }
 }
 
-spec fn is_sum(total: Money?, parts: [Money?]) -> Bool {
+// A total is exact. It's none only if a part is, or the total itself is too large to hold.
+spec fn is_wide_sum(total: Money?, parts: [Money?]) -> Bool {
   if parts.all(part => part is not none) {
     is_amount(total, parts.sum(part => part?.units else 0))
   } else {
@@ -115,9 +116,9 @@ spec fn is_sum(total: Money?, parts: [Money?]) -> Bool {
 spec fn adds_up(total: Figures, parts: [Figures]) -> Bool {
   total.earned_premium.units == parts.sum(part => part.earned_premium.units)
     and total.ordinary_paid.units == parts.sum(part => part.ordinary_paid.units)
-    and is_sum(total.ordinary_estimated, parts.map(part => part.ordinary_estimated))
-    and is_sum(total.ordinary_cost, parts.map(part => part.ordinary_cost))
-    and is_sum(total.large_expected, parts.map(part => part.large_expected))
+    and is_wide_sum(total.ordinary_estimated, parts.map(part => part.ordinary_estimated))
+    and is_wide_sum(total.ordinary_cost, parts.map(part => part.ordinary_cost))
+    and is_wide_sum(total.large_expected, parts.map(part => part.large_expected))
     and has_own_ratios(total)
 }
 

@@ -136,7 +136,7 @@ pub fn LossRatios.of(
     .map(((name, group)) => { rate_group(name, group, earnings, portfolio, from_year) })
 
   listed = worst_first(groups.filter(group => group.years.size + group.unrated_years.size > 0))
-  figures = total_of(listed.map(group => group.figures))
+  figures = wide_total(listed.map(group => group.figures))
   LossRatios { as_of: view.as_of, large_from, from_year, figures, building_types: listed }
 }
 
@@ -231,7 +231,7 @@ fn rate_group(
   Group {
     building_type: name,
     growth_pattern: segment.pattern.label,
-    figures: total_of(years.map(year => year.figures)),
+    figures: wide_total(years.map(year => year.figures)),
     years,
     unrated_years,
   }
@@ -300,7 +300,7 @@ fn Figures.of(
   claim result.ordinary_cost == ordinary_cost and result.large_expected == large_expected
   claim has_own_ratios(result)
 
-  cost = sum_of([ordinary_cost, large_expected])
+  cost = wide_sum([ordinary_cost, large_expected])
   Figures {
     earned_premium,
     ordinary_paid,
@@ -320,21 +320,22 @@ fn ratio_of(cost: Money?, earned_premium: Money) -> LossRatio? {
   LossRatio.from_ratio((try cost).units, earned_premium.units, :half_even)
 }
 
-fn total_of(parts: [Figures]) -> Figures {
+fn wide_total(parts: [Figures]) -> Figures {
   claim adds_up(result, parts)
 
   Figures.of(
     parts.sum(part => part.earned_premium),
     parts.sum(part => part.ordinary_paid),
-    sum_of(parts.map(part => part.ordinary_estimated)),
-    sum_of(parts.map(part => part.ordinary_cost)),
-    sum_of(parts.map(part => part.large_expected)),
+    wide_sum(parts.map(part => part.ordinary_estimated)),
+    wide_sum(parts.map(part => part.ordinary_cost)),
+    wide_sum(parts.map(part => part.large_expected)),
   )
 }
 
-// Costs may be negative, so a total can fit though a running sum of its parts wouldn't.
-fn sum_of(parts: [Money?]) -> Money? {
-  claim is_sum(result, parts)
+// Costs may be negative, so a total can fit though a running sum of its parts wouldn't. This adds
+// them in a wider integer and shows it, where the projection's `running_total` has none.
+fn wide_sum(parts: [Money?]) -> Money? {
+  claim is_wide_sum(result, parts)
 
   if parts.any(part => part is none) { return none }
   money_of(parts.sum(part => i128(part?.units else 0)))

@@ -382,8 +382,8 @@ test "types are ranked by the ratio that's shown, with null last and ties by nam
 
 test "a figure that's too large is null, and a total that fits isn't" {
   most = Money.units(Int.max_value())
-  expect sum_of([some(most), some(0.01)]) is none and sum_of([some(1), none]) is none
-  expect sum_of([some(most), some(0.01), some(-0.01)]) == most
+  expect wide_sum([some(most), some(0.01)]) is none and wide_sum([some(1), none]) is none
+  expect wide_sum([some(most), some(0.01), some(-0.01)]) == most
 
   figures = Figures.of(0.01, 0, 0, 1, most - 1)
   expect figures.cost == most and figures.loss_ratio is none and figures.ordinary_loss_ratio == 100

@@ -70,11 +70,12 @@ spec fn are_costs_of(costs: Costs, ordinary: [Loss], large: [Loss], steps: [meth
     and costs.large_claims == large.size
     and costs.large_paid.units == large.sum(loss => paid_cents(loss))
     and costs.large_expected.units == large.sum(loss => expected_cents(loss))
-    and is_sum(costs.final_cost, [costs.ordinary_projected, some(costs.large_expected)])
+    and is_running_sum(costs.final_cost, [costs.ordinary_projected, some(costs.large_expected)])
 }
 
-// A total is exact. It's none only if a part is, or the parts are too large to add up.
-spec fn is_sum(total: Money?, parts: [Money?]) -> Bool {
+// A total is exact. It's none only if a part is, or the parts would be too large to add up without
+// their signs. So it may be none though it would fit, unlike the loss ratios' `is_wide_sum`.
+spec fn is_running_sum(total: Money?, parts: [Money?]) -> Bool {
   has_every_part = parts.all(part => part is not none)
   if total is some(figure) {
     has_every_part and figure.units == parts.sum(part => part?.units else 0)
@@ -87,11 +88,11 @@ spec fn adds_up(total: Costs, parts: [Costs]) -> Bool {
   total.ordinary_claims == parts.sum(part => part.ordinary_claims)
     and total.ordinary_paid.units == parts.sum(part => part.ordinary_paid.units)
     and total.ordinary_estimated.units == parts.sum(part => part.ordinary_estimated.units)
-    and is_sum(total.ordinary_projected, parts.map(part => part.ordinary_projected))
+    and is_running_sum(total.ordinary_projected, parts.map(part => part.ordinary_projected))
     and total.large_claims == parts.sum(part => part.large_claims)
     and total.large_paid.units == parts.sum(part => part.large_paid.units)
     and total.large_expected.units == parts.sum(part => part.large_expected.units)
-    and is_sum(total.final_cost, parts.map(part => part.final_cost))
+    and is_running_sum(total.final_cost, parts.map(part => part.final_cost))
 }
 
 // Each is listed once, with its own figures, and the costliest come first.

@@ -119,7 +119,7 @@ pub fn Projection.of(view: View, large_from: Money) -> Projection {
   portfolio = Portfolio.of(view, large_from)
   groups = view.by_building_type().map(((name, group)) => { project_group(name, group, portfolio) })
 
-  costs = total_of(groups.map(group => group.costs))
+  costs = running_total(groups.map(group => group.costs))
   Projection { as_of: view.as_of, large_from, costs, building_types: groups }
 }
 
@@ -145,7 +145,7 @@ fn project_group(name: Str, view: View, portfolio: Portfolio) -> Group {
   Group {
     building_type: name,
     growth_pattern: segment.pattern.label,
-    costs: total_of(years.map(year => year.costs)),
+    costs: running_total(years.map(year => year.costs)),
     years,
     large_losses: largest_first(segment.large.losses),
     steps: shown_steps(segment.pattern),
@@ -187,7 +187,9 @@ fn year_costs(ordinary: [Loss], large: [Loss], steps: [growth.Step]) -> Costs {
 
 fn add_figures(a: Money?, b: Money?) -> Money? { (try a).checked_add(try b) }
 
-fn total_of(parts: [Costs]) -> Costs {
+// Adds the parts in order, so a figure is none once its running sum overflows, even if a later part
+// would bring it back. The loss ratios' `wide_total` shows such a figure.
+fn running_total(parts: [Costs]) -> Costs {
   // A total never passes off the part that could be projected as the whole.
   claim if result.final_cost is not none {
     every part in parts { part.final_cost is not none }

@@ -2,8 +2,8 @@
 part of projections
 
 proof fn one_more_figure(total: Money?, parts: [Money?], next: Money?) {
-  require is_sum(total, parts)
-  claim is_sum(add_figures(total, next), parts + [next])
+  require is_running_sum(total, parts)
+  claim is_running_sum(add_figures(total, next), parts + [next])
 
   sum_is_within_sizes(parts)
 }
