@@ -144,7 +144,7 @@ Two things here are only tested: that the routes hand every batch to the proved 
 - A query's names are checked against a list before the books are read, and a name that isn't on it is refused. Finding the names in the request is only tested. So is that each route has the right list, and that it accepts a good query and uses all of it.
 
 **Only tested**
-- What lies between HTTP and the proved functions: reading a request, what each analyst's handler passes on, a refusal's status and code, and the JSON that's sent. src/books.tests and src/corrections.tests compare generated postings, repeats and power cuts with a plain list. src/analyst_routes.tests sends generated queries, with right and wrong names. test/model.py compares every figure of the triangle, the projection and the loss ratios with a separate model in exact fractions.
+- What lies between HTTP and the proved functions: reading a request, what each analyst's handler passes on, a refusal's status and code, and the JSON that's sent. src/books.tests and src/corrections.tests compare generated postings, repeats and power cuts with a plain list. src/queries.tests sends generated queries, with right and wrong names. test/model.py compares every figure of the triangle, the projection and the loss ratios with a separate model in exact fractions.
 - That every accepted claim can be looked up (rule 12). src/analyst_routes.tests draws ids, and test/lookups.py tries odd ones, and a claim of 2 million entries, on the built program.
 - That a refused batch saves none of its postings, and that an accepted one survives races, crashes and full disks.
 - Reading the lists of tokens, that a listed token is let in, and that the server is set to turn an analyst away from the claims system's routes.

@@ -1,16 +1,15 @@
 // The routes that analysts call. Each shows the books as of a day, which is today by default.
 import error
-import format
 import json { Json }
 import system
 import time { Date }
-import url
 import server/http { Later, Request, Response, SignedIn }
 import server/verbs { Verbs }
 import ./earnings { Earnings }
-import ./loss_ratios { FromYear, LossRatios }
-import ./losses { BuildingType, Loss, Money, cents, estimate_cents, paid_cents }
+import ./loss_ratios { LossRatios }
+import ./losses { Loss, Money, cents, estimate_cents, paid_cents }
 import ./projections { Projection }
+import ./queries { ClaimQuery, LookupQuery, LossRatiosQuery, ProjectionQuery, TriangleQuery }
 import ./state { State, database }
 import ./triangles { Triangle }
 import ./views { View, large_of, of_type, ordinary_of }
@@ -29,37 +28,6 @@ pub fn add_routes(edit router: http.Router<Text>) {
   })
 }
 
-const names_in<Q: http.Query>: List<Str> = format.names_of<Q, http.InQuery>()
-
-fn parts_of_query(request: Request) -> List<url.Param> {
-  (_, query) = request.target().cut('?')
-  url.parse_query(query else "")
-}
-
-// The library skips a name that Q doesn't have, and the reply would pass for what was asked. Such a
-// name is refused ahead of any bad value.
-fn read_query<Q: http.Query + Owned + http.Input>(request: Request, query: Later<Q>) -> Q {
-  claim if succeeds {
-    every part in parts_of_query(request) { names_in<Q>.has(part.name) }
-  }
-
-  for part in parts_of_query(request) {
-    if not names_in<Q>.has(part.name) {
-      refusal = error.bad_request("isn't a name that this route takes", code: "unknown_name")
-      fail error.with_field(refusal, part.name)
-    }
-  }
-
-  query.read()
-}
-
-// `http.coded_errors` would leave out `field` if the unknown name is empty, as in `?=5`.
-pub fn error_reply(request: Request, failure: error.Error) -> Response {
-  if failure.client_code() != "unknown_name" { return http.coded_errors(request, failure) }
-  body = json.object().put("error", "unknown_name").put("message", failure.public_message())
-  http.json(400, body.put("field", error.field_of(failure)).finish())
-}
-
 // A day that hasn't come would count years of development that haven't happened.
 fn day_to_show(as_of: Date?, today: Date) -> Date {
   day = as_of else today
@@ -69,8 +37,6 @@ fn day_to_show(as_of: Date?, today: Date) -> Date {
 
   day
 }
-
-data ClaimQuery is http.Query { as_of: Date? }
 
 data ClaimReply is Json {
   as_of: Date,
@@ -89,19 +55,14 @@ fn show_claim(
   id: http.WithSlashes,
   sent: Later<ClaimQuery>,
 ) -> ClaimReply {
-  query = read_query(request, sent)
+  query = queries.read(request, sent)
   now = Clock.now()
   database.read(request, state => ClaimReply.of(state, id.text, query.as_of, now))
 }
 
-// An id that no report may have isn't found, as in a path.
-type WantedId = Text where not it.is_empty(), "can't be empty"
-
-data LookupQuery is http.Query { claim_id: WantedId, as_of: Date? }
-
 // A query can carry any id, but the library refuses a path with one such as `..`.
 fn look_up_claim(_: SignedIn<Text>, request: Request, sent: Later<LookupQuery>) -> ClaimReply {
-  query = read_query(request, sent)
+  query = queries.read(request, sent)
   now = Clock.now()
   database.read(request, state => ClaimReply.of(state, query.claim_id, query.as_of, now))
 }
@@ -140,19 +101,6 @@ fn ClaimReply.of(state: State, id: Str, asked_day: Date?, now: Moment) -> ClaimR
   }
 }
 
-type Threshold = Money where it > 0
-
-const usual_large_from: Threshold = 500_000
-
-type Sizes = all | ordinary | large
-
-data TriangleQuery is http.Query {
-  as_of: Date?,
-  building_type: BuildingType?,
-  losses: Sizes = :all,
-  large_from: Threshold = usual_large_from,
-}
-
 data TriangleReply is Json {
   as_of: Date,
   rows: List<triangles.Row>,
@@ -162,7 +110,7 @@ data TriangleReply is Json {
 }
 
 fn show_triangle(_: SignedIn<Text>, request: Request, sent: Later<TriangleQuery>) -> TriangleReply {
-  query = read_query(request, sent)
+  query = queries.read(request, sent)
   now = Clock.now()
   database.read(request, state => TriangleReply.of(state, query, now))
 }
@@ -228,10 +176,8 @@ fn TriangleReply.of(state: State, query: TriangleQuery, now: Moment) -> Triangle
   }
 }
 
-data ProjectionQuery is http.Query { as_of: Date?, large_from: Threshold = usual_large_from }
-
 fn show_projection(_: SignedIn<Text>, request: Request, sent: Later<ProjectionQuery>) -> Response {
-  query = read_query(request, sent)
+  query = queries.read(request, sent)
   now = Clock.now()
 
   // The reply can be long, and writing it out in here doesn't hold up other requests.
@@ -268,17 +214,8 @@ fn projection_for(state: State, query: ProjectionQuery, now: Moment) -> Projecti
   Projection.of(view, query.large_from)
 }
 
-data LossRatiosQuery {
-  as_of: Date??,
-  large_from: Threshold = usual_large_from,
-  from_year: FromYear?,
-}
-
-// An empty `from_year` is refused. `as_of` is doubly optional so that it can still be empty.
-LossRatiosQuery is http.Query { null_is_none = false }
-
 fn show_loss_ratios(_: SignedIn<Text>, request: Request, sent: Later<LossRatiosQuery>) -> Response {
-  query = read_query(request, sent)
+  query = queries.read(request, sent)
   now = Clock.now()
   database.read(request, state => http.json_of(200, loss_ratios_for(state, query, now)))
 }

@@ -3,6 +3,8 @@
 // what checks each of those rules.
 
 import cores
+import error
+import json
 import settings
 import system
 import server/auth
@@ -11,12 +13,11 @@ import server/http
 import server/saved_state
 import ./analyst_routes
 import ./posting_routes
+import ./queries
 import ./state { database }
 
 // No route reads the books for a caller until the names in its query have been checked.
-claim before saved_state.Database.read(_, _, _) inside http.run_route {
-  analyst_routes.read_query returned _
-}
+claim before saved_state.Database.read(_, _, _) inside http.run_route { queries.read returned _ }
 
 const analyst_role = 0
 const claims_system_role = 1  // Routes that take `http.Staff` need this.
@@ -64,6 +65,13 @@ fn add_routes(edit router: http.Router<Text>) {
   router.health("/healthz", () => true)
 }
 
+// `http.coded_errors` would leave out `field` if the unknown name is empty, as in `?=5`.
+fn error_reply(request: http.Request, failure: error.Error) -> http.Response {
+  if failure.client_code() != "unknown_name" { return http.coded_errors(request, failure) }
+  body = json.object().put("error", "unknown_name").put("message", failure.public_message())
+  http.json(400, body.put("field", error.field_of(failure)).finish())
+}
+
 fn main() {
   system.private_file_modes()  // so that this machine's other users can't read what it saves
   host = settings.host("HOST") else "127.0.0.1"
@@ -80,7 +88,7 @@ fn main() {
         port,
         http_config,
         request => callers.sign_in(request),
-        analyst_routes.error_reply,
+        error_reply,
         add_routes,
         store: database.upkeep(),
       )

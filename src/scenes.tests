@@ -91,6 +91,12 @@ pub fn expect_refusal(reply: Reply, status: Int, code: Str) {
   expect reply.status() == status and reply.text_at("error") == code
 }
 
+pub fn expect_unknown_name(target: Str, name: Str) {
+  reply = analyst().get(target)
+  expect reply.status() == 400
+  expect reply.text_at("error") == "unknown_name" and reply.text_at("field") == name
+}
+
 // A batch's receipt, or the code of its refusal.
 pub fn receipt_or_code(reply: Reply) -> Text {
   if reply.status() == 200 { copy reply.body } else { reply.text_at("error") }
