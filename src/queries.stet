@@ -53,11 +53,14 @@ pub data TriangleQuery is http.Query {
 
 pub data ProjectionQuery is http.Query { as_of: Date?, large_from: Threshold = usual_large_from }
 
-pub data LossRatiosQuery {
-  as_of: Date??,
+// An empty `from_year` is refused. That's an option of a whole record, so it has one to itself.
+data YearQuery { from_year: FromYear? }
+YearQuery is http.Query { null_is_none = false }
+
+pub data LossRatiosQuery is http.Query {
+  as_of: Date?,
   large_from: Threshold = usual_large_from,
-  from_year: FromYear?,
+  year: format.Flat<YearQuery>,
 }
 
-// An empty `from_year` is refused. `as_of` is doubly optional so that it can still be empty.
-LossRatiosQuery is http.Query { null_is_none = false }
+pub fn LossRatiosQuery.from_year(self) -> FromYear? { @year.value.from_year }

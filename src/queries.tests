@@ -17,6 +17,7 @@ test "a query name that a route doesn't take is refused" {
     expect_unknown_name("/projection?building_type=shop", "building_type")
     expect_unknown_name("/projection?from_year=2024", "from_year")
     expect_unknown_name("/loss-ratios?building_type=shop", "building_type")
+    expect_unknown_name("/loss-ratios?year=2024", "year")
     expect_unknown_name("/claims/FIRE?large_from=5", "large_from")
     expect_unknown_name("/triangle?as_of=2025-12-31&Losses=", "Losses")
     expect_unknown_name("/claims/FIRE?=", "")

@@ -167,7 +167,7 @@ pub fn projection_for(state: State, query: ProjectionQuery, now: Moment) -> Proj
 }
 
 pub fn loss_ratios_for(state: State, query: LossRatiosQuery, now: Moment) -> LossRatios {
-  spec day = (query.as_of else none) else state.today(now)
+  spec day = query.as_of else state.today(now)
   claim succeeds == (day <= state.today(now))
 
   // Both the claims and the premiums are as they stood on the day that was asked for.
@@ -182,14 +182,14 @@ pub fn loss_ratios_for(state: State, query: LossRatiosQuery, now: Moment) -> Los
 
   // Unless a year was asked for, they start with the first claim that was known on that day.
   claim if succeeds {
-    if query.from_year is some(asked) {
+    if query.from_year() is some(asked) {
       result.from_year == asked
     } else {
       loss_ratios.is_first_loss_year(result.from_year, View.of(state, day).losses)
     }
   }
 
-  view = View.of(state, day_to_show(query.as_of else none, state.today(now)))
-  from_year = query.from_year else loss_ratios.default_from_year(view)
+  view = View.of(state, day_to_show(query.as_of, state.today(now)))
+  from_year = query.from_year() else loss_ratios.default_from_year(view)
   LossRatios.of(view, Earnings.of(state, view.as_of), query.large_from, from_year)
 }
