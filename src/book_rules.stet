@@ -2,7 +2,7 @@
 part of books
 
 // Whether the books have this posting, with every field as it was sent.
-pub spec fn holds(state: State, posting: Posting) -> Bool {
+spec fn holds(state: State, posting: Posting) -> Bool {
   match posting {
     :report(new) => state.reports.row(new.claim_id) is some(report)
       and report.building_type == new.building_type
@@ -62,7 +62,7 @@ spec fn is_acceptable(state: State, posting: Posting, day: Date, source: Source)
 }
 
 // No entry comes to be dated before its loss: if one is, then it was before, by as much or more.
-pub spec fn keeps_entries_after_losses(before: State, after: State) -> Bool {
+spec fn keeps_entries_after_losses(before: State, after: State) -> Bool {
   every key: (Text, Text) {
     if after.entries.row(key) is some(entry) {
       to = after.stored_loss_date(key.0)
@@ -123,4 +123,68 @@ spec fn added_just(before: State, after: State, posting: Posting, day: Date) -> 
       and after.building_types.differs_only_at(before.building_types, new.building_type)
       and after.building_types.row(new.building_type) is not none
   }
+}
+
+// Each row that differs was recorded on `day`, and the books have moved on to that day.
+spec fn only_added_on(before: State, after: State, day: Date, source: Source) -> Bool {
+  has_advanced = before.last_recorded_on <= day
+    and after.last_recorded_on == day
+    and after.is_live == (source == :live)
+    and (after.is_live or not before.is_live)
+
+  is_unmoved = after.last_recorded_on == before.last_recorded_on and after.is_live == before.is_live
+  reports_fit = every id: Text {
+    after.reports.row(id) == before.reports.row(id)
+      or (has_advanced and after.reports.row(id)?.recorded_on == day)
+  }
+
+  entries_fit = every key: (Text, Text) {
+    after.entries.row(key) == before.entries.row(key)
+      or (has_advanced and after.entries.row(key)?.recorded_on == day)
+  }
+
+  corrections_fit = every key: CorrectionKey {
+    after.corrections.row(key) == before.corrections.row(key)
+      or (has_advanced and after.corrections.row(key)?.recorded_on == day)
+  }
+
+  premiums_fit = every id: Text {
+    after.premiums.row(id) == before.premiums.row(id)
+      or (has_advanced and after.premiums.row(id)?.recorded_on == day)
+  }
+
+  (is_unmoved or has_advanced) and reports_fit and entries_fit and corrections_fit and premiums_fit
+}
+
+// Each row that differs is under the id of one of `postings`.
+spec fn only_added_from(before: State, after: State, postings: [Posting]) -> Bool {
+  reports_were_sent = every id: Text {
+    after.reports.row(id) == before.reports.row(id)
+      or any posting in postings { posting is :report(new) and new.claim_id == id }
+  }
+
+  entries_were_sent = every key: (Text, Text) {
+    after.entries.row(key) == before.entries.row(key) or any posting in postings {
+      posting is :payment(new) | :recovery(new) | :estimate(new) and (new.claim_id, new.id) == key
+    }
+  }
+
+  corrections_were_sent = every key: CorrectionKey {
+    after.corrections.row(key) == before.corrections.row(key) or any posting in postings {
+      posting is :correction(new)
+        and new.claim_id == key.0
+        and after.corrections.row(key)?.id == new.id
+    }
+  }
+
+  premiums_were_sent = every id: Text {
+    after.premiums.row(id) == before.premiums.row(id)
+      or any posting in postings { posting is :premium(new) | :refund(new) and new.id == id }
+  }
+
+  reports_were_sent and entries_were_sent and corrections_were_sent and premiums_were_sent
+}
+
+spec fn row_count(state: State) -> Int {
+  state.reports.size() + state.entries.size() + state.corrections.size() + state.premiums.size()
 }

@@ -5,7 +5,7 @@ part book_rules
 import error
 import json { Json }
 import time { Date }
-import ./corrections { Correction, last_known }
+import ./corrections { Correction, CorrectionKey, last_known }
 import ./losses { Amount, BuildingType, Entry, Kind, LossDate, Reference, Report }
 import ./premiums { Premium, StartDate, is_cover }
 import ./state { State }
@@ -45,9 +45,9 @@ pub type Posting =
 
 pub Posting is Json { tag = :member("type") }
 
-pub type Outcome = recorded | repeated
+type Outcome = recorded | repeated
 
-pub table Refusal      | status: u16 | reason: Literal {
+table Refusal          | status: u16 | reason: Literal {
   id_taken             | 409         | "a different posting has this id"
   dated_in_future      | 422         | "its date is after the day on which it's recorded"
   unknown_claim        | 422         | "its claim hasn't been reported"
@@ -60,7 +60,7 @@ pub table Refusal      | status: u16 | reason: Literal {
 }
 
 // An entry before its loss has one code, whether the entry or the loss date came second.
-pub fn Refusal.code(self) -> error.Sentence {
+fn Refusal.code(self) -> error.Sentence {
   if self == :loss_after_entry { "dated_before_loss" } else { "{self}" }
 }
 
@@ -71,8 +71,52 @@ const max_building_types = 500
 // A live posting is recorded today. One from history keeps the day on which the claims system did.
 pub type Source = live | history
 
+pub data Receipt is Json { recorded: Int = 0, repeated: Int = 0 }
+
+// One refusal fails the change, so a batch is saved whole or not at all.
+pub fn record_all(edit state: State, postings: [Posting], day: Date, source: Source) -> Receipt {
+  // Every posting of an accepted batch is in the books as it was sent, and nothing else is added.
+  claim if succeeds {
+    every posting in postings { holds(state, posting) }
+  }
+
+  claim if succeeds { only_added_from(old state, state, postings) }
+
+  // The receipt counts each posting once, and calls it recorded just if it added a row.
+  claim if succeeds {
+    result.recorded + result.repeated == postings.size
+      and row_count(state) == row_count(old state) + result.recorded
+  }
+
+  // A batch is only refused if one of its postings is.
+  claim if fails { record failed _ }
+
+  // A batch that's sent again is accepted, and changes nothing.
+  claim if (every posting in postings { holds(old state, posting) }) {
+    succeeds and result.recorded == 0 and identical(state, old state)
+  }
+
+  var receipt = Receipt {}
+  for index, posting in postings {
+    invariant only_added_on(old state, state, day, source)
+    invariant keeps_entries_after_losses(old state, state)
+
+    outcome = record(edit state, posting, day, source) catch refusal {
+      failure = error.new(refusal.status, "{refusal.reason}", code: refusal.code())
+      fail error.with_field(failure, "postings[{index}]")
+    }
+
+    match outcome {
+      :recorded => receipt.recorded += 1
+      :repeated => receipt.repeated += 1
+    }
+  }
+
+  receipt
+}
+
 // Records a posting on `day`, unless it's already in the books. Fails with a Refusal.
-pub fn record(edit state: State, posting: Posting, day: Date, source: Source) -> Outcome {
+fn record(edit state: State, posting: Posting, day: Date, source: Source) -> Outcome {
   // An accepted posting is in the books as it was sent.
   claim if succeeds { holds(state, posting) }
 
