@@ -104,7 +104,10 @@ pub fn triangle_for(state: State, query: TriangleQuery, now: Moment) -> Triangle
   }
 
   // For the whole portfolio, that's all the money that had been recorded by then.
-  claim if succeeds and state.is_valid() and query.building_type is none and query.losses == :all {
+  claim if succeeds
+      and state.is_chronological()
+      and query.building_type is none
+      and query.losses == :all {
     result.payments.units == views.stored_cents(state, :payment, day)
       and result.recoveries.units == views.stored_cents(state, :recovery, day)
   }
@@ -146,7 +149,7 @@ pub fn projection_for(state: State, query: ProjectionQuery, now: Moment) -> Proj
   }
 
   // It starts from all the money that had been recorded by then, to the cent.
-  claim if succeeds and state.is_valid() {
+  claim if succeeds and state.is_chronological() {
     result.costs.ordinary_paid.units + result.costs.large_paid.units
       == views.stored_cents(state, :payment, day) - views.stored_cents(state, :recovery, day)
   }
@@ -155,11 +158,11 @@ pub fn projection_for(state: State, query: ProjectionQuery, now: Moment) -> Proj
   prove view.losses.sum(loss => paid_cents(loss))
     == view.losses.sum(loss => cents(loss, :payment))
       - view.losses.sum(loss => cents(loss, :recovery))
-  prove if state.is_valid() {
+  prove if state.is_chronological() {
     view.losses.sum(loss => cents(loss, :payment)) == views.stored_cents(state, :payment, day)
   }
 
-  prove if state.is_valid() {
+  prove if state.is_chronological() {
     view.losses.sum(loss => cents(loss, :recovery)) == views.stored_cents(state, :recovery, day)
   }
 

@@ -63,7 +63,7 @@ pub spec fn State.has_no_entry_before(self, claim_id: Str, date: Date) -> Bool {
 }
 
 // No entry was recorded before its claim, so no day's view has to leave one out.
-pub spec fn State.is_valid(self) -> Bool {
+pub spec fn State.is_chronological(self) -> Bool {
   reports_are_past = every id: Text {
     if @reports.row(id) is some(report) { report.recorded_on <= @last_recorded_on }
   }
@@ -86,94 +86,111 @@ spec fn State.has_no_early_entry(self) -> Bool {
   }
 }
 
-pub proof fn new_state_is_valid() { claim State {}.is_valid() and State {}.has_no_early_entry() }
+pub proof fn new_state_has_its_dates_in_order() {
+  claim State {}.is_chronological() and State {}.has_no_early_entry()
+}
 
 pub State is saved_state.Stored {
   fn rules(before: State, after: State, edit tx: Tx) {
-    State {
-      reports,
-      entries,
-      corrections,
-      premiums,
-      building_types: _,
-      last_recorded_on,
-      is_live,
-    } = after
-
-    is_append_only = reports.all_old_rows(before.reports, _ => false)
-      and entries.all_old_rows(before.entries, _ => false)
-      and corrections.all_old_rows(before.corrections, _ => false)
-      and premiums.all_old_rows(before.premiums, _ => false)
-
-    kept_append_only = tx.keeps_rule("nothing recorded is altered or removed", is_append_only)
+    kept_append_only =
+      tx.keeps_rule("nothing recorded is altered or removed", is_append_only(before, after))
     proved require kept_append_only
 
-    // Otherwise the entry would have no cell in a triangle.
-    has_claim = entries.all_changes(before.entries, (key, _, new_entry) => {
-      entry = new_entry else return true
-      after.loss_date(key.0) is some(loss_date) and loss_date <= entry.date
-    })
+    kept_entries =
+      tx.keeps_rule("an entry follows a reported loss", entries_follow_losses(before, after))
+    proved require kept_entries
 
-    kept_has_claim = tx.keeps_rule("an entry follows a reported loss", has_claim)
-    proved require kept_has_claim
+    kept_corrections =
+      tx.keeps_rule("a correction follows a report", corrections_follow_reports(before, after))
+    proved require kept_corrections
 
-    corrects_claim = corrections.all_changes(before.corrections, (key, _, _) => reports.has(key.0))
-    kept_corrects_claim = tx.keeps_rule("a correction follows a report", corrects_claim)
-    proved require kept_corrects_claim
+    kept_moves =
+      tx.keeps_rule("a loss isn't moved past an entry", moves_pass_no_entry(before, after))
+    proved require kept_moves
 
-    // `has_claim` only looks at new entries. Of a claim's corrections, the last counts.
-    passes_no_entry = corrections.all_changes(before.corrections, ((claim_id, number), _, _) => {
-      if corrections.has((claim_id, number + 1)) { return true }
-      from = before.loss_date(claim_id) else return true
-      after.loss_date(claim_id) is some(to) and not after.passes_entry(claim_id, from, to)
-    })
-
-    kept_passes_no_entry = tx.keeps_rule("a loss isn't moved past an entry", passes_no_entry)
-    proved require kept_passes_no_entry
-
-    // Together with the first rule, this keeps a past day's view from changing.
-    first_open_day = if is_live { before.today(tx.now) } else { before.last_recorded_on }
-    reports_in_order = reports.all_new_values(
-      before.reports,
-      report => report.recorded_on,
-      day => first_open_day <= day <= last_recorded_on,
-    )
-
-    entries_in_order = entries.all_new_values(
-      before.entries,
-      entry => entry.recorded_on,
-      day => first_open_day <= day <= last_recorded_on,
-    )
-
-    corrections_in_order = corrections.all_new_values(
-      before.corrections,
-      correction => correction.recorded_on,
-      day => first_open_day <= day <= last_recorded_on,
-    )
-
-    premiums_in_order = premiums.all_new_values(
-      before.premiums,
-      premium => premium.recorded_on,
-      day => first_open_day <= day <= last_recorded_on,
-    )
-
-    stays_closed = before.last_recorded_on <= last_recorded_on and (is_live or not before.is_live)
-    in_order = reports_in_order
-      and entries_in_order
-      and corrections_in_order
-      and premiums_in_order
-      and stays_closed
-    kept_in_order = tx.keeps_rule("nothing is recorded on a day that's closed", in_order)
+    today = before.today(tx.now)
+    kept_in_order =
+      tx.keeps_rule("nothing is recorded on a day that's closed", is_in_order(before, after, today))
     proved require kept_in_order
 
     // Otherwise "today" would jump ahead, for good.
-    is_by_today = last_recorded_on <= before.today(tx.now)
-    kept_by_today = tx.keeps_rule("nothing is recorded on a day that hasn't come", is_by_today)
+    kept_by_today = tx.keeps_rule(
+      "nothing is recorded on a day that hasn't come",
+      after.last_recorded_on <= today,
+    )
     proved require kept_by_today
 
     if not tx.skips_proof {
-      proved require if before.is_valid() { after.is_valid() }
+      proved require if before.is_chronological() { after.is_chronological() }
       proved require if before.has_no_early_entry() { after.has_no_early_entry() }
     }
   }
+}
+
+fn is_append_only(before: State, after: State) -> Bool {
+  // Every field is named, so that a new table can't be added without a look at these rules.
+  State {
+    reports,
+    entries,
+    corrections,
+    premiums,
+    building_types: _,
+    last_recorded_on: _,
+    is_live: _,
+  } = after
+
+  reports.all_old_rows(before.reports, _ => false)
+    and entries.all_old_rows(before.entries, _ => false)
+    and corrections.all_old_rows(before.corrections, _ => false)
+    and premiums.all_old_rows(before.premiums, _ => false)
+}
+
+// A new entry has a claim, and isn't dated before its loss, or it would have no cell in a triangle.
+fn entries_follow_losses(before: State, after: State) -> Bool {
+  after.entries.all_changes(before.entries, (key, _, new_entry) => {
+    entry = new_entry else return true
+    after.loss_date(key.0) is some(loss_date) and loss_date <= entry.date
+  })
+}
+
+fn corrections_follow_reports(before: State, after: State) -> Bool {
+  after.corrections.all_changes(before.corrections, (key, _, _) => after.reports.has(key.0))
+}
+
+// `entries_follow_losses` only looks at new entries. Of a claim's corrections, the last counts.
+fn moves_pass_no_entry(before: State, after: State) -> Bool {
+  after.corrections.all_changes(before.corrections, ((claim_id, number), _, _) => {
+    if after.corrections.has((claim_id, number + 1)) { return true }
+    from = before.loss_date(claim_id) else return true
+    after.loss_date(claim_id) is some(to) and not after.passes_entry(claim_id, from, to)
+  })
+}
+
+// The days on which a change may record its rows, with both ends included.
+data OpenDays { first: Date, last: Date }
+
+inline fn OpenDays.cover<K: store.SavedKey, V: Copy + Owned + Equal, By: store.Indexes<K, V>>(
+  self,
+  before: store.Table<K, V, store.InMemory, By>,
+  after: store.Table<K, V, store.InMemory, By>,
+  recorded_on: readonly fn(V) -> Date,
+) -> Bool {
+  after.all_new_values(before, recorded_on, day => @first <= day <= @last)
+}
+
+// Together with `is_append_only`, this keeps a past day's view from changing.
+fn is_in_order(before: State, after: State, today: Date) -> Bool {
+  open = OpenDays {
+    first: if after.is_live { today } else { before.last_recorded_on },
+    last: after.last_recorded_on,
+  }
+
+  stays_closed =
+    before.last_recorded_on <= after.last_recorded_on and (after.is_live or not before.is_live)
+
+  stays_closed
+    and open.cover(before.reports, after.reports, row => row.recorded_on)
+    and open.cover(before.entries, after.entries, row => row.recorded_on)
+    and open.cover(before.corrections, after.corrections, row => row.recorded_on)
+    and open.cover(before.premiums, after.premiums, row => row.recorded_on)
 }

@@ -116,7 +116,7 @@ pub fn View.of(state: State, day: Date) -> View {
 
   // Its money is that of the stored entries, to the cent.
   claim every kind: Kind {
-    if state.is_valid() {
+    if state.is_chronological() {
       result.losses.sum(loss => cents(loss, kind)) == stored_cents(state, kind, day)
     }
   } by {

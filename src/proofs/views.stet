@@ -105,7 +105,7 @@ proof fn one_filter(rows: [EntryRow], claim_id: Str, day: Date) {
 }
 
 proof fn book_adds_up(losses: [Loss], state: State, day: Date, kind: Kind) {
-  require is_whole_book(losses, state, day), state.is_valid()
+  require is_whole_book(losses, state, day), state.is_chronological()
   claim losses.sum(loss => cents(loss, kind)) == stored_cents(state, kind, day)
 
   rows = state.entries.entries()
