@@ -129,7 +129,7 @@ pub data Choice { evidence: Evidence, is_borrowed: Bool }
 pub type Pattern { pub readonly choices: List<Choice>, pub readonly label: Label }
   // The label tells the truth about the steps.
   claim (@label == :own) == @choices.all(choice => not choice.is_borrowed)
-  claim if @label == :borrowed { @choices.all(choice => choice.is_borrowed) }
+  claim (@label == :borrowed) == @choices.all(choice => choice.is_borrowed)
 
 // A young group may know its early steps well, and still have to borrow the later ones.
 pub fn Pattern.choose(group: History, portfolio: [Evidence]) -> Pattern {
@@ -146,8 +146,6 @@ pub fn Pattern.choose(group: History, portfolio: [Evidence]) -> Pattern {
       choice.is_borrowed and choice.evidence == portfolio[elapsed]
     }
   }
-
-  claim (result.label == :borrowed) == result.choices.all(choice => choice.is_borrowed)
 
   // A group is never left without a step that the portfolio could have lent it.
   claim every elapsed, choice in result.choices {

@@ -18,6 +18,14 @@ spec fn shows_pattern(group: Group, own: [Loss], portfolio: [Loss], as_of: Date)
     and (group.growth_pattern == :borrowed) == group.steps.all(step => step.is_borrowed)
 }
 
+spec fn has_no_late_thin_step(group: Group, portfolio: [Loss], as_of: Date) -> Bool {
+  every later, step in group.steps {
+    every earlier in 0..=later {
+      if method.paid_claims(portfolio, as_of, earlier) >= 30 { step.paid_claims >= 30 }
+    }
+  }
+}
+
 // A factor is right to half a millionth. There's none if it can't be measured, or doesn't fit.
 spec fn shows_ratio(factor: Factor?, ratio: method.Ratio) -> Bool {
   if factor is some(shown) {

@@ -109,11 +109,7 @@ pub fn Projection.of(view: View, large_from: Money) -> Projection {
 
   // Once the portfolio has had 30 paid claims behind a step, no type has a step with fewer.
   claim every group in result.building_types {
-    every later, step in group.steps {
-      every earlier in 0..=later {
-        if method.paid_claims(all_ordinary, view.as_of, earlier) >= 30 { step.paid_claims >= 30 }
-      }
-    }
+    has_no_late_thin_step(group, all_ordinary, view.as_of)
   }
 
   portfolio = Portfolio.of(view, large_from)
@@ -129,6 +125,7 @@ fn project_group(name: Str, view: View, portfolio: Portfolio) -> Group {
   proved require portfolio.as_of == view.as_of
   claim result.building_type == name
   claim shows_pattern(result, ordinary_of(view.losses, large_from), all_ordinary, view.as_of)
+  claim has_no_late_thin_step(result, all_ordinary, view.as_of)
   claim shows_years(result, view.losses, all_ordinary, view.as_of, large_from)
   claim lists_large_losses(result.large_losses, large_of(view.losses, large_from))
   claim adds_up(result.costs, result.years.map(year => year.costs))
@@ -190,11 +187,7 @@ fn add_figures(a: Money?, b: Money?) -> Money? { (try a).checked_add(try b) }
 // Adds the parts in order, so a figure is none once its running sum overflows, even if a later part
 // would bring it back. The loss ratios' `wide_total` shows such a figure.
 fn running_total(parts: [Costs]) -> Costs {
-  // A total never passes off the part that could be projected as the whole.
-  claim if result.final_cost is not none {
-    every part in parts { part.final_cost is not none }
-  }
-
+  // A total is exact, and never passes off the part that could be projected as the whole.
   claim adds_up(result, parts)
 
   var total = Costs {}

@@ -52,10 +52,8 @@ pub fn Triangle.of(view: View) -> Triangle {
   claim result.rows.sum(row => row.latest().units)
     == view.losses.sum(loss => cents(loss, :payment) - cents(loss, :recovery))
 
-  // Each cell has just its own loss year's money, up to its own anniversary.
-  claim every row in result.rows { is_right(row, view.losses, view.as_of) }
-
-  // No year is left out or listed twice.
+  // No year is left out or listed twice, and each cell has just its own loss year's money, up to
+  // its own anniversary.
   claim are_rows_of(result.rows, view.losses, view.as_of)
 
   first_year = view.losses.map(loss => loss.year()).min() else return Triangle { rows: [] }

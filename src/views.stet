@@ -12,14 +12,6 @@ pub spec fn was_recorded_by(loss: Loss, day: Date) -> Bool {
   loss.report.recorded_on <= day and every entry in loss.entries { entry.recorded_on <= day }
 }
 
-spec fn has_every_entry(loss: Loss, state: State, day: Date) -> Bool {
-  every id: Text {
-    if state.entries.row((loss.claim_id, id)) is some(entry) and entry.recorded_on <= day {
-      loss.entries.has(entry)
-    }
-  }
-}
-
 // The claim has its stored report, as last corrected by `day`, and its own stored entries up to
 // that day, each once.
 pub spec fn is_as_stored(loss: Loss, state: State, day: Date) -> Bool {
@@ -56,16 +48,12 @@ pub fn loss_as_of(state: State, claim_id: Str, day: Date) -> Loss? {
   // Nothing that was recorded after the day is used.
   claim if result is some(loss) { was_recorded_by(loss, day) }
 
-  // Nothing that was recorded by then is left out.
+  // A claim is found just if it had been reported by then.
   claim (result is not none)
     == (state.reports.row(claim_id) is some(report) and report.recorded_on <= day)
 
-  claim if result is some(loss) {
-    loss.claim_id == claim_id and has_every_entry(loss, state, day)
-  }
-
-  // Nothing is altered, doubled or taken from another claim.
-  claim if result is some(loss) { is_as_stored(loss, state, day) }
+  // Nothing is left out, altered, doubled or taken from another claim.
+  claim if result is some(loss) { loss.claim_id == claim_id and is_as_stored(loss, state, day) }
 
   report = try state.reports.get(claim_id)
   if report.recorded_on > day { return none }
@@ -100,15 +88,8 @@ spec fn cents_by(entry: Entry, kind: Kind, day: Date) -> Int {
 // Every claim that was known at the end of `day`.
 pub fn View.of(state: State, day: Date) -> View {
   claim result.as_of == day
-  claim every id: Text {
-    if state.reports.row(id) is some(report) and report.recorded_on <= day {
-      any loss in result.losses { loss.claim_id == id }
-    }
-  }
 
-  claim every loss in result.losses { has_every_entry(loss, state, day) }
-
-  // No claim or entry is altered, doubled or made up.
+  // No claim or entry is left out, altered, doubled or made up.
   claim is_whole_book(result.losses, state, day)
 
   // A claim isn't there under both its old type or year and its new.
