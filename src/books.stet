@@ -6,14 +6,14 @@ import error
 import json { Json }
 import time { Date }
 import ./corrections { Correction, CorrectionKey, last_known }
-import ./losses { Amount, BuildingType, Entry, Kind, LossDate, Reference, Report }
-import ./premiums { Premium, StartDate, is_cover }
+import ./losses { Amount, BookDate, BuildingType, Entry, Kind, Reference, Report }
+import ./premiums { Premium, is_cover }
 import ./state { State }
 
 pub data NewReport {
   claim_id: Reference,
   building_type: BuildingType,
-  loss_date: LossDate,
+  loss_date: BookDate,
   estimate: Amount,
 }
 
@@ -23,13 +23,13 @@ pub data NewCorrection {
   claim_id: Reference,
   id: Reference,
   building_type: BuildingType,
-  loss_date: LossDate,
+  loss_date: BookDate,
 }
 
 pub data NewPremium {
   id: Reference,
   building_type: BuildingType,
-  starts: StartDate,
+  starts: BookDate,
   ends: Date,
   amount: Amount,
 }

@@ -4,12 +4,12 @@ part proofs/corrections
 
 import time { Date }
 import server/store
-import ./losses { BuildingType, LossDate, Reference, Report }
+import ./losses { BookDate, BuildingType, Reference, Report }
 
 pub data Correction {
   id: Reference,
   building_type: BuildingType,
-  loss_date: LossDate,
+  loss_date: BookDate,
   recorded_on: Date,
 } where loss_date <= recorded_on
 

@@ -6,7 +6,7 @@ import json { Json }
 import time { Date }
 import ./cape_cod { RatedYear }
 import ./earnings { Earnings }
-import ./losses { Loss, Money, expected_cents }
+import ./losses { Loss, Money, earliest_year, expected_cents }
 import ./method
 import ./patterns { Label, Portfolio, Segment }
 import ./views { View, large_of, of_type, ordinary_of }
@@ -46,14 +46,14 @@ pub data LossRatios {
 pub LossRatios is Json
 pub Figures is Json { writes_null = true }
 
-pub type FromYear = Int where 1950 <= it <= 9999
+pub type FromYear = Int where earliest_year <= it <= 9999
 
 // Premiums may go back further than claims, and their earlier years would pass for years with no
 // losses.
 pub fn default_from_year(view: View) -> FromYear {
   claim is_first_loss_year(result, view.losses)
 
-  view.losses.map(loss => loss.year()).min() else 1950
+  view.losses.map(loss => loss.year()).min() else earliest_year
 }
 
 pub fn LossRatios.of(

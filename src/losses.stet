@@ -20,12 +20,15 @@ pub type BuildingType = Text
     "must be 1 to 40 of a-z, 0-9, _ and -"
 
 // A mistyped year, such as 0224, would add centuries to every triangle for good.
-pub type LossDate = Date where it.year >= 1950, "must be in 1950 or later"
+pub const earliest_year = 1950
+
+// The day of a loss, or the first day of a premium's cover. A message can't name a constant.
+pub type BookDate = Date where it.year >= earliest_year, "must be in 1950 or later"
 
 // The first notice of a claim. `estimate` is its whole expected cost, after recoveries.
 pub data Report {
   building_type: BuildingType,
-  loss_date: LossDate,
+  loss_date: BookDate,
   estimate: Amount,
   recorded_on: Date,
 } where loss_date <= recorded_on

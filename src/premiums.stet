@@ -2,10 +2,8 @@
 part proofs/premiums
 
 import time { Date }
-import ./losses { Amount, BuildingType, Money }
+import ./losses { Amount, BookDate, BuildingType, Money }
 import ./method { rounded }
-
-pub type StartDate = Date where it.year >= 1950, "must be in 1950 or later"
 
 // Cover includes both its first day and its last.
 pub fn is_cover(starts: Date, ends: Date) -> Bool { 1 <= days_from(starts, ends) <= 3_660 }
@@ -16,7 +14,7 @@ fn days_from(first: Date, last: Date) -> Int { last.day_number() - first.day_num
 pub data Premium {
   is_refund: Bool,
   building_type: BuildingType,
-  starts: StartDate,
+  starts: BookDate,
   ends: Date,
   amount: Amount,
   recorded_on: Date,

@@ -3,13 +3,13 @@ import time { Date }
 import server/saved_state { Tx }
 import server/store
 import ./corrections { Corrections, latest_loss_date }
-import ./losses { Entry, Report }
+import ./losses { Entry, Report, earliest_year }
 import ./premiums { Premium }
 
 const max_rows = 50_000_000
 
 // New books start on the first day that a loss may be dated, so that history can too.
-const earliest_day: Date = Date.of(1950, 1, 1) else panic("that's a date")
+const earliest_day: Date = Date.of(earliest_year, 1, 1) else panic("that's a date")
 
 pub type State {
   pub reports: store.Table<Text, Report> = store.Table.new(max_rows: max_rows),  // by claim id
