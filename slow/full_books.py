@@ -15,74 +15,60 @@ from pathlib import Path
 PROJECT = Path(__file__).resolve().parent.parent
 sys.dont_write_bytecode = True
 sys.path.append(str(PROJECT / "test"))
-from support.service import CLAIMS_TOKEN, Service
+from support.service import Service
 
 YEARS = range(2016, 2026)
 MOST = 1_000_000_000
-AS_OF = "as_of=2025-12-31"
+LAST_DAY = "2025-12-31"
+AS_OF = f"as_of={LAST_DAY}"
+
+
+def year_for(number):
+    return YEARS[number % len(YEARS)]
+
+
+def claim_id_for(number):
+    return f"CLM-{year_for(number)}-{number:08}"
 
 
 def postings_for(number, payments):
     """Half of a claim's payments of 100 come in its own year, and the rest in the next, if that
     has come. So each finally costs 100 times `payments`. Estimates fill the last year's places.
     """
-    year = YEARS[number % len(YEARS)]
-    claim = f'"claim_id":"CLM-{year}-{number:08}"'
-    yield (
-        f'{{"type":"report",{claim},"building_type":"type-{number % 7}",'
-        f'"loss_date":"{year}-03-01","estimate":100}}'
-    )
+    year = year_for(number)
+    claim_id = claim_id_for(number)
+    report = dict(type="report", claim_id=claim_id, building_type=f"type-{number % 7}")
+    yield report | dict(loss_date=f"{year}-03-01", estimate=100)
     for index in range(payments):
         paid_in = year + 2 * index // payments
         kind = "payment" if paid_in in YEARS else "estimate"
         day = f"{min(paid_in, YEARS[-1])}-06-01"
-        yield f'{{"type":"{kind}",{claim},"id":"{index}","date":"{day}","amount":100}}'
+        yield dict(type=kind, claim_id=claim_id, id=str(index), date=day, amount=100)
 
 
 def load(service, claims, payments):
     per_batch = 1000 // (payments + 1)
-
-    def post_batch(first):
-        numbers = range(first, min(first + per_batch, claims))
-        postings = [posting for number in numbers for posting in postings_for(number, payments)]
-        body = f'{{"recorded_on":"2025-12-31","postings":[{",".join(postings)}]}}'
-        reply = service.call("/history", CLAIMS_TOKEN, body.encode())
-        assert reply == (200, dict(recorded=len(postings), repeated=0)), reply
-
-    with ThreadPoolExecutor(4) as pool:
-        list(pool.map(post_batch, range(0, claims, per_batch)))
+    service.record_each(range(claims), lambda n: postings_for(n, payments), LAST_DAY, per_batch)
 
 
 def load_premiums(service, count, types, amount):
     """Each has the longest cover, which touches 11 years, and is wholly earned by `AS_OF`."""
+    premium = dict(type="premium", starts="2015-12-25", ends=LAST_DAY, amount=amount)
 
-    def post_batch(first):
-        postings = [
-            f'{{"type":"premium","id":"POL-{number:08}","building_type":"type-{number % types}",'
-            f'"starts":"2015-12-25","ends":"2025-12-31","amount":{amount}}}'
-            for number in range(first, first + 1000)
-        ]
-        body = f'{{"recorded_on":"2025-12-31","postings":[{",".join(postings)}]}}'
-        reply = service.call("/history", CLAIMS_TOKEN, body.encode())
-        assert reply == (200, dict(recorded=1000, repeated=0)), reply
+    def premium_for(number):
+        yield dict(premium, id=f"POL-{number:08}", building_type=f"type-{number % types}")
 
-    with ThreadPoolExecutor(4) as pool:
-        list(pool.map(post_batch, range(0, count, 1000)))
+    service.record_each(range(count), premium_for, LAST_DAY)
 
 
 def correct_all(service, claims):
     """Each claim moves to one type, and to the last day that its entries allow."""
 
-    def post_batch(first):
-        postings = []
-        for number in range(first, first + 1000):
-            year = YEARS[number % len(YEARS)]
-            correction = dict(type="correction", claim_id=f"CLM-{year}-{number:08}", id="k")
-            postings.append(correction | dict(building_type="shop", loss_date=f"{year}-06-01"))
-        assert service.post("/postings", postings=postings) == (200, dict(recorded=1000, repeated=0))
+    def correction_for(number):
+        correction = dict(type="correction", claim_id=claim_id_for(number), id="k")
+        yield correction | dict(building_type="shop", loss_date=f"{year_for(number)}-06-01")
 
-    with ThreadPoolExecutor(4) as pool:
-        list(pool.map(post_batch, range(0, claims, 1000)))
+    service.record_each(range(claims), correction_for)
 
 
 def view(service, path, query=AS_OF):
@@ -93,7 +79,7 @@ def view(service, path, query=AS_OF):
         while not reply.done():
             report = dict(type="report", claim_id=f"live-{time.monotonic_ns()}", estimate=1)
             report |= dict(building_type="type-0", loss_date="2025-01-01")
-            assert service.post("/postings", postings=[report])[0] == 200
+            service.record([report])
             time.sleep(0.02)
 
     print(f"  {path}: {time.monotonic() - start:.0f} s", flush=True)
@@ -121,22 +107,12 @@ def check_books(claims, payments):
 def check_longest_claim():
     entries = 50_000_000
     print(f"one claim, with {entries:,} entries", flush=True)
-
-    def post_batch(first):
-        postings = [
-            f'{{"type":"recovery","claim_id":"..","id":"{number}","date":"2025-06-01","amount":{MOST}}}'
-            for number in range(first, first + 1000)
-        ]
-        body = f'{{"recorded_on":"2025-12-31","postings":[{",".join(postings)}]}}'
-        reply = service.call("/history", CLAIMS_TOKEN, body.encode())
-        assert reply == (200, dict(recorded=1000, repeated=0)), reply
-
     with tempfile.TemporaryDirectory() as folder, chdir(folder), Service() as service:
         report = dict(type="report", claim_id="..", building_type="shop", estimate=0)
         report |= dict(loss_date="2025-03-01")
-        assert service.post("/history", recorded_on="2025-12-31", postings=[report])[0] == 200
-        with ThreadPoolExecutor(4) as pool:
-            list(pool.map(post_batch, range(0, entries, 1000)))
+        service.record([report], LAST_DAY)
+        recovery = dict(type="recovery", claim_id="..", date="2025-06-01", amount=MOST)
+        service.record_each(range(entries), lambda n: [dict(recovery, id=str(n))], LAST_DAY)
 
         assert view(service, "/claims", "claim_id=..")["paid"] == -entries * MOST
         [group] = view(service, "/projection")["building_types"]

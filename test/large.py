@@ -40,17 +40,10 @@ def timed(label, work):
     return result
 
 
-def post_batch(service, first, path, **fields):
-    numbers = range(first, min(first + 200, CLAIMS))
-    postings = [posting for number in numbers for posting in postings_for(number)]
-    reply = service.post(path, postings=postings, **fields)
-    assert reply == (200, dict(recorded=len(postings), repeated=0)), reply
-
-
 def load(service):
-    post_batch(service, 0, "/history", recorded_on="2025-12-31")
-    with ThreadPoolExecutor(4) as pool:
-        list(pool.map(lambda first: post_batch(service, first, "/postings"), range(200, CLAIMS, 200)))
+    numbers = range(CLAIMS)
+    service.record_each(numbers[:200], postings_for, recorded_on="2025-12-31", per_batch=200)
+    service.record_each(numbers[200:], postings_for, per_batch=200)
 
 
 def check_views(service):
@@ -70,22 +63,17 @@ def check_views(service):
     assert all(reply["costs"] == costs for reply in replies)
 
 
-def post_premiums(service, first):
-    postings = []
-    for number in range(first, first + 1000):
-        starts = date(1950 + number % 67, 1, 1) - timedelta(number % 67 > 0)
-        premium = dict(type="premium", id=f"{number:064}", building_type=f"{number % 500:040}")
-        postings.append(premium | dict(starts=str(starts), ends=str(starts + timedelta(3659)), amount=MOST))
-    assert service.post("/postings", postings=postings) == (200, dict(recorded=1000, repeated=0))
+def premium_for(number):
+    starts = date(1950 + number % 67, 1, 1) - timedelta(number % 67 > 0)
+    premium = dict(type="premium", id=f"{number:064}", building_type=f"{number % 500:040}")
+    yield premium | dict(starts=str(starts), ends=str(starts + timedelta(3659)), amount=MOST)
 
 
 def check_loss_ratios(service):
     """Every type has premium in every year from 1950 to 2026, so every claim counts."""
     path = f"/projection?large_from={2 * MOST}"
     without_premiums = service.get(path)["building_types"]
-    with ThreadPoolExecutor(4) as pool:
-        batches = range(0, PREMIUMS, 1000)
-        timed("premiums", lambda: list(pool.map(lambda first: post_premiums(service, first), batches)))
+    timed("premiums", lambda: service.record_each(range(PREMIUMS), premium_for))
     assert timed("projection beside them", lambda: service.get(path))["building_types"] == without_premiums
 
     for large_from in [MOST, 2 * MOST]:
@@ -100,15 +88,14 @@ def check_loss_ratios(service):
 def check_long_claim(service):
     """Its payments fall on 10,000 days in no order, and each is recovered 10,000 days later."""
     report = dict(type="report", building_type=f"{0:040}", loss_date="1950-01-01", estimate=0)
-    assert service.post("/postings", postings=[report | dict(claim_id="long")])[0] == 200
-    for first in range(0, ENTRIES, 1000):
-        postings = []
-        for number in range(first, first + 1000):
-            kind, delay = [("payment", 0), ("recovery", 10_000)][number % 2]
-            day = date(1950, 1, 1) + timedelta(number // 2 * 7919 % 10_000 + delay)
-            postings.append(dict(type=kind, claim_id="long", id=str(number), date=str(day), amount=MOST))
-        assert service.post("/postings", postings=postings)[0] == 200
+    service.record([report | dict(claim_id="long")])
 
+    def entry_for(number):
+        kind, delay = [("payment", 0), ("recovery", 10_000)][number % 2]
+        day = date(1950, 1, 1) + timedelta(number // 2 * 7919 % 10_000 + delay)
+        yield dict(type=kind, claim_id="long", id=str(number), date=str(day), amount=MOST)
+
+    service.record_each(range(ENTRIES), entry_for)
     reply = timed("one long claim", lambda: service.get(f"/projection?large_from={2 * MOST}"))
     [listed] = reply["building_types"][0]["large_losses"]
     assert listed["paid"] == listed["lowest_paid"] == 0 and listed["peak_paid"] == ENTRIES // 2 * MOST, listed
@@ -120,9 +107,7 @@ def post_corrections(service, corrections):
         dict(type="correction", claim_id=claim, id=f"k{id:063}", building_type=f"{number:040}", loss_date=str(day))
         for claim, id, number, day in corrections
     ]
-    for first in range(0, len(postings), 1000):
-        batch = postings[first : first + 1000]
-        assert service.post("/postings", postings=batch) == (200, dict(recorded=len(batch), repeated=0))
+    service.record_each(postings, lambda posting: [posting], senders=1)
 
 
 def check_corrections(service):
@@ -146,7 +131,7 @@ def check_corrections(service):
 
     # A full batch of entries doesn't read all of their claim's corrections.
     payment = dict(type="payment", claim_id="long", date="1950-01-01", amount=0)
-    assert service.post("/postings", postings=[payment | dict(id=f"p{n}") for n in range(1000)])[0] == 200
+    service.record([payment | dict(id=f"p{n}") for n in range(1000)])
 
 
 with Service() as service:

@@ -372,8 +372,7 @@ def main():
 
     with Service() as service:
         for day, postings in by_day.items():
-            reply = service.post("/history", recorded_on=str(day), postings=postings)
-            assert reply == (200, dict(recorded=len(postings), repeated=0)), reply
+            service.record(postings, recorded_on=day)
 
     days = [date(year, 12, 31) for year in range(2017, 2026)]
     days += [date(2024, 2, 29), date(2025, 2, 28), date(2025, 3, 1), date(2020, 1, 1)]

@@ -4,6 +4,7 @@ import os
 import subprocess
 import urllib.error
 import urllib.request
+from concurrent.futures import ThreadPoolExecutor
 from decimal import Decimal
 
 CLAIMS_TOKEN = "claims-token-0123456789"
@@ -40,6 +41,26 @@ class Service:
 
     def post(self, path, **body):
         return self.call(path, CLAIMS_TOKEN, json.dumps(body).encode())
+
+    def record(self, postings, recorded_on=None):
+        """Sends one batch, which is live unless it has a day, and checks that all of it was new."""
+        if recorded_on is None:
+            reply = self.post("/postings", postings=postings)
+        else:
+            reply = self.post("/history", recorded_on=str(recorded_on), postings=postings)
+        assert reply == (200, dict(recorded=len(postings), repeated=0)), reply
+
+    def record_each(self, items, postings_for, recorded_on=None, per_batch=1000, senders=4):
+        """Records each item's postings, with `per_batch` items to a batch. The batches only arrive
+        in order if there's one sender.
+        """
+
+        def send(first):
+            batch = items[first : first + per_batch]
+            self.record([posting for item in batch for posting in postings_for(item)], recorded_on)
+
+        with ThreadPoolExecutor(senders) as pool:
+            list(pool.map(send, range(0, len(items), per_batch)))
 
     def get(self, path):
         status, reply = self.call(path, ANALYST_TOKEN)
