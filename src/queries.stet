@@ -54,7 +54,7 @@ pub data TriangleQuery is http.Query {
 pub data ProjectionQuery is http.Query { as_of: Date?, large_from: Threshold = usual_large_from }
 
 // An empty `from_year` is refused. That's an option of a whole record, so it has one to itself.
-data YearQuery { from_year: FromYear? }
+pub data YearQuery { from_year: FromYear? }
 YearQuery is http.Query { null_is_none = false }
 
 pub data LossRatiosQuery is http.Query {
@@ -62,5 +62,3 @@ pub data LossRatiosQuery is http.Query {
   large_from: Threshold = usual_large_from,
   year: format.Flat<YearQuery>,
 }
-
-pub fn LossRatiosQuery.from_year(self) -> FromYear? { @year.value.from_year }

@@ -185,7 +185,7 @@ pub fn loss_ratios_for(state: State, query: LossRatiosQuery, now: Moment) -> Los
 
   // Unless a year was asked for, they start with the first claim that was known on that day.
   claim if succeeds {
-    if query.from_year() is some(asked) {
+    if query.year.value.from_year is some(asked) {
       result.from_year == asked
     } else {
       loss_ratios.is_first_loss_year(result.from_year, View.of(state, day).losses)
@@ -193,6 +193,6 @@ pub fn loss_ratios_for(state: State, query: LossRatiosQuery, now: Moment) -> Los
   }
 
   view = View.of(state, day_to_show(query.as_of, state.today(now)))
-  from_year = query.from_year() else loss_ratios.default_from_year(view)
+  from_year = query.year.value.from_year else loss_ratios.default_from_year(view)
   LossRatios.of(view, Earnings.of(state, view.as_of), query.large_from, from_year)
 }
