@@ -23,7 +23,7 @@ pub spec fn Evidence.is_from(self, losses: [Loss], as_of: Date, elapsed: Int) ->
     and @paid_claims == method.paid_claims(losses, as_of, elapsed)
 }
 
-pub fn Evidence.measure(view: View, triangle: Triangle, elapsed: Size) -> Evidence {
+fn Evidence.measure(view: View, triangle: Triangle, elapsed: Size) -> Evidence {
   proved require are_rows_of(triangle.rows, view.losses, view.as_of)
   claim result.is_from(view.losses, view.as_of, elapsed) by {
     growth.rows_agree_with_claims(triangle.rows, view.losses, view.as_of, elapsed)
@@ -42,9 +42,9 @@ pub fn Evidence.measure(view: View, triangle: Triangle, elapsed: Size) -> Eviden
 }
 
 // What a group's own past shows, for as many steps as the portfolio has.
-pub data History { paid_years: Int, evidence: List<Evidence> }
+data History { paid_years: Int, evidence: List<Evidence> }
 
-pub fn History.of(view: View, triangle: Triangle, step_count: Size) -> History {
+fn History.of(view: View, triangle: Triangle, step_count: Size) -> History {
   proved require are_rows_of(triangle.rows, view.losses, view.as_of)
   claim result.evidence.size == step_count
   claim every elapsed, evidence in result.evidence {
@@ -132,7 +132,7 @@ pub type Pattern { pub readonly choices: List<Choice>, pub readonly label: Label
   claim (@label == :borrowed) == @choices.all(choice => choice.is_borrowed)
 
 // A young group may know its early steps well, and still have to borrow the later ones.
-pub fn Pattern.choose(group: History, portfolio: [Evidence]) -> Pattern {
+fn Pattern.choose(group: History, portfolio: [Evidence]) -> Pattern {
   require group.evidence.size == portfolio.size
   proved require portfolio.size >= 1 and never_turns_thin(portfolio)
   claim result.choices.size == portfolio.size
@@ -179,7 +179,7 @@ fn label_of(choices: [Choice]) -> Label {
 }
 
 // The steps that a loss year still has to take, once `elapsed` years have passed.
-pub fn Pattern.steps_after(self, elapsed: Size) -> List<Step> {
+fn Pattern.steps_after(self, elapsed: Size) -> List<Step> {
   claim result.size == max(@choices.size - elapsed, 0)
   claim every ahead, step in result { step == @choices[elapsed + ahead].evidence.step }
 

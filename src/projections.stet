@@ -113,8 +113,7 @@ pub fn Projection.of(view: View, large_from: Money) -> Projection {
   }
 
   portfolio = Portfolio.of(view, large_from)
-  groups = view.by_building_type().map(((name, group)) => { project_group(name, group, portfolio) })
-
+  groups = view.by_building_type().map(((name, group)) => project_group(name, group, portfolio))
   costs = running_total(groups.map(group => group.costs))
   Projection { as_of: view.as_of, large_from, costs, building_types: groups }
 }
