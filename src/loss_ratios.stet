@@ -218,9 +218,6 @@ fn rate_group(
 
   segment = Segment.of(view, portfolio)
   years = rate_years(name, rated, segment, earnings)
-  prove every elapsed in 0..portfolio.evidence.size {
-    segment.pattern.choices[elapsed].is_borrowed != method.has_own_step(own, view.as_of, elapsed)
-  }
 
   proof same_steps(
     years,

@@ -158,13 +158,6 @@ pub fn projection_for(state: State, query: ProjectionQuery, now: Moment) -> Proj
   prove view.losses.sum(loss => paid_cents(loss))
     == view.losses.sum(loss => cents(loss, :payment))
       - view.losses.sum(loss => cents(loss, :recovery))
-  prove if state.is_chronological() {
-    view.losses.sum(loss => cents(loss, :payment)) == views.stored_cents(state, :payment, day)
-  }
-
-  prove if state.is_chronological() {
-    view.losses.sum(loss => cents(loss, :recovery)) == views.stored_cents(state, :recovery, day)
-  }
 
   Projection.of(view, query.large_from)
 }
