@@ -154,6 +154,7 @@ A *posting* is one thing that the claims system tells the service. A live one is
 ### Running the service
 - **A mistyped `DATA` starts empty books,** unless `DATA_THERE=1` is set.
 - **`/healthz` stays 200 if the `DATA` folder goes missing** while the service runs.
+- **Keep the clock right.** If it goes back over midnight before the new day's first posting, postings are recorded on the day that had ended, and that day's view changes.
 - **The books are held in memory.** If that allows, they hold up to 500 building types, 50 million claims, 50 million entries, and 50 million premiums and refunds together. Only memory limits corrections.
 - **Every triangle, projection or view of loss ratios goes through all the claims.** For each million of their postings, at five to a claim, allow about half a second and 300 MB for every such view that runs at once. Only loss ratios go through the premiums, which takes about a third of a second for each million, and little memory. These views, and a lookup by `claim_id`, may use all the memory that the service can spare, and are given up after 30 minutes. One that doesn't fit gets 503 or 507.
 - **Moving a loss to a later date reads all of the claim's entries.** A batch that would read more than about 25 million gets 422 `over_cpu` and saves nothing, so send such corrections a few at a time.
